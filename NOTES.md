@@ -1,0 +1,14 @@
+# Notes
+
+## Open questions about the spec
+- **Which two indexes does the distance rule compare?** The only indexes that a backend reports are available indexes, so we compare those: from the oldest chain in flight to the furthest index popped. This makes "available-index order" well defined across a wrap. It also means that one stalled chain stops its queue's pops `size` indexes later, until it completes, though a virtio ring would carry on. If the spec means available index minus the count of completions, the rule should be loosened, and the order would need a wider counter.
+- **Should a recovery shut out the old backend?** The spec doesn't say so, and it doesn't. A queue belongs to no connection, so reports from a backend that was wrongly taken for dead are still accepted.
+- **How is a queue removed or resized?** The spec has no such request, so it can't be. Once nothing is in flight, a queue accepts any index, so a ring that was drained and reset can keep its name.
+
+## Rules that must always hold
+1. The heads in flight are exactly those that were popped and not yet used.
+2. A recovering backend gets them in available-index order, even across a wrap from 65535 to 0.
+3. No two indexes in flight are further apart than the queue's size. A pop that would break this is refused.
+4. A completion for a head that isn't in flight is rejected, and a refused request changes nothing.
+5. Nothing is confirmed before it's synced, so no crash or power failure undoes what a backend was told.
+6. A line that a dying backend didn't finish is never taken for a report.
