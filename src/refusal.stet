@@ -1,0 +1,9 @@
+// Why a request got `ERR`. A reply has the case's name, and README.md explains each one.
+pub type Refusal =
+  | unknown_command
+  | line_too_long
+  | bad_arguments
+  | bad_name
+  | bad_size
+  | size_differs
+  | too_many_queues

@@ -1,0 +1,88 @@
+// The event loop. Each round takes in what has arrived on every connection, and answers it.
+import conns { Conns }
+import net
+import tasks
+import ./session { Session }
+
+const limits = conns.Limits {
+  max_unsent_bytes: 64 << 10,
+  max_connections: 1_000,
+  idle_timeout: 10m,
+  write_timeout: 60s,
+}
+
+// How long a shutdown gives clients to take their last replies.
+const drain_timeout = 500ms
+
+type SessionId = distinct Int
+
+unique type Server {
+  sockets: Conns<SessionId>,
+  sessions: Map<SessionId, Session> = Map(),
+  due: Set<SessionId> = Set(),  // The sessions that have something to do in the next round.
+  accepted_count: Int = 0,
+}
+
+// Serves until SIGTERM or SIGINT.
+pub fn serve(listener: net.Conn) {
+  var server = Server { sockets: Conns.new(limits) }
+  loop {
+    (_, signal) = tasks.race(
+      () => server.sockets.wait_and_accept([listener.id()]),
+      () => Signal.wait_for_term(),
+    )
+    if signal is :stop or tasks.is_canceled() { break }
+
+    while server.sockets.next() is some(event) { server.handle_event(take event) }
+    server.answer_due_sessions()
+  }
+
+  server.close_all()
+}
+
+fn Server.handle_event(edit self, take event: conns.Event<SessionId>) {
+  match take event {
+    :accepted(socket, _) => {
+      @accepted_count += 1
+      id = SessionId(@accepted_count)
+      if @sockets.add(id, take socket) { @sessions[id] = Session.new() }
+    }
+    :data(id, bytes) => {
+      @sessions[id].receive(bytes)
+      @due.add(id)
+    }
+    :read_closed(id) => {
+      @sessions[id].end_input()
+      @due.add(id)
+    }
+    :writable(id) => @due.add(id)
+    :closed(id, _) => {
+      _ = @sessions.swap_remove(id)
+      @due.swap_remove(id)
+    }
+  }
+}
+
+fn Server.answer_due_sessions(edit self) {
+  for id in replace(edit @due, Set()) {
+    @sessions[id].run_requests()
+    @send_replies(id)
+  }
+}
+
+fn Server.send_replies(edit self, id: SessionId) {
+  edit session = @sessions[id]
+  if @sockets.send(id, session.outbox) is :full { return }  // A :writable event will follow.
+  session.clear_outbox()
+  if session.is_finished { @sockets.close(id) }
+}
+
+fn Server.close_all(edit self) {
+  for id, _ in @sessions { @sockets.close(id) }
+  tasks.limit_waits(drain_timeout, () => {
+    while not @sockets.is_empty() and not tasks.is_canceled() {
+      @sockets.wait()
+      while @sockets.next() is not none {}
+    }
+  })
+}

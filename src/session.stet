@@ -1,0 +1,49 @@
+// One connection's requests and replies. It never touches the socket.
+import streams
+import ./journal { Journal }
+import ./protocol { Reply }
+
+pub unique type Session {
+  input: List<u8> = [],
+  lines: streams.LineReader,
+  has_input_ended: Bool = false,
+  pub readonly outbox: Text = "",          // Replies that are ready to send.
+  pub readonly is_finished: Bool = false,  // If so, close the connection after those replies.
+}
+
+pub fn Session.new() -> Session {
+  Session { lines: streams.LineReader.new_fail_fast(protocol.max_line_size) }
+}
+
+pub fn Session.receive(edit self, bytes: [u8]) { @input.extend(bytes) }
+
+pub fn Session.end_input(edit self) { @has_input_ended = true }
+
+pub fn Session.clear_outbox(edit self) { @outbox = "" }
+
+// Carries out the requests that have arrived.
+pub fn Session.run_requests(edit self) {
+  while not @is_finished {
+    reply = @run_next_request() else {
+      @is_finished = @has_input_ended
+      return
+    }
+
+    @outbox.add(protocol.format(reply))
+
+    // The client may be speaking another protocol, so its later lines mustn't run as commands.
+    @is_finished = reply is :refused(:unknown_command | :line_too_long)
+  }
+}
+
+// Returns none if no whole line has arrived.
+fn Session.run_next_request(edit self) -> Reply? {
+  // Never pass `ended: true`. A backend that dies while it sends `USED disk 12` hasn't used head 1.
+  has_line = @lines.next_from_buffer(edit @input, ended: false) catch _ {
+    return :refused(:line_too_long)
+  }
+
+  if not has_line { return none }
+  request = protocol.parse(@lines.line()) catch refusal { return :refused(refusal) }
+  Journal.execute(request)
+}
