@@ -1,10 +1,79 @@
 // One queue, and the rules for the chains that it has in flight.
+import ./refusal { Refusal }
 
 // Beyond half the range of an index, two indexes could each be taken for the earlier one.
 pub const max_size = 32_768
 
 pub type QueueSize = Int where 1 <= it <= max_size
 
-pub type Queue { pub readonly size: QueueSize }
+// A descriptor chain, known by its head, and the available index at which it was popped.
+pub data Chain { head: u16, index: u16 }
+
+pub type Queue {
+  pub readonly size: QueueSize,
+
+  // The chains in flight, in available-index order.
+  pub readonly chains: List<Chain> = [],
+
+  // The furthest index popped since the queue was last empty, even if that chain has completed.
+  // The newest chain in flight wouldn't do: in a queue of 32,768, a pop that's one too far ahead of
+  // a stalled chain would then look like a late report from before it.
+  pub readonly furthest: u16 = 0,
+
+  // The index of each head in `chains`, so that finding a head takes no scan.
+  indexes: Map<u16, u16> = Map(),
+}
 
 pub fn Queue.new(size: QueueSize) -> Queue { Queue { size } }
+
+// How far `to` is ahead of `from`, modulo 65,536.
+fn distance(from: u16, to: u16) -> Int { to -% from }
+
+// Where a pop belongs. It's a `repeat` if that same chain is in flight already, as when a backend
+// sends a report again after losing the reply.
+pub type Placement = repeat | ahead | behind(position: Size)
+
+// Decides what a pop would do, without doing it.
+pub fn Queue.place(self, chain: Chain) -> Placement fails Refusal {
+  if chain.head >= @size { fail :bad_head }
+  if @indexes.get(chain.head) is some(index) {
+    if index != chain.index { fail :head_in_flight }
+    return :repeat
+  }
+
+  oldest = @chains.first() else return :ahead
+  span = distance(oldest.index, @furthest)
+  if span < distance(oldest.index, chain.index) <= @size { return :ahead }
+
+  // Reports can arrive out of order, as when a backend has several connections.
+  if distance(chain.index, @furthest) > @size { fail :too_far }
+  position = @count_before(chain.index)
+  if @chains.get(position)?.index == chain.index { fail :index_in_flight }
+  :behind(position)
+}
+
+// The number of chains in flight that come before an index which isn't ahead of `furthest`.
+fn Queue.count_before(self, index: u16) -> Size {
+  @chains.partition_point(chain => distance(chain.index, @furthest) > distance(index, @furthest))
+}
+
+pub fn Queue.pop(edit self, chain: Chain) fails Refusal {
+  match @place(chain) {
+    :repeat => return
+    :ahead => {
+      @chains.push(chain)
+      @furthest = chain.index
+    }
+    :behind(position) => @chains.insert(position, chain)
+  }
+
+  @indexes[chain.head] = chain.index
+}
+
+pub fn Queue.is_in_flight(self, head: u16) -> Bool { @indexes.has(head) }
+
+pub fn Queue.complete(edit self, head: u16) fails Refusal {
+  index = @indexes.get(head) else fail :not_in_flight
+  @chains.remove(@count_before(index))
+  @indexes.swap_remove(head)
+}

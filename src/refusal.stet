@@ -7,3 +7,8 @@ pub type Refusal =
   | bad_size
   | size_differs
   | too_many_queues
+  | bad_head
+  | head_in_flight
+  | index_in_flight
+  | too_far
+  | not_in_flight

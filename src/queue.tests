@@ -1,0 +1,99 @@
+// Pops head 0 at the first index, head 1 at the second, and so on.
+fn queue_with(size: QueueSize, indexes: [u16]) -> Queue {
+  var queue = Queue.new(size)
+  for head, index in indexes { queue.pop(Chain { head: u16(head), index }) }
+  queue
+}
+
+fn Queue.heads(self) -> List<u16> { @chains.map(chain => chain.head) }
+
+expect queue_with(4, [65_534, 65_535, 0, 1]).heads() == [0, 1, 2, 3]
+expect queue_with(4, [0, 65_534, 1, 65_535]).heads() == [1, 3, 0, 2]
+
+// The distance may equal the size, in either direction, but may not exceed it.
+expect queue_with(4, [65_534, 2]).heads() == [0, 1]
+expect queue_with(4, [2, 65_534]).heads() == [1, 0]
+expect queue_with(4, [65_534, 3]) fails :too_far
+expect queue_with(4, [3, 65_534]) fails :too_far
+expect queue_with(4, [10, 13, 8]) fails :too_far
+
+expect queue_with(4, [7, 8, each(7, 8)]) fails :index_in_flight
+expect queue_with(2, [0, 1, 2]) fails :bad_head
+
+test "a head is in flight once, until it's completed once" {
+  var queue = queue_with(4, [7, 8])
+  queue.pop(Chain { head: 0, index: 7 })
+  expect queue.pop(Chain { head: 0, index: 9 }) fails :head_in_flight
+  expect queue.heads() == [0, 1]
+
+  queue.complete(0)
+  expect queue.complete(each(0, 2, 65_535)) fails :not_in_flight
+  queue.pop(Chain { head: 0, index: 9 })
+  expect queue.heads() == [1, 0]
+}
+
+test "a queue with nothing in flight accepts any index" {
+  var queue = queue_with(4, [40_000])
+  queue.complete(0)
+  queue.pop(Chain { head: 0, index: 0 })
+  expect queue.heads() == [0]
+}
+
+test "a stalled chain is never overtaken, even in the largest queue" {
+  size: QueueSize = each(2, 256, 32_767, 32_768)
+  var queue = queue_with(size, [0])
+  for index in 1..=size {
+    queue.pop(Chain { head: 1, index: u16(index) })
+    queue.complete(1)
+  }
+
+  for index in size + 1..65_536 {
+    expect queue.pop(Chain { head: 1, index: u16(index) }) fails :too_far
+  }
+
+  queue.complete(0)
+  queue.pop(Chain { head: 1, index: u16(size + 1) })
+}
+
+// The model numbers its pops with counters that don't wrap, so that their order is plain.
+type Counter = Int where 0 <= it <= 11
+type SmallHead = u16 where it <= 5
+type SmallSize = Int where 1 <= it <= 5
+type Step = pop(SmallHead, Counter) | complete(SmallHead)
+type Model { size: Int, counters: Map<u16, Int> = Map(), highest: Int = 0 }
+
+fn Model.pop(edit self, head: u16, counter: Int) -> Bool {
+  if @counters.get(head) is some(earlier) { return earlier == counter }
+  if head >= @size or @counters.values().has(counter) { return false }
+  highest = if @counters.is_empty() { counter } else { max(@highest, counter) }
+  lowest = min(@counters.values().min() else counter, counter)
+  if highest - lowest > @size { return false }
+  @counters[head] = counter
+  @highest = highest
+  true
+}
+
+fn is_accepted(attempt: fn() fails Refusal) -> Bool {
+  attempt() catch _ { return false }
+  true
+}
+
+test "a queue agrees with a model whose indexes don't wrap" (size: SmallSize, steps: List<Step>) {
+  for start in [0, 32_762, 65_530] {
+    var queue = Queue.new(size), model = Model { size }
+    for step in steps {
+      match step {
+        :pop(head, counter) => {
+          chain = Chain { head, index: u16((start + counter) % 65_536) }
+          expect is_accepted(() => queue.pop(chain)) == model.pop(head, counter)
+        }
+        :complete(head) => {
+          was_in_flight = model.counters.swap_remove(head) is not none
+          expect is_accepted(() => queue.complete(head)) == was_in_flight
+        }
+      }
+
+      expect queue.heads() == model.counters.keys().sorted_by(head => model.counters[head])
+    }
+  }
+}
