@@ -1,19 +1,26 @@
 // Parses requests and formats replies. README.md describes both.
-import ./queue { QueueSize }
+import ./queue { Chain, QueueSize }
 import ./refusal { Refusal }
 import ./state { Change, Name }
 
 pub const max_line_size = 256
 
-pub type Request = change(Change)
+pub type Request = change(Change) | recover(name: Name) | list
 
-pub type Reply = done | refused(Refusal)
+pub data Summary { name: Name, size: QueueSize, in_flight: Size }
+
+pub type Reply = done | chains(List<Chain>) | queues(List<Summary>) | refused(Refusal)
 
 pub fn parse(line: [u8]) -> Request fails Refusal {
   text = line.utf8() else fail :unknown_command
   match text.words().list()[..] {
     ["OPEN", name, size] => :change(:open(parse_name(name), parse_size(size)))
-    ["OPEN", ..] => fail :bad_arguments
+    ["POP", name, head, index] =>
+      :change(:pop(parse_name(name), Chain { head: parse_head(head), index: parse_index(index) }))
+    ["USED", name, head] => :change(:used(parse_name(name), parse_head(head)))
+    ["RECOVER", name] => :recover(parse_name(name))
+    ["LIST"] => :list
+    ["OPEN" | "POP" | "USED" | "RECOVER" | "LIST", ..] => fail :bad_arguments
     else => fail :unknown_command
   }
 }
@@ -24,9 +31,18 @@ fn parse_size(word: Str) -> QueueSize fails Refusal {
   QueueSize.of(word.parse_digits(10) else fail :bad_size) else fail :bad_size
 }
 
+fn parse_head(word: Str) -> u16 fails Refusal { parse_u16(word) else fail :bad_head }
+fn parse_index(word: Str) -> u16 fails Refusal { parse_u16(word) else fail :bad_index }
+fn parse_u16(word: Str) -> u16? { u16.of(try word.parse_digits(10)) }
+
 pub fn format(reply: Reply) -> Text {
   match reply {
     :done => "OK\n"
+    :chains(chains) => listing(chains.map(chain => "{chain.head} {chain.index}\n"))
+    :queues(rows) => listing(rows.map(row => "{row.name} {row.size} {row.in_flight}\n"))
     :refused(refusal) => "ERR {refusal.name}\n"
   }
 }
+
+// The count comes first, so that a client can tell a whole listing from one that was cut short.
+fn listing(lines: [Text]) -> Text { "OK {lines.size}\n{lines.join("")}" }

@@ -7,7 +7,9 @@ pub type Refusal =
   | bad_size
   | size_differs
   | too_many_queues
+  | no_queue
   | bad_head
+  | bad_index
   | head_in_flight
   | index_in_flight
   | too_far
