@@ -1,16 +1,39 @@
-// Carries out requests against the state.
+// Carries out requests against the state, and logs each change so that a restart can make it again.
+import logging
+import tasks
+import server/config
+import server/wal
 import ./protocol { Reply, Request, Summary }
+import ./records
+import ./refusal { Refusal }
 import ./state { Change, Name, State }
 
 pub port Journal {
+  // The reply may depend on records that aren't on disk yet, so hold it until `sync` returns true.
   execute(request: Request) -> Reply
 }
 
-pub shared type Queues { pub state: State = State.new() }
+pub shared type Queues { pub state: State }
 
 pub Queues is Journal {
   fn execute(edit self, request: Request) -> Reply { respond(edit @state, request) }
 }
+
+// Opens the log in a folder, and rebuilds the state from it.
+pub fn load(folder: Path) -> (wal.Writer, State) {
+  var state = State.new()
+  var log = wal.open(folder, "journal", record => records.replay(edit state, record))
+  log.disable_checkpoints()
+  (log, state)
+}
+
+// Runs `work` while the log is synced in the background, and then closes the log.
+pub fn run_with_writer(work: fn()) {
+  tasks.cancel_when(work, () => wal.run_writer(_ => false, _ => false))
+}
+
+// Waits until every change so far is on disk. If it returns false, they may or may not be kept.
+pub fn sync() -> Bool { wal.wait_synced(wal.last_seq()) }
 
 fn respond(edit state: State, request: Request) -> Reply {
   match request {
@@ -23,7 +46,17 @@ fn respond(edit state: State, request: Request) -> Reply {
 }
 
 fn commit(edit state: State, change: Change) -> Reply {
-  state.apply(change)
+  is_new = state.check(change)
+  if not is_new { return :done }
+  if change is not :used(_, _) and not config.has_memory_for_growth() { fail Refusal.no_memory }
+
+  // The log can't take a record back, so the change is checked first and applied afterward.
+  _ = wal.write(records.encode(:change(change))) catch e {
+    logging.error("can't write to the log", [("reason", "{e}")])
+    fail Refusal.not_saved
+  }
+
+  state.apply(change) catch _ { panic("the change passed its check") }
   :done
 }
 

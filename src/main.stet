@@ -1,24 +1,35 @@
-// chain-journal --listen HOST:PORT
+// chain-journal --listen HOST:PORT [--data DIR]
 //
 // Remembers which descriptor chains a storage backend has in flight. README.md has the protocol.
 import cli
 import net
 import serving
+import system
+import server/config
+import server/wal
 import ./journal { Journal }
 import ./server
 
 data Options is cli.Cli {
   listen: net.Address,  // where backends and operators connect
+  data: cli.File?,      // the folder that holds the journal (data by default)
 }
 
-// The exit code is 2 for a bad option, and 1 for any other failure.
+// The exit code is 2 for a bad option, 3 if the data is in use, 4 if it's damaged, and 1 for any
+// other failure.
 fn main() {
-  Options { listen: address } = cli.read<Options>("chain-journal")
+  system.private_file_modes()
+  Options { listen: address, data } = cli.read<Options>("chain-journal")
+  config.reserve_port(address.host, address.port)  // Clients wait while the log is replayed.
+  (log, state) = journal.load(data?.path() else "data")
+
   _serving = serving.begin()
-  with Journal = journal.Queues {} {
-    listener = net.listen(address.host, address.port)
-    port = LocalPort.of_conn(listener) else address.port.number()
-    Console.line("listening on {address.line_with_port(port)}")
-    server.serve(listener)
+  listener = net.listen(address.host, address.port)
+  port = LocalPort.of_conn(listener) else address.port.number()
+  with wal.Wal = take log, Journal = journal.Queues { state } {
+    journal.run_with_writer(() => {
+      Console.line("listening on {address.line_with_port(port)}")
+      server.serve(listener)
+    })
   }
 }

@@ -1,6 +1,8 @@
 // These tests run the real main on a simulated network, disk and clock.
 import tasks
-import server/scenarios { checkpoint, close, send_sigterm, wait, write_bytes }
+import server/scenarios {
+  checkpoint, close, kill, power_loss, send_sigterm, set_disk_fault, start, wait, write_bytes,
+}
 
 with scenarios
 
@@ -121,4 +123,119 @@ test "a shutdown doesn't wait long for an idle client" {
     elapsed_ms = checkpoint().at - since.at
     expect elapsed_ms < 1000
   })
+}
+
+test "what was confirmed survives a kill, a power failure and a shutdown" {
+  stop = each("kill", "power", "term")
+  with_server(() => {
+    expect send("old", "OPEN disk 8\nPOP disk 5 65535\nPOP disk 7 1\nPOP disk 2 0\nUSED disk 7")
+      == "OK\nOK\nOK\nOK\nOK"
+    match stop {
+      "kill" => kill()
+      "power" => power_loss()
+      else => send_sigterm()
+    }
+
+    start([])
+    expect send("new", "RECOVER disk") == "OK 2\n5 65535\n2 0"
+    expect send("new", "USED disk 7\nPOP disk 2 0\nLIST") == "ERR not_in_flight\nOK\nOK 1\ndisk 8 2"
+  })
+}
+
+test "while a record is being synced, no reply gives it away" {
+  (report, witness, answer) = each(
+    ("POP disk 2 1", "POP disk 2 1", "OK"),
+    ("POP disk 2 1", "RECOVER disk", "OK 2\n1 0\n2 1"),
+    ("USED disk 1", "USED disk 1", "ERR not_in_flight"),
+    ("USED disk 1", "LIST", "OK 1\ndisk 8 0"),
+  )
+  with_server(() => {
+    expect send("backend", "OPEN disk 8\nPOP disk 1 0") == "OK\nOK"
+    set_disk_fault(:slow(5s))
+    expect write_bytes("backend", "{report}\n", 2s).bytes() == ""
+    expect write_bytes("witness", "{witness}\n", 2s).bytes() == ""
+    expect write_bytes("backend", "", 10s).bytes() == "OK\n"
+    expect write_bytes("witness", "", 10s).bytes() == "{answer}\n"
+  })
+}
+
+test "on a full disk, changes are refused and recovery still works" {
+  with_server(() => {
+    expect send("a", "OPEN disk 8\nPOP disk 1 0") == "OK\nOK"
+    set_disk_fault(:full)
+    expect send("a", each("POP disk 2 1", "USED disk 1", "OPEN other 8")) == "ERR not_saved"
+    expect send("a", "OPEN disk 8\nPOP disk 1 0\nRECOVER disk") == "OK\nOK\nOK 1\n1 0"
+
+    set_disk_fault(:ok)
+    wait(5s)
+    expect send("a", "POP disk 2 1\nLIST") == "OK\nOK 1\ndisk 8 2"
+  })
+}
+
+test "while syncs fail, nothing is confirmed, and a retry works afterward" {
+  with_server(() => {
+    expect send("a", "OPEN disk 8") == "OK"
+    set_disk_fault(:error)
+    expect send("a", "POP disk 1 0\nRECOVER disk") == "ERR unconfirmed\nERR unconfirmed"
+    expect send("b", "POP disk 1 0") == "ERR unconfirmed"
+
+    set_disk_fault(:ok)
+    wait(5s)
+    expect send("a", "POP disk 1 0") == "OK"
+    power_loss()
+    start([])
+    expect send("c", "RECOVER disk") == "OK 1\n1 0"
+  })
+}
+
+test "a shutdown confirms a report that's being synced" {
+  with_server(() => {
+    expect send("a", "OPEN disk 8") == "OK"
+    set_disk_fault(:slow(1s))
+    (reply, _) = tasks.all(
+      () => send("a", "POP disk 1 0"),
+      () => {
+        wait(100ms)
+        send_sigterm()
+      },
+    )
+    expect reply == "OK"
+  })
+}
+
+// This runs many times, with a crash, a power failure or a bad disk at each write and sync in turn.
+test "whatever fails, a confirmed report is kept and a refused one isn't" {
+  with_server(() => {
+    expect send("setup", "OPEN disk 8\nPOP disk 1 65534\nPOP disk 3 0") == "OK\nOK\nOK"
+    (pop, used) = simulate(() => {
+      tasks.all(() => send("popper", "POP disk 2 65535"), () => send("user", "USED disk 1"))
+    })
+
+    wait(5s)
+    report = send("reader", "RECOVER disk")
+    has_1 = report.lines().has("1 65534")
+    has_2 = report.lines().has("2 65535")
+    expect report == match (has_1, has_2) {
+      (true, true) => "OK 3\n1 65534\n2 65535\n3 0"
+      (true, false) => "OK 2\n1 65534\n3 0"
+      (false, true) => "OK 2\n2 65535\n3 0"
+      (false, false) => "OK 1\n3 0"
+    }
+
+    expect fits_reply(pop, was_kept: has_2) and fits_reply(used, was_kept: not has_1)
+
+    // What a recovering backend was told also has to last, even after a sync has failed.
+    expect send("reader", "OPEN other 8") == "OK"
+    power_loss()
+    start([])
+    expect send("last", "RECOVER disk") == report
+  })
+}
+
+fn fits_reply(reply: Str, was_kept: Bool) -> Bool {
+  match reply {
+    "OK" => was_kept
+    "ERR not_saved" => not was_kept
+    else => reply is "" | "ERR unconfirmed"
+  }
 }

@@ -14,3 +14,6 @@ pub type Refusal =
   | index_in_flight
   | too_far
   | not_in_flight
+  | no_memory
+  | not_saved
+  | unconfirmed

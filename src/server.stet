@@ -2,6 +2,7 @@
 import conns { Conns }
 import net
 import tasks
+import ./journal
 import ./session { Session }
 
 const limits = conns.Limits {
@@ -64,8 +65,14 @@ fn Server.handle_event(edit self, take event: conns.Event<SessionId>) {
 }
 
 fn Server.answer_due_sessions(edit self) {
-  for id in replace(edit @due, Set()) {
-    @sessions[id].run_requests()
+  due = replace(edit @due, Set())
+  if due.is_empty() { return }
+  for id in due { @sessions[id].run_requests() }
+
+  // One sync covers the whole round. What arrives meanwhile waits in the sockets for the next.
+  is_synced = journal.sync()
+  for id in due {
+    @sessions[id].release_replies(is_synced)
     @send_replies(id)
   }
 }

@@ -7,6 +7,7 @@ pub unique type Session {
   input: List<u8> = [],
   lines: streams.LineReader,
   has_input_ended: Bool = false,
+  held: List<Text> = [],                   // Replies that are waiting for the log to be synced.
   pub readonly outbox: Text = "",          // Replies that are ready to send.
   pub readonly is_finished: Bool = false,  // If so, close the connection after those replies.
 }
@@ -21,7 +22,7 @@ pub fn Session.end_input(edit self) { @has_input_ended = true }
 
 pub fn Session.clear_outbox(edit self) { @outbox = "" }
 
-// Carries out the requests that have arrived.
+// Carries out the requests that have arrived, and holds their replies.
 pub fn Session.run_requests(edit self) {
   while not @is_finished {
     reply = @run_next_request() else {
@@ -29,11 +30,21 @@ pub fn Session.run_requests(edit self) {
       return
     }
 
-    @outbox.add(protocol.format(reply))
+    @held.push(protocol.format(reply))
 
     // The client may be speaking another protocol, so its later lines mustn't run as commands.
     @is_finished = reply is :refused(:unknown_command | :line_too_long)
   }
+}
+
+// Moves the held replies to the outbox. If the sync failed, each becomes `ERR unconfirmed`, since
+// even a listing or a refusal may rest on a change that a power failure would undo.
+pub fn Session.release_replies(edit self, is_synced: Bool) {
+  for reply in @held {
+    @outbox.add(if is_synced { reply } else { protocol.format(:refused(:unconfirmed)) })
+  }
+
+  @held.clear()
 }
 
 // Returns none if no whole line has arrived.

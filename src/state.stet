@@ -20,10 +20,33 @@ pub fn State.queue(self, name: Name) -> read Queue fails Refusal {
   @queues.get(name) else fail :no_queue
 }
 
+// Fails if the change would be refused. Returns false if it has been made already, as when a
+// backend sends a request again after losing the reply.
+pub fn State.check(self, change: Change) -> Bool fails Refusal {
+  match change {
+    :open(name, size) => @check_open(name, size)
+    :pop(name, chain) => @queue(name).place(chain) is not :repeat
+    :used(name, head) => {
+      if not @queue(name).is_in_flight(head) { fail :not_in_flight }
+      true
+    }
+  }
+}
+
+fn State.check_open(self, name: Name, size: QueueSize) -> Bool fails Refusal {
+  if @queues.get(name) is some(existing) {
+    if existing.size != size { fail :size_differs }
+    return false
+  }
+
+  if @queues.size >= max_queues { fail :too_many_queues }
+  true
+}
+
 // Makes the change, or fails and changes nothing.
 pub fn State.apply(edit self, change: Change) fails Refusal {
   match change {
-    :open(name, size) => @open(name, size)
+    :open(name, size) => if @check_open(name, size) { @queues[name] = Queue.new(size) }
     :pop(name, chain) => {
       edit found = @queues.get(name) else fail :no_queue
       found.pop(chain)
@@ -33,14 +56,4 @@ pub fn State.apply(edit self, change: Change) fails Refusal {
       found.complete(head)
     }
   }
-}
-
-fn State.open(edit self, name: Name, size: QueueSize) fails Refusal {
-  if @queues.get(name) is some(existing) {
-    if existing.size != size { fail :size_differs }
-    return
-  }
-
-  if @queues.size >= max_queues { fail :too_many_queues }
-  @queues[name] = Queue.new(size)
 }
