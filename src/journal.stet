@@ -11,25 +11,49 @@ import ./state { Change, Name, State }
 pub port Journal {
   // The reply may depend on records that aren't on disk yet, so hold it until `sync` returns true.
   execute(request: Request) -> Reply
+  dump(checkpoint: wal.Checkpoint)
 }
 
 pub shared type Queues { pub state: State }
 
 pub Queues is Journal {
   fn execute(edit self, request: Request) -> Reply { respond(edit @state, request) }
+
+  // This has to be one call. A change that came partway through would be replayed twice.
+  fn dump(self, checkpoint: wal.Checkpoint) {
+    records.dump(@state, record => checkpoint.put(record))
+  }
 }
 
 // Opens the log in a folder, and rebuilds the state from it.
 pub fn load(folder: Path) -> (wal.Writer, State) {
   var state = State.new()
-  var log = wal.open(folder, "journal", record => records.replay(edit state, record))
-  log.disable_checkpoints()
+  log = wal.open(folder, "journal", record => records.replay(edit state, record))
   (log, state)
 }
 
-// Runs `work` while the log is synced in the background, and then closes the log.
+// Runs `work` while the log is synced and checkpointed in the background, and then closes the log.
 pub fn run_with_writer(work: fn()) {
-  tasks.cancel_when(work, () => wal.run_writer(_ => false, _ => false))
+  tasks.cancel_when(
+    () => {
+      wait_for_checkpoint()
+      work()
+    },
+    () => wal.run_writer(write_checkpoint, records.is_readable),
+  )
+}
+
+// Finishes the checkpoint that a crash leaves due, so that repeated crashes don't keep growing the
+// log. A disk that has no room for one mustn't keep backends from recovering, hence the limit.
+fn wait_for_checkpoint() {
+  tasks.limit_waits(5s, () => {
+    while wal.is_checkpoint_due() and tasks.sleep(10ms) is :woke {}
+  })
+}
+
+fn write_checkpoint(checkpoint: wal.Checkpoint) -> Bool {
+  Journal.dump(checkpoint)
+  true
 }
 
 // Waits until every change so far is on disk. If it returns false, they may or may not be kept.

@@ -1,7 +1,9 @@
 // These tests run the real main on a simulated network, disk and clock.
+import sim
 import tasks
 import server/scenarios {
-  checkpoint, close, kill, power_loss, send_sigterm, set_disk_fault, start, wait, write_bytes,
+  checkpoint, close, count_writes_containing, kill, power_loss, send_sigterm, set_disk_fault, start,
+  wait, write_bytes,
 }
 
 with scenarios
@@ -111,6 +113,32 @@ test "a line that isn't a command closes the connection, and the lines after it 
     expect reply.bytes() == "ERR {refusal}\n"
     expect reply.is_closed()
     expect send("backend", "OPEN disk 4") == "OK"
+  })
+}
+
+test "a client that doesn't read is held back, delays nobody, and later gets every reply" {
+  with_server(() => {
+    names = List.filled_by(50, number => number.zero_pad(64))
+    _ = send("setup", names.map(name => "OPEN {name} 8").join("\n"))
+    listing = "OK 50\n{names.map(name => "{name} 8 0\n").join("")}"
+
+    expect write_bytes("slow", "{"LIST\n".repeat(200)}OPEN last 8\n", 0s).bytes() == ""
+    wait(5s)
+    expect send("other", "RECOVER last") == "ERR no_queue"
+
+    expect write_bytes("slow", "", 10s).bytes() == "{listing.repeat(200)}OK\n"
+    expect send("slow", "RECOVER last") == "OK 0"
+  })
+}
+
+test "a client that's silent for ten minutes is disconnected, and its chains stay in flight" {
+  with_server(() => {
+    expect send("idle", "OPEN disk 8\nPOP disk 1 0") == "OK\nOK"
+    wait(9m, jumps: 3)
+    expect not write_bytes("idle", "", 1s).is_closed()
+    wait(1m, jumps: 3)
+    expect write_bytes("idle", "", 1s).is_closed()
+    expect send("new", "RECOVER disk") == "OK 1\n1 0"
   })
 }
 
@@ -229,6 +257,23 @@ test "whatever fails, a confirmed report is kept and a refused one isn't" {
     power_loss()
     start([])
     expect send("last", "RECOVER disk") == report
+  })
+}
+
+test "whatever fails during a checkpoint, the queue is kept, and so is its furthest index" {
+  with_server(() => {
+    expect send("old", "OPEN disk 4\nPOP disk 1 65535\nPOP disk 2 2\nUSED disk 2")
+      == "OK\nOK\nOK\nOK"
+
+    // The log takes a checkpoint within an hour of any write. That writes the name again,
+    // unless a fault stops it.
+    writes = count_writes_containing("disk")
+    simulate(() => wait(2h, jumps: 4))
+    expect count_writes_containing("disk") > writes or Sim.has_faults()
+
+    power_loss()
+    start([])
+    expect send("new", "RECOVER disk\nPOP disk 3 65533") == "OK 1\n1 65535\nERR too_far"
   })
 }
 

@@ -77,3 +77,27 @@ pub fn Queue.complete(edit self, head: u16) fails Refusal {
   @chains.remove(@count_before(index))
   @indexes.swap_remove(head)
 }
+
+// All that a checkpoint keeps of a queue.
+pub data Snapshot { size: QueueSize, chains: List<Chain>, furthest: u16 }
+
+pub fn Queue.snapshot(self) -> Snapshot {
+  Snapshot { size: @size, chains: @chains, furthest: @furthest }
+}
+
+// Returns none if no queue could have had this snapshot.
+pub fn Queue.restore(snapshot: Snapshot) -> Queue? {
+  var queue = Queue.new(snapshot.size)
+  for chain in snapshot.chains {
+    queue.pop(chain) catch _ { return none }
+  }
+
+  if queue.chains != snapshot.chains { return none }
+  if queue.chains.first() is some(oldest) {
+    span = distance(oldest.index, snapshot.furthest)
+    if not (distance(oldest.index, queue.furthest) <= span <= queue.size) { return none }
+  }
+
+  queue.furthest = snapshot.furthest
+  queue
+}

@@ -28,10 +28,7 @@ unique type Server {
 pub fn serve(listener: net.Conn) {
   var server = Server { sockets: Conns.new(limits) }
   loop {
-    (_, signal) = tasks.race(
-      () => server.sockets.wait_and_accept([listener.id()]),
-      () => Signal.wait_for_term(),
-    )
+    (_, signal) = tasks.race(() => server.wait_for_events(listener), () => Signal.wait_for_term())
     if signal is :stop or tasks.is_canceled() { break }
 
     while server.sockets.next() is some(event) { server.handle_event(take event) }
@@ -39,6 +36,12 @@ pub fn serve(listener: net.Conn) {
   }
 
   server.close_all()
+}
+
+// If a session has work left from the last round, this only checks the sockets once.
+fn Server.wait_for_events(edit self, listener: net.Conn) {
+  timeout = if @due.is_empty() { forever } else { 0s }
+  tasks.limit_waits(timeout, () => @sockets.wait_and_accept([listener.id()]))
 }
 
 fn Server.handle_event(edit self, take event: conns.Event<SessionId>) {
@@ -79,8 +82,14 @@ fn Server.answer_due_sessions(edit self) {
 
 fn Server.send_replies(edit self, id: SessionId) {
   edit session = @sessions[id]
-  if @sockets.send(id, session.outbox) is :full { return }  // A :writable event will follow.
+  is_full = @sockets.send(id, session.outbox) is :full
+
+  // Read no more from a client until it has caught up.
+  @sockets.pause(id, is_full or session.has_backlog)
+  if is_full { return }  // A :writable event will follow.
+
   session.clear_outbox()
+  if session.has_backlog { @due.add(id) }
   if session.is_finished { @sockets.close(id) }
 }
 

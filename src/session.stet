@@ -3,12 +3,17 @@ import streams
 import ./journal { Journal }
 import ./protocol { Reply }
 
+// A session stops running requests once its unsent replies reach this size. A short request can
+// have a long reply, so otherwise a client that doesn't read could fill the server's memory.
+const max_unsent_bytes = 64 << 10
+
 pub unique type Session {
   input: List<u8> = [],
   lines: streams.LineReader,
   has_input_ended: Bool = false,
   held: List<Text> = [],                   // Replies that are waiting for the log to be synced.
   pub readonly outbox: Text = "",          // Replies that are ready to send.
+  pub readonly has_backlog: Bool = false,  // Whether requests may be waiting for room to reply.
   pub readonly is_finished: Bool = false,  // If so, close the connection after those replies.
 }
 
@@ -24,13 +29,19 @@ pub fn Session.clear_outbox(edit self) { @outbox = "" }
 
 // Carries out the requests that have arrived, and holds their replies.
 pub fn Session.run_requests(edit self) {
+  var unsent_bytes = @outbox.size
   while not @is_finished {
+    @has_backlog = unsent_bytes >= max_unsent_bytes
+    if @has_backlog { return }
+
     reply = @run_next_request() else {
       @is_finished = @has_input_ended
       return
     }
 
-    @held.push(protocol.format(reply))
+    text = protocol.format(reply)
+    unsent_bytes += text.size
+    @held.push(text)
 
     // The client may be speaking another protocol, so its later lines mustn't run as commands.
     @is_finished = reply is :refused(:unknown_command | :line_too_long)

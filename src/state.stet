@@ -57,3 +57,10 @@ pub fn State.apply(edit self, change: Change) fails Refusal {
     }
   }
 }
+
+// Adds a queue from a checkpoint. Returns false if its name is taken, or there's no room.
+pub fn State.restore(edit self, name: Name, take restored: Queue) -> Bool {
+  if @queues.has(name) or @queues.size >= max_queues { return false }
+  @queues[name] = restored
+  true
+}
