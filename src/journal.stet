@@ -17,7 +17,11 @@ pub port Journal {
 pub shared type Queues { pub state: State }
 
 pub Queues is Journal {
-  fn execute(edit self, request: Request) -> Reply { respond(edit @state, request) }
+  fn execute(edit self, request: Request) -> Reply {
+    reply = respond(edit @state, request)
+    log_outcome(request, reply)
+    reply
+  }
 
   // This has to be one call. A change that came partway through would be replayed twice.
   fn dump(self, checkpoint: wal.Checkpoint) {
@@ -92,4 +96,25 @@ fn list(state: State) -> Reply {
   })
 
   :queues(rows.sorted_by(row => row.name[..]))
+}
+
+fn log_outcome(request: Request, reply: Reply) {
+  match (request, reply) {
+    (:change(:used(name, head)), :refused(refusal)) => logging.warn("rejected a completion", [
+      ("queue", "{name}"),
+      ("head", "{head}"),
+      ("reason", "{refusal.name}"),
+    ])
+    (:recover(name), :refused(refusal)) =>
+      logging.warn("rejected a recovery", [("queue", "{name}"), ("reason", "{refusal.name}")])
+    (:recover(name), :chains(chains)) => {
+      heads = chains.map(chain => "{chain.head}").join(" ")
+      logging.info("recovering a queue", [
+        ("queue", "{name}"),
+        ("in_flight", "{chains.size}"),
+        ("heads", "{heads}"),
+      ])
+    }
+    else => {}
+  }
 }

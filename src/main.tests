@@ -77,6 +77,19 @@ test "a refused request changes nothing, and the connection stays open" {
   })
 }
 
+test "rejected completions and recoveries are logged with their queue and heads" {
+  with_server(() => {
+    since = checkpoint()
+    _ = send("a", "OPEN disk 8\nPOP disk 5 0\nPOP disk 2 1\nPOP disk 3 2\nUSED disk 3\nLIST")
+    _ = send("a", "USED disk 3\nRECOVER disk\nRECOVER other")
+    expect since.log_lines() == [
+      `warn: rejected a completion queue="disk" head=3 reason="not_in_flight"`,
+      `info: recovering a queue queue="disk" in_flight=2 heads="5 2"`,
+      `warn: rejected a recovery queue="other" reason="no_queue"`,
+    ]
+  })
+}
+
 test "when several connections pop or complete one head at once, only one succeeds" {
   with_server(() => simulate(only: [], () => {
     expect send("setup", "OPEN disk 8") == "OK"
