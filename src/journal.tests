@@ -1,0 +1,145 @@
+// Runs the real event loop and log under faults and crashes, with a window onto the state that a
+// scene in main.tests doesn't have, and checks the in-flight set at every step.
+import fake_net
+import net
+import sim
+import streams
+import system { FakeDisk }
+import ./server
+import ./queue { Chain }
+
+// The real journal, which shows its state to the Accounts after each request.
+shared type WatchedQueues { real: Queues }
+
+WatchedQueues is Journal {
+  fn execute(edit self, request: Request) -> Reply {
+    reply = @real.execute(request)
+    Accounts.observe(chains_of(@real.state), request, reply)
+    reply
+  }
+
+  fn dump(self, checkpoint: wal.Checkpoint) { @real.dump(checkpoint) }
+}
+
+fn chains_of(state: State) -> List<Chain> { state.queues.get("disk")?.chains else [] }
+
+shared port Accounts = Watcher {
+  observe,
+  restart,
+  await_reply,
+  confirm,
+  is_popped_minus_used,
+  indexes,
+}
+
+// What the server has in flight, beside two accounts of what it should have. It outlasts crashes.
+type Watcher {
+  chains: List<Chain> = [],
+
+  // The reports that the server has accepted, whether or not they're confirmed yet.
+  popped: Set<Chain> = Set(),
+  used: List<u16> = [],
+
+  // Whether each head is in flight, as its backend was told. It's absent while a reply is due.
+  confirmed: Map<u16, Bool> = Map(),
+}
+
+fn Watcher.observe(edit self, take chains: List<Chain>, request: Request, reply: Reply) {
+  @chains = chains
+  match (request, reply) {
+    (:change(:pop(_, chain)), :done) => @popped.add(chain)
+    (:change(:used(_, head)), :done) => @used.push(head)
+    else => {}
+  }
+}
+
+// A crash may undo reports that weren't confirmed, so the count of reports starts again from what
+// was replayed. `confirmed` carries on, and judges that.
+fn Watcher.restart(edit self, take chains: List<Chain>) {
+  @popped = Set.of(chains)
+  @used = []
+  @chains = chains
+}
+
+fn Watcher.indexes(self) -> List<u16> { @chains.map(chain => chain.index) }
+fn Watcher.await_reply(edit self, head: u16) { @confirmed.swap_remove(head) }
+fn Watcher.confirm(edit self, head: u16, is_in_flight: Bool) { @confirmed[head] = is_in_flight }
+
+fn Watcher.is_popped_minus_used(self) -> Bool {
+  heads = @chains.map(chain => chain.head)
+  backend_heads.all(head => {
+    popped = @popped.count(chain => chain.head == head)
+    heads.count(other => other == head) == popped - @used.count(other => other == head)
+  })
+    and @confirmed.all((head, is_in_flight) => heads.has(head) == is_in_flight)
+    and @chains.map(chain => chain.index -% first_index).is_sorted()
+}
+
+const backend_heads: List<u16> = [0, 1, 2]
+const first_index: u16 = 65_533
+
+with fake_net, Accounts = Watcher {}, Fs, Disk, FileInfo, FileControl = FakeDisk.new()
+
+// A power failure loses some or all of what wasn't synced.
+fn load_after_power_failure() -> (wal.Writer, State) {
+  Disk.restart(Sim.below(4))
+  (log, state) = load("data")
+  Accounts.restart(chains_of(state))
+  (log, state)
+}
+
+fn run_server() {
+  (log, state) = load_after_power_failure()
+  listener = net.listen("127.0.0.1", 7000)
+  with wal.Wal = take log, Journal = WatchedQueues { real: Queues { state } } {
+    run_with_writer(() => server.serve(listener))
+  }
+}
+
+fn is_confirmed(request: Str) -> Bool {
+  _ = tasks.sleep(10ms * Sim.below(3))
+  tasks.limit_waits(5s, () => {
+    socket = net.connect("127.0.0.1", 7000)
+    socket.add("{request}\n")
+    var lines = streams.LineReader.new(100)
+    socket.next_line(edit lines) and lines.line() == "OK"
+  }) catch _ {
+    false
+  }
+}
+
+// Pops a head, completes it and pops it again, and stops at the first report that isn't confirmed.
+fn run_backend(head: u16) {
+  if not is_confirmed("OPEN disk 8") { return }
+  for (request, is_in_flight) in [
+    ("POP disk {head} {first_index +% head}", true),
+    ("USED disk {head}", false),
+    ("POP disk {head} {first_index +% head +% 3}", true),
+  ] {
+    Accounts.await_reply(head)
+    if not is_confirmed(request) { return }
+    Accounts.confirm(head, is_in_flight)
+  }
+}
+
+fn run_backends() {
+  _ = tasks.sleep(1s)  // The server starts listening in this time.
+  _ = tasks.map(backend_heads, head => run_backend(head))
+
+  // None of these may change what's in flight.
+  for request in ["USED disk 7", "RECOVER disk", "LIST"] { _ = is_confirmed(request) }
+}
+
+test "at every step, the heads in flight are those popped minus those used" {
+  always(
+    () => Accounts.is_popped_minus_used(),
+    () => {
+      simulate(
+        () => tasks.cancel_when(run_backends, () => sim.with_crashes(() => run_server() catch _ {}))
+      )
+      _ = load_after_power_failure()
+    },
+  )
+
+  expect Sim.has_faults() or Accounts.indexes() == [0, 1, 2]
+}
