@@ -1,0 +1,124 @@
+#!/usr/bin/env python3
+"""Runs the built server at its largest sizes, with real sockets, signals and files.
+
+The test runner starts this in an empty folder, and sets PROGRAM and PORT.
+"""
+import os
+import random
+import socket
+import subprocess
+import threading
+from concurrent.futures import ThreadPoolExecutor
+
+PROGRAM, PORT = os.environ["PROGRAM"], int(os.environ["PORT"])
+MAX_SIZE, MAX_QUEUES = 32768, 10000
+
+
+def start():
+    global server
+    server = subprocess.Popen(
+        [PROGRAM, "--listen", f"127.0.0.1:{PORT}"], stdout=subprocess.PIPE, text=True
+    )
+    assert server.stdout.readline() == f"listening on 127.0.0.1:{PORT}\n"
+
+
+def kill_and_restart():
+    server.kill()
+    server.wait()
+    start()
+
+
+def connect():
+    return socket.create_connection(("127.0.0.1", PORT), timeout=60)
+
+
+def exchange(requests, unfinished=""):
+    """Sends all the requests, closes the sending side, and returns every line of the replies."""
+    with connect() as client:
+
+        def send():
+            client.sendall(("".join(f"{line}\n" for line in requests) + unfinished).encode())
+            client.shutdown(socket.SHUT_WR)
+
+        sender = threading.Thread(target=send)
+        sender.start()
+        lines = client.makefile().read().splitlines()
+        sender.join()
+        return lines
+
+
+def confirm(requests):
+    assert exchange(requests) == ["OK"] * len(requests)
+
+
+def listing(rows):
+    return [f"OK {len(rows)}"] + [" ".join(map(str, row)) for row in rows]
+
+
+def check_largest_queue():
+    """Fills it in a random order across the wrap, often enough that the log takes a checkpoint."""
+    name = "q" * 64
+    confirm([f"OPEN {name} {MAX_SIZE}"])
+    heads = random.sample(range(MAX_SIZE), MAX_SIZE)
+    chains = [(head, (50000 + at) % 65536) for at, head in enumerate(heads)]
+    pops = [f"POP {name} {head} {index}" for head, index in random.sample(chains, MAX_SIZE)]
+    confirm(pops + [f"USED {name} {head}" for head in range(MAX_SIZE)] + pops)
+
+    kill_and_restart()
+    assert exchange([f"RECOVER {name}"] * 20) == listing(chains) * 20
+
+    confirm([f"USED {name} {head}" for head in heads[1::2]])
+    too_far = (50000 + MAX_SIZE + 1) % 65536
+    assert exchange([f"POP {name} {heads[1]} {too_far}"]) == ["ERR too_far"]
+    assert exchange([], unfinished=f"USED {name} {heads[0]}") == []
+    kill_and_restart()
+    assert exchange([f"RECOVER {name}"]) == listing(chains[::2])
+    return [(name, MAX_SIZE, MAX_SIZE // 2)]
+
+
+def check_many_backends():
+    """Each of 500 connections pops its own head of one queue, and every other one completes it."""
+    confirm(["OPEN shared 512"])
+
+    def run_backend(head, client):
+        with client, client.makefile() as replies:
+            for request in [f"POP shared {head} {head}", f"USED shared {head}"][: 1 + head % 2]:
+                client.sendall(f"{request}\n".encode())
+                assert replies.readline() == "OK\n"
+
+    clients = [connect() for _ in range(500)]
+    with ThreadPoolExecutor(50) as pool:
+        list(pool.map(run_backend, range(500), clients))
+    assert exchange(["RECOVER shared"]) == listing([(head, head) for head in range(0, 500, 2)])
+    return [("shared", 512, 250)]
+
+
+def check_most_queues(rows):
+    names = [f"{number:064}" for number in range(MAX_QUEUES - len(rows))]
+    confirm([f"OPEN {name} {MAX_SIZE}" for name in names])
+    assert exchange(["OPEN another 8"]) == ["ERR too_many_queues"]
+    kill_and_restart()
+    assert exchange(["LIST"]) == listing(sorted(rows + [(name, MAX_SIZE, 0) for name in names]))
+
+
+def check_exit_codes():
+    second = subprocess.run([PROGRAM, "--listen", f"127.0.0.1:{PORT + 1}"], timeout=30)
+    assert second.returncode == 3, "a second server may not share the data"
+
+    with connect():
+        server.terminate()
+        assert server.wait(30) == 0
+
+    for name in ["journal.0", "journal.1"]:
+        os.truncate(f"data/{name}", os.path.getsize(f"data/{name}") // 2)
+    damaged = subprocess.run([PROGRAM, "--listen", f"127.0.0.1:{PORT}"], timeout=30)
+    assert damaged.returncode == 4, "a log that has lost records may not be served"
+
+
+random.seed(1)
+try:
+    start()
+    check_most_queues(check_largest_queue() + check_many_backends())
+    check_exit_codes()
+finally:
+    server.kill()
