@@ -144,6 +144,18 @@ test "a client that doesn't read is held back, delays nobody, and later gets eve
   })
 }
 
+test "a client that disconnects while it's held back has its backlog dropped" {
+  with_server(() => {
+    names = List.filled_by(50, number => number.zero_pad(64))
+    _ = send("setup", names.map(name => "OPEN {name} 8").join("\n"))
+    expect write_bytes("slow", "{"LIST\n".repeat(500)}OPEN last 8\n", 0s).bytes() == ""
+    wait(5s)
+    close("slow")
+    wait(5s)
+    expect send("other", "RECOVER last") == "ERR no_queue"
+  })
+}
+
 test "a client that's silent for ten minutes is disconnected, and its chains stay in flight" {
   with_server(() => {
     expect send("idle", "OPEN disk 8\nPOP disk 1 0") == "OK\nOK"

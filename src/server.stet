@@ -52,19 +52,23 @@ fn Server.handle_event(edit self, take event: conns.Event<SessionId>) {
       if @sockets.add(id, take socket) { @sessions[id] = Session.new() }
     }
     :data(id, bytes) => {
-      @sessions[id].receive(bytes)
+      edit session = @sessions.get(id) else return  // It has ended, and its socket is closing.
+      session.receive(bytes)
       @due.add(id)
     }
     :read_closed(id) => {
-      @sessions[id].end_input()
+      edit session = @sessions.get(id) else return
+      session.end_input()
       @due.add(id)
     }
-    :writable(id) => @due.add(id)
-    :closed(id, _) => {
-      _ = @sessions.swap_remove(id)
-      @due.swap_remove(id)
-    }
+    :writable(id) => if @sessions.has(id) { @due.add(id) }
+    :closed(id, _) => @end_session(id)
   }
+}
+
+fn Server.end_session(edit self, id: SessionId) {
+  _ = @sessions.swap_remove(id)
+  @due.swap_remove(id)
 }
 
 fn Server.answer_due_sessions(edit self) {
@@ -80,17 +84,27 @@ fn Server.answer_due_sessions(edit self) {
   }
 }
 
+// A connection is paused while its client is behind, so that its input doesn't pile up.
 fn Server.send_replies(edit self, id: SessionId) {
   edit session = @sessions[id]
-  is_full = @sockets.send(id, session.outbox) is :full
-
-  // Read no more from a client until it has caught up.
-  @sockets.pause(id, is_full or session.has_backlog)
-  if is_full { return }  // A :writable event will follow.
-
-  session.clear_outbox()
-  if session.has_backlog { @due.add(id) }
-  if session.is_finished { @sockets.close(id) }
+  match @sockets.send(id, session.outbox) {
+    :full => @sockets.pause(id, true)  // A :writable event will follow.
+    :closed => {
+      // The client has gone, so drop its backlog. None of that was confirmed.
+      @sockets.abort(id)
+      @end_session(id)
+    }
+    :queued if session.is_finished => {
+      @sockets.pause(id, false)
+      @sockets.close(id)
+      @end_session(id)
+    }
+    :queued => {
+      session.clear_outbox()
+      @sockets.pause(id, session.has_backlog)
+      if session.has_backlog { @due.add(id) }
+    }
+  }
 }
 
 fn Server.close_all(edit self) {
