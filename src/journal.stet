@@ -8,6 +8,9 @@ import ./records
 import ./refusal { Refusal }
 import ./state { Change, Name, State }
 
+// The logger cuts a field off at 1,000 bytes, and this many heads always fit.
+const max_logged_heads = 128
+
 pub port Journal {
   // The reply may depend on records that aren't on disk yet, so hold it until `sync` returns true.
   execute(request: Request) -> Reply
@@ -108,7 +111,7 @@ fn log_outcome(request: Request, reply: Reply) {
     (:recover(name), :refused(refusal)) =>
       logging.warn("rejected a recovery", [("queue", "{name}"), ("reason", "{refusal.name}")])
     (:recover(name), :chains(chains)) => {
-      heads = chains.map(chain => "{chain.head}").join(" ")
+      heads = chains.first_items(max_logged_heads).map(chain => "{chain.head}").join(" ")
       logging.info("recovering a queue", [
         ("queue", "{name}"),
         ("in_flight", "{chains.size}"),

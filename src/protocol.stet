@@ -35,14 +35,20 @@ fn parse_head(word: Str) -> u16 fails Refusal { parse_u16(word) else fail :bad_h
 fn parse_index(word: Str) -> u16 fails Refusal { parse_u16(word) else fail :bad_index }
 fn parse_u16(word: Str) -> u16? { u16.of(try word.parse_digits(10)) }
 
+// A listing's count comes first, so that a client can tell a whole one from one that was cut short.
 pub fn format(reply: Reply) -> Text {
   match reply {
     :done => "OK\n"
-    :chains(chains) => listing(chains.map(chain => "{chain.head} {chain.index}\n"))
-    :queues(rows) => listing(rows.map(row => "{row.name} {row.size} {row.in_flight}\n"))
+    :chains(chains) => {
+      var text = "OK {chains.size}\n"
+      for chain in chains { text.add("{chain.head} {chain.index}\n") }
+      text
+    }
+    :queues(rows) => {
+      var text = "OK {rows.size}\n"
+      for row in rows { text.add("{row.name} {row.size} {row.in_flight}\n") }
+      text
+    }
     :refused(refusal) => "ERR {refusal.name}\n"
   }
 }
-
-// The count comes first, so that a client can tell a whole listing from one that was cut short.
-fn listing(lines: [Text]) -> Text { "OK {lines.size}\n{lines.join("")}" }
