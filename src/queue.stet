@@ -1,4 +1,6 @@
 // One queue, and the rules for the chains that it has in flight.
+must only panic explicitly
+
 import ./refusal { Refusal }
 
 // Beyond half the range of an index, two indexes could each be taken for the earlier one.
@@ -23,8 +25,37 @@ pub type Queue {
   // The index of each head in `chains`, so that finding a head takes no scan.
   indexes: Map<u16, u16> = Map(),
 }
+  // **Order and distance.** Each chain is ahead of every earlier one, by no more than the size.
+  claim every i in 0..@chains.size {
+    every j in i + 1..@chains.size { 0 < gap(@chains[i].index, @chains[j].index) <= @size }
+  }
 
-pub fn Queue.new(size: QueueSize) -> Queue { Queue { size } }
+  // No head is listed twice, so a recovering backend never resubmits a chain twice.
+  claim every i in 0..@chains.size {
+    every j in i + 1..@chains.size { @chains[i].head != @chains[j].head }
+  }
+
+  // `furthest` and `indexes` agree with the chains.
+  claim every chain in @chains { gap(chain.index, @furthest) <= @size }
+  claim every i in 0..@chains.size {
+    every j in i + 1..@chains.size {
+      gap(@chains[i].index, @furthest) > gap(@chains[j].index, @furthest)
+    }
+  }
+  claim every chain in @chains { @indexes.get(chain.head) == chain.index }
+  claim every head, index in @indexes { @chains.has(Chain { head, index }) }
+
+// The spec's distance, for claims. It's kept apart from `distance`, so that one slip can't change
+// both.
+spec fn gap(from: Int, to: Int) -> Int {
+  if to >= from { to - from } else { to - from + 65_536 }
+}
+
+pub fn Queue.new(size: QueueSize) -> Queue {
+  claim result.size == size and result.chains.is_empty()
+
+  Queue { size }
+}
 
 // How far `to` is ahead of `from`, modulo 65,536.
 fn distance(from: u16, to: u16) -> Int { to -% from }
@@ -58,6 +89,23 @@ fn Queue.count_before(self, index: u16) -> Size {
 }
 
 pub fn Queue.pop(edit self, chain: Chain) fails Refusal {
+  // A pop adds its chain to those in flight, and does nothing else to them.
+  claim if succeeds {
+    every other: Chain {
+      @chains.has(other) == ((old @chains).has(other) or other == chain)
+    }
+  }
+
+  claim if fails { identical(self, old self) }
+  claim @size == old @size
+
+  // The backend's next pop is never refused, unless it's too far ahead of a chain in flight.
+  spec is_free = chain.head < old @size and every other in old @chains { other.head != chain.head }
+  spec is_next = chain.index == old @furthest +% 1
+  spec is_near = every other in old @chains { 0 < gap(other.index, chain.index) <= old @size }
+
+  claim if is_free and is_next { succeeds == is_near }
+
   match @place(chain) {
     :repeat => return
     :ahead => {
@@ -73,6 +121,17 @@ pub fn Queue.pop(edit self, chain: Chain) fails Refusal {
 pub fn Queue.is_in_flight(self, head: u16) -> Bool { @indexes.has(head) }
 
 pub fn Queue.complete(edit self, head: u16) fails Refusal {
+  // A completion succeeds exactly when its head is in flight, and removes just that chain.
+  claim succeeds == any chain in old @chains { chain.head == head }
+  claim if succeeds {
+    every other: Chain {
+      @chains.has(other) == ((old @chains).has(other) and other.head != head)
+    }
+  }
+
+  claim if fails { identical(self, old self) }
+  claim @size == old @size
+
   index = @indexes.get(head) else fail :not_in_flight
   @chains.remove(@count_before(index))
   @indexes.swap_remove(head)
