@@ -64,7 +64,13 @@ fn write_checkpoint(checkpoint: wal.Checkpoint) -> Bool {
 }
 
 // Waits until every change so far is on disk. If it returns false, they may or may not be kept.
-pub fn sync() -> Bool { wal.wait_synced(wal.last_seq()) }
+pub fn sync() -> Bool {
+  claim if result {
+    last wal.last_seq() returned newest and wal.wait_synced(newest) returned true
+  }
+
+  wal.wait_synced(wal.last_seq())
+}
 
 fn respond(edit state: State, request: Request) -> Reply {
   match request {
@@ -77,6 +83,10 @@ fn respond(edit state: State, request: Request) -> Reply {
 }
 
 fn commit(edit state: State, change: Change) -> Reply {
+  // Memory never gets ahead of the log, and a refused change reaches neither.
+  claim before State.apply(_, _) { wal.write returned _ }
+  claim if fails { identical(state, old state) and wal.write never returned _ }
+
   is_new = state.check(change)
   if not is_new { return :done }
   if change is not :used(_, _) and not config.has_memory_for_growth() { fail Refusal.no_memory }

@@ -2,7 +2,7 @@
 import conns { Conns }
 import net
 import tasks
-import ./journal
+import ./journal { Journal }
 import ./session { Session }
 
 const limits = conns.Limits {
@@ -72,6 +72,13 @@ fn Server.end_session(edit self, id: SessionId) {
 }
 
 fn Server.answer_due_sessions(edit self) {
+  // **Sync first.** Replies count as synced only if a sync began after every request, and worked.
+  claim before Session.release_replies(_, is_synced) {
+    if is_synced {
+      after Journal.execute(_) returned _ { journal.sync returned true }
+    }
+  }
+
   due = replace(edit @due, Set())
   if due.is_empty() { return }
   for id in due { @sessions[id].run_requests() }

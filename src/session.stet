@@ -29,6 +29,8 @@ pub fn Session.clear_outbox(edit self) { @outbox = "" }
 
 // Carries out the requests that have arrived, and holds their replies.
 pub fn Session.run_requests(edit self) {
+  claim @outbox == old @outbox
+
   var unsent_bytes = @outbox.size
   while not @is_finished {
     @has_backlog = unsent_bytes >= max_unsent_bytes

@@ -1,4 +1,6 @@
 // All the queues, and the changes that can be made to them. Nothing here waits or saves.
+must only panic explicitly
+
 import ./queue { Chain, Queue, QueueSize }
 import ./refusal { Refusal }
 
@@ -14,6 +16,10 @@ pub type Change =
 
 pub type State { pub readonly queues: Map<Name, Queue> = Map() }
 
+spec fn State.has_chain(self, name: Name, chain: Chain) -> Bool {
+  @queues.get(name) is some(found) and found.chains.has(chain)
+}
+
 pub fn State.new() -> State { State {} }
 
 pub fn State.queue(self, name: Name) -> read Queue fails Refusal {
@@ -23,6 +29,15 @@ pub fn State.queue(self, name: Name) -> read Queue fails Refusal {
 // Fails if the change would be refused. Returns false if it has been made already, as when a
 // backend sends a request again after losing the reply.
 pub fn State.check(self, change: Change) -> Bool fails Refusal {
+  // A report is only taken for a repeat if it's a pop whose chain really is in flight.
+  claim if succeeds and not result {
+    match change {
+      :open(name, size) => @queues.get(name)?.size == size
+      :pop(name, chain) => @has_chain(name, chain)
+      :used(_, _) => false
+    }
+  }
+
   match change {
     :open(name, size) => @check_open(name, size)
     :pop(name, chain) => @queue(name).place(chain) is not :repeat
@@ -31,6 +46,11 @@ pub fn State.check(self, change: Change) -> Bool fails Refusal {
       true
     }
   }
+}
+
+fn State.passes_check(self, change: Change) -> Bool {
+  _ = @check(change) catch _ { return false }
+  true
 }
 
 fn State.check_open(self, name: Name, size: QueueSize) -> Bool fails Refusal {
@@ -45,6 +65,24 @@ fn State.check_open(self, name: Name, size: QueueSize) -> Bool fails Refusal {
 
 // Makes the change, or fails and changes nothing.
 pub fn State.apply(edit self, change: Change) fails Refusal {
+  // **Popped minus used.** Across all queues, a pop adds its chain, a completion removes its head,
+  // and nothing else comes or goes.
+  claim if succeeds {
+    every name: Name, chain: Chain {
+      was_in_flight = (old self).has_chain(name, chain)
+      @has_chain(name, chain) == match change {
+        :open(_, _) => was_in_flight
+        :pop(target, popped) => was_in_flight or (name == target and chain == popped)
+        :used(target, head) => was_in_flight and not (name == target and chain.head == head)
+      }
+    }
+  }
+
+  claim if fails { identical(self, old self) }
+
+  // It agrees with `check`, so the log never gets a record that can't be applied.
+  claim succeeds == (old self).passes_check(change)
+
   match change {
     :open(name, size) => if @check_open(name, size) { @queues[name] = Queue.new(size) }
     :pop(name, chain) => {
