@@ -101,7 +101,14 @@ fn commit(edit state: State, change: Change) -> Reply {
   :done
 }
 
-fn recover(state: State, name: Name) -> Reply { :chains(state.queue(name).chains) }
+fn recover(state: State, name: Name) -> Reply {
+  claim succeeds == state.queues.has(name)
+  claim if succeeds {
+    result is :chains(chains) and chains == state.queues[name].chains
+  }
+
+  :chains(state.queue(name).chains)
+}
 
 fn list(state: State) -> Reply {
   rows = state.queues.map((name, queue) => {

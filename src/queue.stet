@@ -35,6 +35,8 @@ pub type Queue {
     every j in i + 1..@chains.size { @chains[i].head != @chains[j].head }
   }
 
+  claim every chain in @chains { chain.head < @size }
+
   // `furthest` and `indexes` agree with the chains.
   claim every chain in @chains { gap(chain.index, @furthest) <= @size }
   claim every i in 0..@chains.size {
@@ -140,14 +142,41 @@ pub fn Queue.complete(edit self, head: u16) fails Refusal {
 // All that a checkpoint keeps of a queue.
 pub data Snapshot { size: QueueSize, chains: List<Chain>, furthest: u16 }
 
+spec fn Snapshot.is_valid(self) -> Bool {
+  every i in 0..@chains.size {
+    @chains[i].head < @size
+      and gap(@chains[i].index, @furthest) <= @size
+      and every j in i + 1..@chains.size {
+        @chains[i].head != @chains[j].head
+          and gap(@chains[i].index, @furthest) > gap(@chains[j].index, @furthest)
+      }
+  }
+}
+
+// Any queue can be restored from its snapshot, so a checkpoint never stops the server from
+// starting.
+pub proof fn restores_exactly(queue: Queue) {
+  claim Queue.restore(queue.snapshot()) is some(restored)
+    and restored.snapshot() == queue.snapshot()
+}
+
 pub fn Queue.snapshot(self) -> Snapshot {
   Snapshot { size: @size, chains: @chains, furthest: @furthest }
 }
 
 // Returns none if no queue could have had this snapshot.
 pub fn Queue.restore(snapshot: Snapshot) -> Queue? {
+  claim if result is some(restored) { restored.snapshot() == snapshot }
+  claim if snapshot.is_valid() { result is not none }
+
   var queue = Queue.new(snapshot.size)
-  for chain in snapshot.chains {
+  for at, chain in snapshot.chains {
+    invariant queue.size == snapshot.size
+    invariant if snapshot.is_valid() {
+      queue.chains == snapshot.chains[..at]
+        and (at == 0 or queue.furthest == snapshot.chains[at - 1].index)
+    }
+
     queue.pop(chain) catch _ { return none }
   }
 
