@@ -4,6 +4,7 @@ import tasks
 import server/config
 import server/wal
 import ./protocol { Reply, Request, Summary }
+import ./queue { Chain }
 import ./records
 import ./refusal { Refusal }
 import ./state { Change, Name, State }
@@ -86,6 +87,12 @@ fn commit(edit state: State, change: Change) -> Reply {
   // Memory never gets ahead of the log, and a refused change reaches neither.
   claim before State.apply(_, _) { wal.write returned _ }
   claim if fails { identical(state, old state) and wal.write never returned _ }
+
+  // `OK` never stands for a report that wasn't applied.
+  claim if succeeds and change is :pop(name, chain) { state.has_chain(name, chain) }
+  claim if succeeds and change is :used(name, head) {
+    every index: u16 { not state.has_chain(name, Chain { head, index }) }
+  }
 
   is_new = state.check(change)
   if not is_new { return :done }

@@ -157,7 +157,9 @@ spec fn Snapshot.is_valid(self) -> Bool {
 // starting.
 pub proof fn restores_exactly(queue: Queue) {
   claim Queue.restore(queue.snapshot()) is some(restored)
-    and restored.snapshot() == queue.snapshot()
+    and restored.size == queue.size
+    and restored.chains == queue.chains
+    and restored.furthest == queue.furthest
 }
 
 pub fn Queue.snapshot(self) -> Snapshot {

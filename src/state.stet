@@ -16,7 +16,7 @@ pub type Change =
 
 pub type State { pub readonly queues: Map<Name, Queue> = Map() }
 
-spec fn State.has_chain(self, name: Name, chain: Chain) -> Bool {
+pub spec fn State.has_chain(self, name: Name, chain: Chain) -> Bool {
   @queues.get(name) is some(found) and found.chains.has(chain)
 }
 
@@ -48,6 +48,7 @@ pub fn State.check(self, change: Change) -> Bool fails Refusal {
   }
 }
 
+// For the claim on `apply`.
 fn State.passes_check(self, change: Change) -> Bool {
   _ = @check(change) catch _ { return false }
   true
