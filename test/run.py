@@ -14,18 +14,21 @@ PROGRAM, PORT = os.environ["PROGRAM"], int(os.environ["PORT"])
 MAX_SIZE, MAX_QUEUES = 32768, 10000
 
 
-def start():
+def start(data="data", **settings):
     global server
     server = subprocess.Popen(
-        [PROGRAM, "--listen", f"127.0.0.1:{PORT}"], stdout=subprocess.PIPE, text=True
+        [PROGRAM, "--listen", f"127.0.0.1:{PORT}", "--data", data],
+        env={**os.environ, **settings},
+        stdout=subprocess.PIPE,
+        text=True,
     )
     assert server.stdout.readline() == f"listening on 127.0.0.1:{PORT}\n"
 
 
-def kill_and_restart():
+def kill_and_restart(*args, **settings):
     server.kill()
     server.wait()
-    start()
+    start(*args, **settings)
 
 
 def connect():
@@ -115,10 +118,26 @@ def check_exit_codes():
     assert damaged.returncode == 4, "a log that has lost records may not be served"
 
 
+def check_short_memory():
+    """Fills queues until memory runs short. Completions and recoveries have to go on working."""
+    start("small", STET_MEMORY="32M")
+    for number in range(100):
+        pops = [f"POP q{number} {head} {head}" for head in range(MAX_SIZE)]
+        replies = exchange([f"OPEN q{number} {MAX_SIZE}"] + pops)
+        if set(replies) != {"OK"}:
+            break
+    assert "ERR no_memory" in replies
+
+    confirm(["USED q0 0"])
+    kill_and_restart("small", STET_MEMORY="32M")
+    assert exchange(["RECOVER q0"]) == listing([(head, head) for head in range(1, MAX_SIZE)])
+
+
 random.seed(1)
 try:
     start()
     check_most_queues(check_largest_queue() + check_many_backends())
     check_exit_codes()
+    check_short_memory()
 finally:
     server.kill()
