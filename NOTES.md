@@ -2,7 +2,7 @@
 
 ## Open questions about the spec
 - **Which two indexes does the distance rule compare?** The only indexes that a backend reports are available indexes, so we compare those: from the oldest chain in flight to the furthest index popped. This makes "available-index order" well defined across a wrap. It also means that one stalled chain stops its queue's pops `size` indexes later, until it completes, though a virtio ring would carry on. If the spec means available index minus the count of completions, the rule should be loosened, and the order would need a wider counter.
-- **Should a recovery shut out the old backend?** The spec doesn't say so, and it doesn't. A queue belongs to no connection, so reports from a backend that was wrongly taken for dead are still accepted.
+- **Should a recovery shut out the old backend?** The spec doesn't say so, and it doesn't. A queue belongs to no connection, so reports from a backend that was wrongly taken for dead are still accepted. So is a pop that turns up late on an abandoned connection, even after its chain has completed.
 - **How is a queue removed or resized?** The spec has no such request, so it can't be. Once nothing is in flight, a queue accepts any index, so a ring that was drained and reset can keep its name.
 
 ## Rules that must always hold
@@ -12,3 +12,15 @@
 4. A completion for a head that isn't in flight is rejected, and a refused request changes nothing.
 5. Nothing is confirmed before it's synced, so no crash or power failure undoes what a backend was told.
 6. A line that a dying backend didn't finish is never taken for a report.
+
+## Other rules
+- A size needn't be a power of two. It stops at 32768, as in virtio, because beyond that the order of two 16-bit indexes is ambiguous.
+- Indexes may skip, and pops may be reported out of order. A late one has to be within the size of the furthest index popped since the queue was last empty, even if that chain has completed.
+- If an index could be either exactly 32768 ahead or behind, it counts as ahead where that fits.
+- A recovery changes nothing. Its heads stay in flight until they're used.
+- Listings and refusals wait for the sync too. So while the disk can't sync, a recovery gets `ERR unconfirmed`. That includes a start after a crash, if there's no room to copy the log.
+- When memory is short, completions are still accepted.
+- At most 1,000 clients are connected at once, and others wait. One that's silent for 10 minutes, or takes none of its replies for a minute, is disconnected. That doesn't affect its queues.
+- A client that falls behind in reading has its later requests held back, and they're dropped if it disconnects.
+- A shutdown finishes the requests that it has begun, and gives clients half a second to take the replies.
+- A recovery's log line has the count of its heads, and the first 128 of them.
