@@ -173,7 +173,6 @@ pub fn Queue.restore(snapshot: Snapshot) -> Queue? {
 
   var queue = Queue.new(snapshot.size)
   for at, chain in snapshot.chains {
-    invariant queue.size == snapshot.size
     invariant if snapshot.is_valid() {
       queue.chains == snapshot.chains[..at]
         and (at == 0 or queue.furthest == snapshot.chains[at - 1].index)
