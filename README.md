@@ -40,7 +40,7 @@ Any request may get `ERR reason` instead, and then it changed nothing, unless th
 | `head_in_flight`, `index_in_flight` | Another chain in flight has that head, or that index |
 | `no_queue`, `size_differs` | The queue hasn't been opened, or was opened with another size |
 | `bad_arguments`, `bad_name`, `bad_size`, `bad_head`, `bad_index` | The number of words is wrong, or that word is |
-| `unknown_command`, `line_too_long` | The line isn't a command, or is over 256 bytes. The connection is then closed |
+| `unknown_command`, `line_too_long` | The line isn't a command, or is over 256 bytes, counting its LF or CR LF. The connection is then closed |
 | `too_many_queues`, `no_memory` | There are 10,000 queues, or memory is short |
 | `not_saved` | The disk refused the record |
 | `unconfirmed` | The log couldn't be synced, so the request may or may not have taken effect |

@@ -129,6 +129,22 @@ test "a line that isn't a command closes the connection, and the lines after it 
   })
 }
 
+test "a line may have 256 bytes with its ending and no more, however it's split" {
+  ending = each("\n", "\r\n")
+  split_at = each(1, 255)
+  with_server(() => {
+    longest = "OPEN disk 8".pad_end(256 - ending.size) + ending
+    expect write_bytes("a", longest[..split_at], 1s).bytes() == ""
+    expect write_bytes("a", longest[split_at..], 1s).bytes() == "OK\n"
+
+    too_long = "OPEN other 8".pad_end(257 - ending.size) + ending
+    expect write_bytes("a", too_long[..split_at], 1s).bytes() == ""
+    reply = write_bytes("a", too_long[split_at..], 1s)
+    expect reply.bytes() == "ERR line_too_long\n" and reply.is_closed()
+    expect send("b", "LIST") == "OK 1\ndisk 8 0"
+  })
+}
+
 test "a client that doesn't read is held back, delays nobody, and later gets every reply" {
   with_server(() => {
     names = List.filled_by(50, number => number.zero_pad(64))
