@@ -145,12 +145,16 @@ test "a line may have 256 bytes with its ending and no more, however it's split"
   })
 }
 
+// Returns the reply that `LIST` then gets, which is about 3.5 KB.
+fn open_many_queues() -> Text {
+  names = List.filled_by(50, number => number.zero_pad(64))
+  _ = send("setup", names.map(name => "OPEN {name} 8").join("\n"))
+  "OK 50\n{names.map(name => "{name} 8 0\n").join("")}"
+}
+
 test "a client that doesn't read is held back, delays nobody, and later gets every reply" {
   with_server(() => {
-    names = List.filled_by(50, number => number.zero_pad(64))
-    _ = send("setup", names.map(name => "OPEN {name} 8").join("\n"))
-    listing = "OK 50\n{names.map(name => "{name} 8 0\n").join("")}"
-
+    listing = open_many_queues()
     expect write_bytes("slow", "{"LIST\n".repeat(200)}OPEN last 8\n", 0s).bytes() == ""
     wait(5s)
     expect send("other", "RECOVER last") == "ERR no_queue"
@@ -162,13 +166,28 @@ test "a client that doesn't read is held back, delays nobody, and later gets eve
 
 test "a client that disconnects while it's held back has its backlog dropped" {
   with_server(() => {
-    names = List.filled_by(50, number => number.zero_pad(64))
-    _ = send("setup", names.map(name => "OPEN {name} 8").join("\n"))
+    _ = open_many_queues()
     expect write_bytes("slow", "{"LIST\n".repeat(500)}OPEN last 8\n", 0s).bytes() == ""
     wait(5s)
     close("slow")
     wait(5s)
     expect send("other", "RECOVER last") == "ERR no_queue"
+  })
+}
+
+test "a client that takes none of its replies is disconnected after a minute, and not before" {
+  // Both overflow the socket, but only the larger number has the client held back.
+  requests = each(30, 200)
+  (delay, is_disconnected) = each((55s, false), (65s, true))
+  with_server(() => {
+    listing = open_many_queues()
+    expect write_bytes("slow", "LIST\n".repeat(requests), 0s).bytes() == ""
+    wait(delay, jumps: 10)
+
+    reply = write_bytes("slow", "", 1s)
+    expect reply.is_closed() == is_disconnected
+    expect (reply.bytes() == listing.repeat(requests)) == not is_disconnected
+    expect send("other", "LIST") == listing.trim_end()
   })
 }
 

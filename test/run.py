@@ -5,13 +5,15 @@ The test runner starts this in an empty folder, and sets PROGRAM and PORT.
 """
 import os
 import random
+import resource
+import select
 import socket
 import subprocess
 import threading
 from concurrent.futures import ThreadPoolExecutor
 
 PROGRAM, PORT = os.environ["PROGRAM"], int(os.environ["PORT"])
-MAX_SIZE, MAX_QUEUES = 32768, 10000
+MAX_SIZE, MAX_QUEUES, MAX_CONNECTIONS = 32768, 10000, 1000
 
 
 def start(data="data", **settings):
@@ -96,6 +98,26 @@ def check_many_backends():
     return [("shared", 512, 250)]
 
 
+def check_most_connections():
+    """The client after the 1,000th waits, and is served as soon as one of the others leaves."""
+    clients = [connect() for _ in range(MAX_CONNECTIONS)]
+    for client in clients:
+        client.sendall(b"OPEN shared 512\n")
+    for client in clients:
+        assert client.recv(3, socket.MSG_WAITALL) == b"OK\n"
+
+    with connect() as waiting:
+        waiting.sendall(b"OPEN shared 512\n")
+        poller = select.poll()
+        poller.register(waiting, select.POLLIN)
+        assert poller.poll(500) == [], "a client over the limit has to wait"
+        clients.pop().close()
+        assert waiting.recv(3, socket.MSG_WAITALL) == b"OK\n"
+
+    for client in clients:
+        client.close()
+
+
 def check_most_queues(rows):
     names = [f"{number:064}" for number in range(MAX_QUEUES - len(rows))]
     confirm([f"OPEN {name} {MAX_SIZE}" for name in names])
@@ -133,10 +155,15 @@ def check_short_memory():
     assert exchange(["RECOVER q0"]) == listing([(head, head) for head in range(1, MAX_SIZE)])
 
 
+# The usual limit of 1,024 open files leaves too little room for that many connections.
+_, most_files = resource.getrlimit(resource.RLIMIT_NOFILE)
+resource.setrlimit(resource.RLIMIT_NOFILE, (2 * MAX_CONNECTIONS, most_files))
+
 random.seed(1)
 try:
     start()
     check_most_queues(check_largest_queue() + check_many_backends())
+    check_most_connections()
     check_exit_codes()
     check_short_memory()
 finally:
