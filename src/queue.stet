@@ -53,6 +53,34 @@ spec fn gap(from: Int, to: Int) -> Int {
   if to >= from { to - from } else { to - from + 65_536 }
 }
 
+// Whether a pop may report this index, as README.md and NOTES.md put it. It may move `furthest` on,
+// skipping or not, if every chain in flight stays within the size. Or it may be late by up to the
+// size.
+spec fn Queue.is_in_range(self, index: u16) -> Bool {
+  @is_advance(index) or gap(index, @furthest) <= @size
+}
+
+spec fn Queue.is_advance(self, index: u16) -> Bool {
+  every chain in @chains {
+    gap(chain.index, @furthest) < gap(chain.index, index) <= @size
+  }
+}
+
+pub spec fn Queue.has_head(self, head: u16) -> Bool {
+  any chain in @chains { chain.head == head }
+}
+
+// Why a pop has to be refused, or none if it has to be accepted. Claims judge `place` by this, so
+// the two share no code.
+pub spec fn Queue.pop_refusal(self, chain: Chain) -> Refusal? {
+  if @chains.has(chain) { return none }
+  if chain.head >= @size { return :bad_head }
+  if @has_head(chain.head) { return :head_in_flight }
+  if not @is_in_range(chain.index) { return :too_far }
+  if any other in @chains { other.index == chain.index } { return :index_in_flight }
+  none
+}
+
 pub fn Queue.new(size: QueueSize) -> Queue {
   claim result.size == size and result.chains.is_empty()
 
@@ -68,6 +96,9 @@ pub type Placement = repeat | ahead | behind(position: Size)
 
 // Decides what a pop would do, without doing it.
 pub fn Queue.place(self, chain: Chain) -> Placement fails Refusal {
+  claim succeeds == (@pop_refusal(chain) is none)
+  claim if fails refusal { @pop_refusal(chain) == refusal }
+
   if chain.head >= @size { fail :bad_head }
   if @indexes.get(chain.head) is some(index) {
     if index != chain.index { fail :head_in_flight }
@@ -108,6 +139,15 @@ pub fn Queue.pop(edit self, chain: Chain) fails Refusal {
 
   claim if is_free and is_next { succeeds == is_near }
 
+  // Any other pop, skipped or late, is accepted or refused just as the rule says.
+  claim succeeds == ((old self).pop_refusal(chain) is none)
+  claim if fails refusal { (old self).pop_refusal(chain) == refusal }
+
+  // A late pop or a repeat leaves `furthest` where it was.
+  claim if succeeds {
+    @furthest == if (old self).is_advance(chain.index) { chain.index } else { old @furthest }
+  }
+
   match @place(chain) {
     :repeat => return
     :ahead => {
@@ -132,7 +172,8 @@ pub fn Queue.complete(edit self, head: u16) fails Refusal {
   }
 
   claim if fails { identical(self, old self) }
-  claim @size == old @size
+  claim if fails refusal { refusal is :not_in_flight }
+  claim @size == old @size and @furthest == old @furthest
 
   index = @indexes.get(head) else fail :not_in_flight
   @chains.remove(@count_before(index))
