@@ -97,3 +97,54 @@ test "a queue agrees with a model whose indexes don't wrap" (size: SmallSize, st
     }
   }
 }
+
+// An index stands for two counters, one on each side of the highest. The one ahead is tried first.
+fn Model.pop_index(edit self, head: u16, index: u16) -> Bool {
+  behind = @highest - (@highest - index).floor_mod(65_536)
+  @pop(head, behind + 65_536) or @pop(head, behind)
+}
+
+// Generated indexes would seldom be near a large queue's limits, so these steps aim at them.
+type Landmark = oldest | furthest | size_after_oldest | size_before_furthest | opposite_furthest
+type Nudge = Int where -2 <= it <= 2
+type AimedStep = pop(SmallHead, Landmark, Nudge) | complete(SmallHead)
+
+fn Model.counter_at(self, landmark: Landmark) -> Int {
+  oldest = @counters.values().min() else @highest
+  match landmark {
+    :oldest => oldest
+    :furthest => @highest
+    :size_after_oldest => oldest + @size
+    :size_before_furthest => @highest - @size
+    :opposite_furthest => @highest + 32_768
+  }
+}
+
+test "a queue of any size agrees with the model at its limits" (
+  any_size: QueueSize,
+  start: u16,
+  steps: List<AimedStep>,
+) {
+  for size in [any_size, 32_767, 32_768] {
+    var queue = Queue.new(size), model = Model { size, highest: start }
+    for step in steps {
+      match step {
+        :pop(head, landmark, nudge) => {
+          index = u16((model.counter_at(landmark) + nudge).floor_mod(65_536))
+          expect is_accepted(() => queue.pop(Chain { head, index })) == model.pop_index(head, index)
+        }
+        :complete(head) => {
+          was_in_flight = model.counters.swap_remove(head) is not none
+          expect is_accepted(() => queue.complete(head)) == was_in_flight
+        }
+      }
+
+      expect queue.heads() == model.counters.keys().sorted_by(head => model.counters[head])
+      expect queue.chains.is_empty() or queue.furthest == model.highest.floor_mod(65_536)
+    }
+  }
+}
+
+// This index is as far ahead as it's behind. It counts as ahead, unless that doesn't fit.
+expect queue_with(32_768, [0, 32_768]).heads() == [0, 1]
+expect queue_with(32_768, [0, 1, 32_769]).heads() == [2, 0, 1]
