@@ -60,7 +60,7 @@ spec fn Queue.is_in_range(self, index: u16) -> Bool {
   @is_advance(index) or gap(index, @furthest) <= @size
 }
 
-spec fn Queue.is_advance(self, index: u16) -> Bool {
+pub spec fn Queue.is_advance(self, index: u16) -> Bool {
   every chain in @chains {
     gap(chain.index, @furthest) < gap(chain.index, index) <= @size
   }

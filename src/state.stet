@@ -20,6 +20,60 @@ pub spec fn State.has_chain(self, name: Name, chain: Chain) -> Bool {
   @queues.get(name) is some(found) and found.chains.has(chain)
 }
 
+// Why a change has to be refused, or none if the rules allow it.
+pub spec fn State.refusal_of(self, change: Change) -> Refusal? {
+  match change {
+    :open(name, size) => match @queues.get(name) {
+      some(found) => if found.size == size { none } else { :size_differs }
+      none => if @queues.size < 10_000 { none } else { :too_many_queues }
+    }
+    :pop(name, chain) => match @queues.get(name) {
+      some(found) => found.pop_refusal(chain)
+      none => :no_queue
+    }
+    :used(name, head) => match @queues.get(name) {
+      some(found) => if found.has_head(head) { none } else { :not_in_flight }
+      none => :no_queue
+    }
+  }
+}
+
+// Whether this is the state that a change leaves, if it's accepted in the state `before`.
+pub spec fn State.results_from(self, before: State, change: Change) -> Bool {
+  @is_popped_minus_used(before, change) and every name: Name {
+    @queues.get(name)?.size == before.size_after(change, name)
+      and if before.queues.has(name) {
+        @queues.get(name)?.furthest == before.furthest_after(change, name)
+      }
+  }
+}
+
+// **Popped minus used.** Across all queues, a pop adds its chain, a completion removes its head,
+// and nothing else comes or goes.
+spec fn State.is_popped_minus_used(self, before: State, change: Change) -> Bool {
+  every name: Name, chain: Chain {
+    was_in_flight = before.has_chain(name, chain)
+    @has_chain(name, chain) == match change {
+      :open(_, _) => was_in_flight
+      :pop(target, popped) => was_in_flight or (name == target and chain == popped)
+      :used(target, head) => was_in_flight and not (name == target and chain.head == head)
+    }
+  }
+}
+
+// Only an `OPEN` adds a queue, and nothing removes or resizes one. It's none if there's no queue.
+spec fn State.size_after(self, change: Change, name: Name) -> QueueSize? {
+  if change is :open(target, size) and name == target { size } else { @queues.get(name)?.size }
+}
+
+spec fn State.furthest_after(self, change: Change, name: Name) -> u16? {
+  found = @queues.get(name) else return none
+  match change {
+    :pop(target, chain) if name == target and found.is_advance(chain.index) => chain.index
+    else => found.furthest
+  }
+}
+
 pub fn State.new() -> State { State {} }
 
 pub fn State.queue(self, name: Name) -> read Queue fails Refusal {
@@ -29,6 +83,9 @@ pub fn State.queue(self, name: Name) -> read Queue fails Refusal {
 // Fails if the change would be refused. Returns false if it has been made already, as when a
 // backend sends a request again after losing the reply.
 pub fn State.check(self, change: Change) -> Bool fails Refusal {
+  claim succeeds == (@refusal_of(change) is none)
+  claim if fails refusal { @refusal_of(change) == refusal }
+
   // A report is only taken for a repeat if it's a pop whose chain really is in flight.
   claim if succeeds and not result {
     match change {
@@ -66,20 +123,9 @@ fn State.check_open(self, name: Name, size: QueueSize) -> Bool fails Refusal {
 
 // Makes the change, or fails and changes nothing.
 pub fn State.apply(edit self, change: Change) fails Refusal {
-  // **Popped minus used.** Across all queues, a pop adds its chain, a completion removes its head,
-  // and nothing else comes or goes.
-  claim if succeeds {
-    every name: Name, chain: Chain {
-      was_in_flight = (old self).has_chain(name, chain)
-      @has_chain(name, chain) == match change {
-        :open(_, _) => was_in_flight
-        :pop(target, popped) => was_in_flight or (name == target and chain == popped)
-        :used(target, head) => was_in_flight and not (name == target and chain.head == head)
-      }
-    }
-  }
-
+  claim if succeeds { @results_from(old self, change) }
   claim if fails { identical(self, old self) }
+  claim succeeds == ((old self).refusal_of(change) is none)
 
   // It agrees with `check`, so the log never gets a record that can't be applied.
   claim succeeds == (old self).passes_check(change)
