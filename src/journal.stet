@@ -22,6 +22,16 @@ pub shared type Queues { pub state: State }
 
 pub Queues is Journal {
   fn execute(edit self, request: Request) -> Reply {
+    // `OK` means that the change was made, and any other reply means that nothing changed.
+    claim match request {
+      :change(change) if result is :done => @state.results_from(old @state, change)
+      else => identical(@state, old @state)
+    }
+
+    claim if request is :change(change) { answers_change(result, old @state, change) }
+    claim if request is :recover(name) { answers_recovery(result, old @state, name) }
+    claim if request is :list { result is :queues(rows) and lists_queues(rows, old @state) }
+
     reply = respond(edit @state, request)
     log_outcome(request, reply)
     reply
@@ -31,6 +41,40 @@ pub Queues is Journal {
   fn dump(self, checkpoint: wal.Checkpoint) {
     records.dump(@state, record => checkpoint.put(record))
   }
+}
+
+// A change that breaks a rule is told which. Any other is accepted, unless the log refused its
+// record, or it needed memory and that was short.
+spec fn answers_change(reply: Reply, state: State, change: Change) -> Bool {
+  match (state.refusal_of(change), reply) {
+    (some(reason), :refused(given)) => given == reason
+    (none, :done) => true
+    (none, :refused(:not_saved)) => wal.write failed _
+    (none, :refused(:no_memory)) =>
+      change is not :used(_, _) and config.has_memory_for_growth returned false
+    else => false
+  }
+}
+
+spec fn answers_recovery(reply: Reply, state: State, name: Name) -> Bool {
+  match state.queues.get(name) {
+    some(found) => reply is :chains(chains) and chains == found.chains
+    none => reply is :refused(:no_queue)
+  }
+}
+
+// Each queue has one row, with its size and its count of chains in flight, in order of name.
+spec fn lists_queues(rows: [Summary], state: State) -> Bool {
+  rows.size == state.queues.size
+    and every name, _ in state.queues {
+      any row in rows { row.name == name }
+    }
+    and every row in rows {
+      state.queues.get(row.name) is some(found)
+        and row.size == found.size
+        and row.in_flight == found.chains.size
+    }
+    and every i in 1..rows.size { rows[i - 1].name <= rows[i].name }
 }
 
 // Opens the log in a folder, and rebuilds the state from it.
