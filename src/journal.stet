@@ -28,6 +28,9 @@ pub Queues is Journal {
       else => identical(@state, old @state)
     }
 
+    // Whatever changed is in the log.
+    claim identical(@state, old @state) or wal.write returned _
+
     claim if request is :change(change) { answers_change(result, old @state, change) }
     claim if request is :recover(name) { answers_recovery(result, old @state, name) }
     claim if request is :list { result is :queues(rows) and lists_queues(rows, old @state) }
@@ -131,6 +134,14 @@ fn commit(edit state: State, change: Change) -> Reply {
   // Memory never gets ahead of the log, and a refused change reaches neither.
   claim before State.apply(_, _) { wal.write returned _ }
   claim if fails { identical(state, old state) and wal.write never returned _ }
+
+  // The log gets the very change that's applied, once, and no record that isn't then applied.
+  claim before wal.write(record) {
+    records.holds_change(record, change) and wal.write never called
+  }
+
+  claim before State.apply(_, applied) { applied == change and State.apply never called }
+  claim after wal.write(_) returned _ { State.apply returned _ }
 
   // `OK` never stands for a report that wasn't applied.
   claim if succeeds and change is :pop(name, chain) { state.has_chain(name, chain) }

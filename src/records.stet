@@ -9,6 +9,10 @@ Record is Bytes
 
 pub fn encode(record: Record) -> List<u8> { bytes.encode(record) }
 
+pub spec fn holds_change(encoded: [u8], change: Change) -> Bool {
+  bytes.spells(encoded, Record.change(change))
+}
+
 // Calls `put` with each record of a checkpoint.
 pub fn dump(state: State, put: fn([u8])) {
   for name, queue in state.queues { put(encode(:snapshot(name, queue.snapshot()))) }
@@ -18,6 +22,14 @@ pub fn is_readable(encoded: [u8]) -> Bool { bytes.try_decode<Record>(encoded) is
 
 // Returns false if the record is damaged, or breaks a rule.
 pub fn replay(edit state: State, encoded: [u8]) -> Bool {
+  // A change is accepted as it was when it was logged, and has the same effect.
+  claim every change: Change {
+    if holds_change(encoded, change) {
+      result == ((old state).refusal_of(change) is none)
+        and if result { state.results_from(old state, change) }
+    }
+  }
+
   record = bytes.try_decode<Record>(encoded) else return false
   match record {
     :change(change) => {
