@@ -42,6 +42,11 @@ pub Queues is Journal {
 
   // This has to be one call. A change that came partway through would be replayed twice.
   fn dump(self, checkpoint: wal.Checkpoint) {
+    claim wal.Checkpoint.put.calls.size == @state.queues.size
+    claim every name, queue in @state.queues {
+      any wal.Checkpoint.put(_, record) returned _ { records.holds_queue(record, name, queue) }
+    }
+
     records.dump(@state, record => checkpoint.put(record))
   }
 }

@@ -1,7 +1,7 @@
 // What the log holds, and how it's read back.
 import bytes { Bytes }
 import ./queue { Queue, Snapshot }
-import ./state { Change, Name, State }
+import ./state { Change, Name, State, max_queues }
 
 // The log begins with a checkpoint, which has a snapshot of each queue. Changes follow it.
 pub type Record = change(Change) | snapshot(name: Name, snapshot: Snapshot)
@@ -11,6 +11,10 @@ pub fn encode(record: Record) -> List<u8> { bytes.encode(record) }
 
 pub spec fn holds_change(encoded: [u8], change: Change) -> Bool {
   bytes.spells(encoded, Record.change(change))
+}
+
+pub spec fn holds_queue(encoded: [u8], name: Name, queue: Queue) -> Bool {
+  bytes.spells(encoded, Record.snapshot(name, queue.snapshot()))
 }
 
 // Calls `put` with each record of a checkpoint.
@@ -30,6 +34,20 @@ pub fn replay(edit state: State, encoded: [u8]) -> Bool {
     }
   }
 
+  // A queue comes back as it was, and the others are left alone.
+  claim every name: Name, queue: Queue {
+    if holds_queue(encoded, name, queue) {
+      result == (not (old state).queues.has(name) and (old state).queues.size < max_queues)
+        and if result {
+          has_copy(state, name, queue)
+            and state.queues.size == (old state).queues.size + 1
+            and every other: Name {
+              other == name or identical(state.queues.get(other), (old state).queues.get(other))
+            }
+        }
+    }
+  }
+
   record = bytes.try_decode<Record>(encoded) else return false
   match record {
     :change(change) => {
@@ -38,4 +56,34 @@ pub fn replay(edit state: State, encoded: [u8]) -> Bool {
     }
     :snapshot(name, snapshot) => state.restore(name, Queue.restore(snapshot) else return false)
   }
+}
+
+// A checkpoint and a restart, without the disk between them. It's only here for its claim.
+pub fn rebuild_from_checkpoint(state: State) -> State? {
+  // Every record is accepted, and together they bring back every queue, and no other.
+  claim result is some(rebuilt)
+    and rebuilt.queues.size == state.queues.size
+    and every name, queue in state.queues { has_copy(rebuilt, name, queue) }
+
+  var rebuilt = State.new(), is_accepted = true
+  spec var done = 0
+  spec entries = state.queues.entry_list()
+  dump(state, record => {
+    invariant is_accepted and rebuilt.queues.size == done and done <= entries.size
+    invariant every i in 0..done { has_copy(rebuilt, entries[i].key, entries[i].value) }
+    invariant every i in done..entries.size { not rebuilt.queues.has(entries[i].key) }
+
+    prove holds_queue(record, entries[done].key, entries[done].value)
+    if not replay(edit rebuilt, record) { is_accepted = false }
+    spec done += 1
+  })
+
+  if is_accepted { rebuilt } else { none }
+}
+
+spec fn has_copy(state: State, name: Name, queue: Queue) -> Bool {
+  state.queues.get(name) is some(found)
+    and found.size == queue.size
+    and found.chains == queue.chains
+    and found.furthest == queue.furthest
 }

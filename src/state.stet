@@ -15,6 +15,7 @@ pub type Change =
   | used(name: Name, head: u16)
 
 pub type State { pub readonly queues: Map<Name, Queue> = Map() }
+  claim @queues.size <= max_queues
 
 pub spec fn State.has_chain(self, name: Name, chain: Chain) -> Bool {
   @queues.get(name) is some(found) and found.chains.has(chain)
