@@ -2,18 +2,33 @@
 //
 // Remembers which descriptor chains a storage backend has in flight. README.md has the protocol.
 import cli
+import conns
 import net
 import serving
 import system
 import server/config
 import server/wal
 import ./journal { Journal }
+import ./records
 import ./server
+import ./session
+import ./state
 
 data Options is cli.Cli {
   listen: net.Address,  // where backends and operators connect
   data: cli.File?,      // the folder that holds the journal (data by default)
 }
+
+// The other modules' claims are about these functions, so nothing may go around them.
+claim never uses state.State.apply except [journal.commit, records.replay]
+claim never uses state.State.restore except [records.replay]
+claim never uses records.replay except [journal.load]
+claim never uses wal.write except [journal.commit]
+claim never uses journal.commit except [Journal.execute]
+claim never uses Journal.execute except [session.Session.run_requests]
+claim never uses session.Session.release_replies except [server.Server.answer_due_sessions]
+claim never uses conns.Conns.send except [server.Server.send_replies]
+claim never uses Net.write except [conns.Conns.add, conns.Conns.wait, conns.Conns.wait_and_accept]
 
 // The exit code is 2 for a bad option, 3 if the data is in use, 4 if it's damaged, and 1 for any
 // other failure.

@@ -230,13 +230,20 @@ test "what was confirmed survives a kill, a power failure and a shutdown" {
   })
 }
 
+// A report, a request whose reply would show that it took effect, and that reply.
+const giveaways: List<(Text, Text, Text)> = [
+  ("POP disk 2 1", "POP disk 2 1", "OK"),
+  ("POP disk 2 1", "RECOVER disk", "OK 2\n1 0\n2 1"),
+  ("POP disk 2 1", "POP disk 2 2", "ERR head_in_flight"),
+  ("POP disk 2 1", "POP disk 3 1", "ERR index_in_flight"),
+  ("POP disk 2 8", "POP disk 3 65535", "ERR too_far"),
+  ("USED disk 1", "USED disk 1", "ERR not_in_flight"),
+  ("USED disk 1", "LIST", "OK 1\ndisk 8 0"),
+  ("OPEN other 8", "OPEN other 4", "ERR size_differs"),
+]
+
 test "while a record is being synced, no reply gives it away" {
-  (report, witness, answer) = each(
-    ("POP disk 2 1", "POP disk 2 1", "OK"),
-    ("POP disk 2 1", "RECOVER disk", "OK 2\n1 0\n2 1"),
-    ("USED disk 1", "USED disk 1", "ERR not_in_flight"),
-    ("USED disk 1", "LIST", "OK 1\ndisk 8 0"),
-  )
+  (report, witness, answer) = each(giveaways)
   with_server(() => {
     expect send("backend", "OPEN disk 8\nPOP disk 1 0") == "OK\nOK"
     set_disk_fault(:slow(5s))
@@ -244,6 +251,23 @@ test "while a record is being synced, no reply gives it away" {
     expect write_bytes("witness", "{witness}\n", 2s).bytes() == ""
     expect write_bytes("backend", "", 10s).bytes() == "OK\n"
     expect write_bytes("witness", "", 10s).bytes() == "{answer}\n"
+  })
+}
+
+test "after a record's sync has failed, no reply gives it away until one succeeds" {
+  (report, witness, answer) = each(giveaways)
+  with_server(() => {
+    expect send("backend", "OPEN disk 8\nPOP disk 1 0") == "OK\nOK"
+    set_disk_fault(:error)
+    expect send("backend", report) == "ERR unconfirmed"
+    expect send("witness", witness) == "ERR unconfirmed"
+
+    set_disk_fault(:ok)
+    wait(5s)
+    expect send("witness", witness) == answer
+    power_loss()
+    start([])
+    expect send("last", witness) == answer
   })
 }
 

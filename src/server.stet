@@ -79,6 +79,9 @@ fn Server.answer_due_sessions(edit self) {
     }
   }
 
+  // They count as unconfirmed only if that sync failed.
+  claim before Session.release_replies(_, is_synced) { last journal.sync returned is_synced }
+
   due = replace(edit @due, Set())
   if due.is_empty() { return }
   for id in due { @sessions[id].run_requests() }
@@ -93,6 +96,11 @@ fn Server.answer_due_sessions(edit self) {
 
 // A connection is paused while its client is behind, so that its input doesn't pile up.
 fn Server.send_replies(edit self, id: SessionId) {
+  // A client is sent its own session's outbox, and nothing else.
+  claim before Conns<SessionId>.send(_, to, bytes) {
+    to == id and (old @sessions).get(id) is some(session) and bytes == session.outbox.bytes
+  }
+
   edit session = @sessions[id]
   match @sockets.send(id, session.outbox) {
     :full => @sockets.pause(id, true)  // A :writable event will follow.

@@ -16,8 +16,12 @@ pub unique type Session {
   pub readonly has_backlog: Bool = false,  // Whether requests may be waiting for room to reply.
   pub readonly is_finished: Bool = false,  // If so, close the connection after those replies.
 }
+  // Nothing gets into the outbox except by `release_replies`.
+  claim every method except [release_replies] { @outbox == old @outbox or @outbox.is_empty() }
 
 pub fn Session.new() -> Session {
+  claim result.outbox.is_empty() and result.held.is_empty()
+
   Session { lines: streams.LineReader.new_fail_fast(protocol.max_line_size) }
 }
 
@@ -53,6 +57,16 @@ pub fn Session.run_requests(edit self) {
 // Moves the held replies to the outbox. If the sync failed, each becomes `ERR unconfirmed`, since
 // even a listing or a refusal may rest on a change that a power failure would undo.
 pub fn Session.release_replies(edit self, is_synced: Bool) {
+  claim if is_synced {
+    @outbox == old @outbox + (old @held).flat_map(reply => reply.bytes)
+  }
+
+  claim if not is_synced {
+    @outbox == old @outbox + (old @held).flat_map(_ => "ERR unconfirmed\n".bytes)
+  }
+
+  claim @held.is_empty()
+
   for reply in @held {
     @outbox.add(if is_synced { reply } else { protocol.format(:refused(:unconfirmed)) })
   }
