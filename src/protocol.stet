@@ -37,6 +37,19 @@ fn parse_u16(word: Str) -> u16? { u16.of(try word.parse_digits(10)) }
 
 // A listing's count comes first, so that a client can tell a whole one from one that was cut short.
 pub fn format(reply: Reply) -> Text {
+  // Only an accepted change is told a plain `OK`, and a listing has each of its items, in order.
+  claim (result == "OK\n") == (reply is :done)
+  claim if reply is :chains(chains) {
+    result == "OK {chains.size}\n" + chains.flat_map(chain => "{chain.head} {chain.index}\n".bytes)
+  }
+
+  claim if reply is :queues(rows) {
+    result
+      == "OK {rows.size}\n" + rows.flat_map(row => "{row.name} {row.size} {row.in_flight}\n".bytes)
+  }
+
+  claim if reply is :refused(refusal) { result == "ERR {refusal.name}\n" }
+
   match reply {
     :done => "OK\n"
     :chains(chains) => {

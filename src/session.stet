@@ -35,6 +35,19 @@ pub fn Session.clear_outbox(edit self) { @outbox = "" }
 pub fn Session.run_requests(edit self) {
   claim @outbox == old @outbox
 
+  // Each reply is formatted once, before the next request is run, and held in that order.
+  claim @held == old @held + protocol.format.calls.filter_map(call => call.result)
+  claim before protocol.format(reply) {
+    last Session.run_next_request returned some(latest) and latest == reply
+  }
+
+  claim before Session.run_next_request(_) {
+    protocol.format.calls.size == Session.run_next_request.calls.size
+  }
+
+  claim protocol.format.calls.size
+    == Session.run_next_request.calls.count(call => call.result is some(some(_)))
+
   var unsent_bytes = @outbox.size
   while not @is_finished {
     @has_backlog = unsent_bytes >= max_unsent_bytes
@@ -76,6 +89,15 @@ pub fn Session.release_replies(edit self, is_synced: Bool) {
 
 // Returns none if no whole line has arrived.
 fn Session.run_next_request(edit self) -> Reply? {
+  // The journal is only given what was parsed from a line, and its reply is passed on as it is.
+  claim before Journal.execute(request) {
+    last protocol.parse returned request and Journal.execute never called
+  }
+
+  claim every Journal.execute(_) returned reply { result == reply }
+  claim if Journal.execute never called { result is none | some(:refused(_)) }
+  claim if protocol.parse called { result is not none }
+
   // Never pass `ended: true`. A backend that dies while it sends `USED disk 12` hasn't used head 1.
   has_line = @lines.next_from_buffer(edit @input, ended: false) catch _ {
     return :refused(:line_too_long)
