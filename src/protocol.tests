@@ -14,3 +14,27 @@ expect parse("POP disk 3 65535") == :change(:pop("disk", Chain { head: 3, index:
 expect parse("POP disk 3 {each("65536", "-1", "x")}") fails :bad_index
 expect parse("USED disk {each("65536", "-1", "x")}") fails :bad_head
 expect parse(each("POP disk 3", "USED disk", "RECOVER", "LIST disk")) fails :bad_arguments
+
+// Heads and indexes are easily swapped or cut short, and the examples above use few of them.
+test "every request is read as it was written" (
+  name: Name,
+  size: QueueSize,
+  head: u16,
+  index: u16,
+) {
+  expect parse("OPEN {name} {size}") == :change(:open(name, size))
+  expect parse("POP {name} {head} {index}") == :change(:pop(name, Chain { head, index }))
+  expect parse("USED {name} {head}") == :change(:used(name, head))
+  expect parse("RECOVER {name}") == :recover(name)
+}
+
+test "a head or an index beyond 16 bits is refused, and never wraps" (excess: u32) {
+  number = 65_536 + Int(excess)
+  expect parse("POP disk {number} 0") fails :bad_head
+  expect parse("POP disk 0 {number}") fails :bad_index
+  expect parse("USED disk {number}") fails :bad_head
+}
+
+expect parse("RECOVER {each("!", "~", "Disk", "x".repeat(64))}") succeeds
+expect parse("RECOVER a\u{7f}") fails :bad_name
+expect parse(each("POP disk 3 4 5", "USED disk 3 4", "RECOVER disk 3")) fails :bad_arguments
