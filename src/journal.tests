@@ -21,7 +21,19 @@ WatchedQueues is Journal {
   fn dump(self, checkpoint: wal.Checkpoint) { @real.dump(checkpoint) }
 }
 
-fn chains_of(state: State) -> List<Chain> { state.queues.get("disk")?.chains else [] }
+data QueuedChain { queue: Name, chain: Chain }
+data QueuedHead { queue: Name, head: u16 }
+
+fn QueuedChain.head(self) -> QueuedHead { QueuedHead { queue: @queue, head: @chain.head } }
+
+fn chains_of(state: State) -> List<QueuedChain> {
+  var chains = List<QueuedChain>()
+  for name, queue in state.queues {
+    for chain in queue.chains { chains.push(QueuedChain { queue: name, chain }) }
+  }
+
+  chains
+}
 
 shared port Accounts = Watcher {
   observe,
@@ -34,48 +46,66 @@ shared port Accounts = Watcher {
 
 // What the server has in flight, beside two accounts of what it should have. It outlasts crashes.
 type Watcher {
-  chains: List<Chain> = [],
+  chains: List<QueuedChain> = [],
 
   // The reports that the server has accepted, whether or not they're confirmed yet.
-  popped: Set<Chain> = Set(),
-  used: List<u16> = [],
+  popped: Set<QueuedChain> = Set(),
+  used: List<QueuedHead> = [],
 
   // Whether each head is in flight, as its backend was told. It's absent while a reply is due.
-  confirmed: Map<u16, Bool> = Map(),
+  confirmed: Map<QueuedHead, Bool> = Map(),
 }
 
-fn Watcher.observe(edit self, take chains: List<Chain>, request: Request, reply: Reply) {
+fn Watcher.observe(edit self, take chains: List<QueuedChain>, request: Request, reply: Reply) {
   @chains = chains
   match (request, reply) {
-    (:change(:pop(_, chain)), :done) => @popped.add(chain)
-    (:change(:used(_, head)), :done) => @used.push(head)
+    (:change(:pop(queue, chain)), :done) => @popped.add(QueuedChain { queue, chain })
+    (:change(:used(queue, head)), :done) => @used.push(QueuedHead { queue, head })
     else => {}
   }
 }
 
 // A crash may undo reports that weren't confirmed, so the count of reports starts again from what
 // was replayed. `confirmed` carries on, and judges that.
-fn Watcher.restart(edit self, take chains: List<Chain>) {
+fn Watcher.restart(edit self, take chains: List<QueuedChain>) {
   @popped = Set.of(chains)
   @used = []
   @chains = chains
 }
 
-fn Watcher.indexes(self) -> List<u16> { @chains.map(chain => chain.index) }
-fn Watcher.await_reply(edit self, head: u16) { @confirmed.swap_remove(head) }
-fn Watcher.confirm(edit self, head: u16, is_in_flight: Bool) { @confirmed[head] = is_in_flight }
-
-fn Watcher.is_popped_minus_used(self) -> Bool {
-  heads = @chains.map(chain => chain.head)
-  backend_heads.all(head => {
-    popped = @popped.count(chain => chain.head == head)
-    heads.count(other => other == head) == popped - @used.count(other => other == head)
-  })
-    and @confirmed.all((head, is_in_flight) => heads.has(head) == is_in_flight)
-    and @chains.map(chain => chain.index -% first_index).is_sorted()
+fn Watcher.indexes(self, queue: Name) -> List<u16> {
+  @chains.filter(queued => queued.queue == queue).map(queued => queued.chain.index)
 }
 
-const backend_heads: List<u16> = [0, 1, 2]
+fn Watcher.await_reply(edit self, head: QueuedHead) { @confirmed.swap_remove(head) }
+
+fn Watcher.confirm(edit self, head: QueuedHead, is_in_flight: Bool) {
+  @confirmed[head] = is_in_flight
+}
+
+fn Watcher.is_popped_minus_used(self) -> Bool {
+  heads = @chains.map(chain => chain.head())
+  heads.all(head => backend_heads.has(head))
+    and backend_heads.all(head => {
+      popped = @popped.count(chain => chain.head() == head)
+      heads.count(other => other == head) == popped - @used.count(other => other == head)
+    })
+    and @confirmed.all((head, is_in_flight) => heads.has(head) == is_in_flight)
+    and queue_sizes.all(
+      (queue, _) => @indexes(queue).map(index => index -% first_index).is_sorted()
+    )
+}
+
+const queue_sizes: Map<Name, Int> = Map.of_pairs([("disk", 8), ("tiny", 1)])
+
+// Both queues have a head 0, with the same indexes, so a report that reached the wrong one shows.
+const backend_heads: List<QueuedHead> = [
+  QueuedHead { queue: "disk", head: 0 },
+  QueuedHead { queue: "disk", head: 1 },
+  QueuedHead { queue: "disk", head: 2 },
+  QueuedHead { queue: "tiny", head: 0 },
+]
+
 const first_index: u16 = 65_533
 
 with fake_net, Accounts = Watcher {}, Fs, Disk, FileInfo, FileControl = FakeDisk.new()
@@ -109,16 +139,17 @@ fn is_confirmed(request: Str) -> Bool {
 }
 
 // Pops a head, completes it and pops it again, and stops at the first report that isn't confirmed.
-fn run_backend(head: u16) {
-  if not is_confirmed("OPEN disk 8") { return }
+fn run_backend(own: QueuedHead) {
+  QueuedHead { queue, head } = own
+  if not is_confirmed("OPEN {queue} {queue_sizes[queue]}") { return }
   for (request, is_in_flight) in [
-    ("POP disk {head} {first_index +% head}", true),
-    ("USED disk {head}", false),
-    ("POP disk {head} {first_index +% head +% 3}", true),
+    ("POP {queue} {head} {first_index +% head}", true),
+    ("USED {queue} {head}", false),
+    ("POP {queue} {head} {first_index +% head +% 3}", true),
   ] {
-    Accounts.await_reply(head)
+    Accounts.await_reply(own)
     if not is_confirmed(request) { return }
-    Accounts.confirm(head, is_in_flight)
+    Accounts.confirm(own, is_in_flight)
   }
 }
 
@@ -141,5 +172,6 @@ test "at every step, the heads in flight are those popped minus those used" {
     },
   )
 
-  expect Sim.has_faults() or Accounts.indexes() == [0, 1, 2]
+  expect Sim.has_faults()
+    or (Accounts.indexes("disk") == [0, 1, 2] and Accounts.indexes("tiny") == [0])
 }
