@@ -18,7 +18,10 @@ WatchedQueues is Journal {
     reply
   }
 
-  fn dump(self, checkpoint: wal.Checkpoint) { @real.dump(checkpoint) }
+  fn dump(self, checkpoint: wal.Checkpoint) {
+    @real.dump(checkpoint)
+    Accounts.note_checkpoint()
+  }
 }
 
 data QueuedChain { queue: Name, chain: Chain }
@@ -42,6 +45,8 @@ shared port Accounts = Watcher {
   confirm,
   is_popped_minus_used,
   indexes,
+  note_checkpoint,
+  checkpoint_count,
 }
 
 // What the server has in flight, beside two accounts of what it should have. It outlasts crashes.
@@ -54,6 +59,7 @@ type Watcher {
 
   // Whether each head is in flight, as its backend was told. It's absent while a reply is due.
   confirmed: Map<QueuedHead, Bool> = Map(),
+  checkpoints: Int = 0,
 }
 
 fn Watcher.observe(edit self, take chains: List<QueuedChain>, request: Request, reply: Reply) {
@@ -77,6 +83,8 @@ fn Watcher.indexes(self, queue: Name) -> List<u16> {
   @chains.filter(queued => queued.queue == queue).map(queued => queued.chain.index)
 }
 
+fn Watcher.note_checkpoint(edit self) { @checkpoints += 1 }
+fn Watcher.checkpoint_count(self) -> Int { @checkpoints }
 fn Watcher.await_reply(edit self, head: QueuedHead) { @confirmed.swap_remove(head) }
 
 fn Watcher.confirm(edit self, head: QueuedHead, is_in_flight: Bool) {
@@ -110,20 +118,30 @@ const first_index: u16 = 65_533
 
 with fake_net, Accounts = Watcher {}, Fs, Disk, FileInfo, FileControl = FakeDisk.new()
 
-// A power failure loses some or all of what wasn't synced.
-fn load_after_power_failure() -> (wal.Writer, State) {
-  Disk.restart(Sim.below(4))
+// A power failure loses some or all of what wasn't synced, and the seed decides which.
+fn load_after_power_failure(seed: Int) -> (wal.Writer, State) {
+  Disk.restart(seed)
+  load_watched()
+}
+
+fn load_watched() -> (wal.Writer, State) {
   (log, state) = load("data")
   Accounts.restart(chains_of(state))
   (log, state)
 }
 
-fn run_server() {
-  (log, state) = load_after_power_failure()
+fn run_server(checkpoint_size: Int = 4 << 20) {
+  var (log, state) = load_watched()
+  log.set_checkpoint_size(checkpoint_size)
   listener = net.listen("127.0.0.1", 7000)
   with wal.Wal = take log, Journal = WatchedQueues { real: Queues { state } } {
     run_with_writer(() => server.serve(listener))
   }
+}
+
+fn reboot_server() {
+  Disk.restart(Sim.below(4))
+  run_server()
 }
 
 fn is_confirmed(request: Str) -> Bool {
@@ -166,12 +184,81 @@ test "at every step, the heads in flight are those popped minus those used" {
     () => Accounts.is_popped_minus_used(),
     () => {
       simulate(
-        () => tasks.cancel_when(run_backends, () => sim.with_crashes(() => run_server() catch _ {}))
+        () => tasks.cancel_when(
+          run_backends,
+          () => sim.with_crashes(() => reboot_server() catch _ {}),
+        )
       )
-      _ = load_after_power_failure()
+      _ = load_after_power_failure(Sim.below(4))
     },
   )
 
-  expect Sim.has_faults()
-    or (Accounts.indexes("disk") == [0, 1, 2] and Accounts.indexes("tiny") == [0])
+  expect Sim.has_faults() or has_every_last_pop()
+}
+
+fn has_every_last_pop() -> Bool {
+  Accounts.indexes("disk") == [0, 1, 2] and Accounts.indexes("tiny") == [0]
+}
+
+// The simulation above has too many faults to try them all. So these tests count their way through
+// the disk's operations in the same run, with checkpoints among the reports, and leave none out.
+const max_disk_changes = 130
+const max_disk_calls = 280
+const max_restart_changes = 40
+
+fn run_with_checkpoints(backends: concurrent fn()) {
+  tasks.cancel_when(backends, () => run_server(checkpoint_size: 1) catch _ {})
+}
+
+// Checks the rule at every step of `work`, and once more after a power failure.
+fn watch(seed: Int, work: fn()) {
+  always(
+    () => Accounts.is_popped_minus_used(),
+    () => {
+      work()
+      _ = load_after_power_failure(seed)
+    },
+  )
+}
+
+test "popped minus used holds if the power fails at any change to the disk" {
+  changes = each(0..=max_disk_changes)
+  watch(each(0..3), () => {
+    Disk.power_loss_after = changes
+    run_with_checkpoints(run_backends)
+
+    // The count has to go past the end of the run.
+    expect changes < max_disk_changes or Disk.power_loss_after > 0
+  })
+
+  expect changes < max_disk_changes or (has_every_last_pop() and Accounts.checkpoint_count() >= 2)
+}
+
+test "popped minus used holds if any one call to the disk fails" {
+  calls = each(0..=max_disk_calls)
+  watch(seed: 0, () => {
+    Disk.failing_calls = [calls]
+    run_with_checkpoints(run_backends)
+    expect calls < max_disk_calls or not Disk.failing_calls.is_empty()
+    Disk.failing_calls = []
+  })
+
+  expect calls < max_disk_calls or has_every_last_pop()
+}
+
+test "nothing is lost if the power fails again at any point of the restart" {
+  (changes, seed) = (each(0..=max_restart_changes), each(0..3))
+  watch(seed, () => {
+    run_with_checkpoints(() => {
+      run_backends()
+      Disk.power_loss_after = 0
+    })
+
+    Disk.restart(seed)
+    Disk.power_loss_after = changes
+    run_with_checkpoints(() => { _ = tasks.sleep(1s) })
+    expect changes < max_restart_changes or Disk.power_loss_after > 0
+  })
+
+  expect has_every_last_pop()
 }
