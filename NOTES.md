@@ -18,7 +18,7 @@
 - Indexes may skip, and pops may be reported out of order. A late one has to be within the size of the furthest index popped since the queue was last empty, even if that chain has completed.
 - If an index could be either exactly 32768 ahead or behind, it counts as ahead where that fits.
 - A recovery changes nothing. Its heads stay in flight until they're used.
-- Listings and refusals wait for the sync too. So while the disk can't sync, a recovery gets `ERR unconfirmed`. That includes a start after a crash, if there's no room to copy the log.
+- Listings and refusals wait for the sync too. So while the disk can't sync, a recovery gets `ERR unconfirmed`. That includes a start after a crash that left a record unsynced, if there's no room to copy the log.
 - When memory is short, completions are still accepted.
 - At most 1,000 clients are connected at once, and others wait. One that's silent for 10 minutes, or takes none of its replies for a minute, is disconnected. That doesn't affect its queues.
 - A client that falls behind in reading has its later requests held back, and they're dropped if it disconnects.

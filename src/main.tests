@@ -90,6 +90,19 @@ test "rejected completions and recoveries are logged with their queue and heads"
   })
 }
 
+test "a large recovery's log line has its count, and its first 128 heads" {
+  with_server(() => {
+    heads = List.filled_by(130, number => "{32_767 - number}")
+    pops = List.filled_by(130, index => "POP disk {heads[index]} {index}")
+    _ = send("a", "OPEN disk 32768\n{pops.join("\n")}")
+    since = checkpoint()
+    _ = send("a", "RECOVER disk")
+    expect since.log_lines() == [
+      "info: recovering a queue queue=\"disk\" in_flight=130 heads=\"{heads[..128].join(" ")}\"",
+    ]
+  })
+}
+
 test "when several connections pop or complete one head at once, only one succeeds" {
   with_server(() => simulate(only: [], () => {
     expect send("setup", "OPEN disk 8") == "OK"
@@ -213,6 +226,23 @@ test "a shutdown doesn't wait long for an idle client" {
   })
 }
 
+test "a shutdown gives a client half a second to take its replies" {
+  (delay, gets_all) = each((400ms, true), (600ms, false))
+  with_server(() => {
+    listing = open_many_queues()
+    expect write_bytes("slow", "LIST\n".repeat(30), 0s).bytes() == ""
+    wait(1s)
+    (_, reply) = tasks.all(
+      () => send_sigterm(),
+      () => {
+        wait(delay)
+        write_bytes("slow", "", 1s)
+      },
+    )
+    expect (reply.bytes() == listing.repeat(30)) == gets_all
+  })
+}
+
 test "what was confirmed survives a kill, a power failure and a shutdown" {
   stop = each("kill", "power", "term")
   with_server(() => {
@@ -284,6 +314,35 @@ test "on a full disk, changes are refused and recovery still works" {
   })
 }
 
+test "after a crash with a full disk, recovery works if every record was synced" {
+  with_server(() => {
+    expect send("old", "OPEN disk 8\nPOP disk 1 0") == "OK\nOK"
+    kill()
+    set_disk_fault(:full)
+    start([])
+    expect send("new", "RECOVER disk\nPOP disk 2 1") == "OK 1\n1 0\nERR not_saved"
+  })
+}
+
+test "after a crash during a sync, nothing is confirmed until there's room to copy the log" {
+  with_server(() => {
+    expect send("old", "OPEN disk 8") == "OK"
+    set_disk_fault(:slow(5s))
+    expect write_bytes("old", "POP disk 1 0\n", 1s).bytes() == ""
+    kill()
+    set_disk_fault(:full)
+    start([])
+    expect send("new", "RECOVER disk\nPOP disk 1 0") == "ERR unconfirmed\nERR unconfirmed"
+
+    set_disk_fault(:ok)
+    wait(1m)
+    expect send("new", "RECOVER disk") == "OK 1\n1 0"
+    power_loss()
+    start([])
+    expect send("last", "RECOVER disk") == "OK 1\n1 0"
+  })
+}
+
 test "while syncs fail, nothing is confirmed, and a retry works afterward" {
   with_server(() => {
     expect send("a", "OPEN disk 8") == "OK"
@@ -344,10 +403,11 @@ test "whatever fails, a confirmed report is kept and a refused one isn't" {
   })
 }
 
-test "whatever fails during a checkpoint, the queue is kept, and so is its furthest index" {
+test "whatever fails during a checkpoint, every queue is kept, and so is its furthest index" {
   with_server(() => {
     expect send("old", "OPEN disk 4\nPOP disk 1 65535\nPOP disk 2 2\nUSED disk 2")
       == "OK\nOK\nOK\nOK"
+    expect send("old", "OPEN tiny 1\nPOP tiny 0 7\nOPEN idle 32768") == "OK\nOK\nOK"
 
     // The log takes a checkpoint within an hour of any write. That writes the name again,
     // unless a fault stops it.
@@ -358,6 +418,7 @@ test "whatever fails during a checkpoint, the queue is kept, and so is its furth
     power_loss()
     start([])
     expect send("new", "RECOVER disk\nPOP disk 3 65533") == "OK 1\n1 65535\nERR too_far"
+    expect send("new", "RECOVER tiny\nLIST") == "OK 1\n0 7\nOK 3\ndisk 4 1\nidle 32768 0\ntiny 1 1"
   })
 }
 

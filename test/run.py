@@ -122,11 +122,16 @@ def check_most_queues(rows):
     names = [f"{number:064}" for number in range(MAX_QUEUES - len(rows))]
     confirm([f"OPEN {name} {MAX_SIZE}" for name in names])
     assert exchange(["OPEN another 8"]) == ["ERR too_many_queues"]
-    kill_and_restart()
-    assert exchange(["LIST"]) == listing(sorted(rows + [(name, MAX_SIZE, 0) for name in names]))
+
+    # The first restart makes a checkpoint of them all, and the second reads it.
+    for _ in range(2):
+        kill_and_restart()
+        assert exchange(["LIST"]) == listing(sorted(rows + [(name, MAX_SIZE, 0) for name in names]))
 
 
 def check_exit_codes():
+    assert subprocess.run([PROGRAM, "--listen", "nonsense"], timeout=30).returncode == 2
+
     second = subprocess.run([PROGRAM, "--listen", f"127.0.0.1:{PORT + 1}"], timeout=30)
     assert second.returncode == 3, "a second server may not share the data"
 
