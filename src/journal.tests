@@ -262,3 +262,27 @@ test "nothing is lost if the power fails again at any point of the restart" {
 
   expect has_every_last_pop()
 }
+
+fn write_log(changes: [Change]) {
+  var log = wal.open_blocking("data", "journal", _ => true)
+  for change in changes { log.append(records.encode(:change(change))) }
+  wal.ended(log)
+}
+
+test "a log is loaded only if every record keeps the rules" {
+  (head, is_valid) = each((1, true), (2, false))
+  write_log([:open("disk", 8), :pop("disk", Chain { head: 1, index: 0 }), :used("disk", u16(head))])
+  if is_valid { expect load("data") succeeds } else { expect load("data") fails _ }
+}
+
+test "a checkpoint that's due at the start is finished before any request is served" {
+  write_log([:open("disk", 8), :pop("disk", Chain { head: 1, index: 0 })])
+  var (log, state) = load("data")
+  log.set_checkpoint_size(1)
+  with wal.Wal = take log, Journal = WatchedQueues { real: Queues { state } } {
+    expect wal.is_checkpoint_due()
+    run_with_writer(() => {
+      expect not wal.is_checkpoint_due() and Accounts.checkpoint_count() == 1
+    })
+  }
+}
