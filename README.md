@@ -49,18 +49,36 @@ After `unconfirmed` or no reply, send the request again before you report anythi
 
 ## What's proved
 
-- An accepted pop adds its chain to those in flight, an accepted completion removes its head, and nothing else comes or goes in any queue. A change that the rules refuse changes nothing.
-- A queue accepts a completion exactly when its head is in flight.
-- The chains that a recovery gets have no head twice, and each index is ahead of all the earlier ones, modulo 65536, by no more than the queue's size.
-- A queue accepts a pop of a free head at the next index exactly when that keeps within its size. Which other pops it accepts is only tested.
-- No change is made in memory until the log has accepted a record, and the event loop only treats replies as synced after a successful sync that followed their requests.
-- A queue that's restored from its snapshot has the same size, chains and furthest index.
+**Reports**
+- An accepted pop adds its chain to those in flight, an accepted completion removes its head, and nothing else comes or goes in any queue. Only `OPEN` adds a queue, and none is removed or resized.
+- A pop is allowed exactly when it repeats a chain in flight, or when its head is free and below the size, and its index is free and in range. An index is in range if it's ahead of the furthest popped and within the size of every chain in flight, or if it's at most the size behind the furthest. Only the first kind moves the furthest index. An empty queue takes any index.
+- A completion is allowed exactly when its head is in flight, and an `OPEN` when the size matches, or the name is new and there are under 10,000 queues.
+- The journal answers `OK` to whatever is allowed, unless the log refused the record, or memory was short for an `OPEN` or a `POP`. Anything else gets the reason that applies. Its `OK` means that the change was made, and its other answers mean that nothing changed.
+
+**Listings**
+- A recovery gets exactly its queue's chains. They have no head twice, and each index is ahead of all the earlier ones, modulo 65536, by no more than the queue's size.
+- `LIST` has each queue once, by name, with its size and its count of chains in flight.
+
+**The log**
+- No change is made in memory until the log has accepted a record of that same change. Replaying the record on the same state has the same effect.
+- A checkpoint is given one record for each queue. Replaying them all brings back every queue and no other, with the same size, chains and furthest index.
+
+**Replies**
+- Each line that's parsed gets one reply, in order. It's the journal's answer to the parsed request, or else a refusal. The text of a reply is as in the tables above, and only an accepted change gets a plain `OK`.
+- A reply is only handed to a socket after a successful sync that followed its request. If that sync fails, every reply that waited for it becomes `ERR unconfirmed`.
+
+The compiler also checks that no other code applies a change, writes a record, releases the held replies or writes to a socket. One way around is left: a new function in src/session.stet that isn't a method could fill a session's outbox.
+
+The proofs stop at the log and socket libraries, and at the parsed request. They don't say that a sync ever succeeds, or that the event loop gets to every request.
 
 ## What's only tested
 
-- Parsing, the text of replies, `LIST`, the log's lines, and that an unfinished line is ignored.
-- That replies reach the socket only after that sync, and become `ERR unconfirmed` if it fails.
-- That the log holds the right records, so that confirmed reports survive kills, power failures and a full or failing disk, including during a checkpoint. One simulation checks popped minus used at every step.
-- Slow clients, short memory and shutdown. A script runs the built server with a full queue of 32768, with 10,000 queues and with 500 connections.
+- Splitting the input into lines and parsing them, including the limit of 256 bytes, and that an unfinished line is ignored.
+- That the event loop runs each client's requests, and sends it its replies once each.
+- That checkpoints are taken and the log is replayed at a start, so that confirmed reports survive kills, power failures and a full or failing disk.
+- Popped minus used at every step of a run with two queues. The run is repeated with a power failure at each of its changes to the disk, with an error at each of its calls to the disk, and with a second power failure at each change during the restart. Crashes, delays and network faults in that run are only sampled: about 40 of 2,000 by `stet test --thorough`. To search them, run `stet test src/journal.tests --only "at every step" --for 2m`.
+- The lines that are logged, the timeouts, slow clients, short memory, shutdown and the exit codes. A script runs the built server with a full queue of 32768, with 10,000 queues and with 1,000 connections.
+
+## What's checked at run time
 
 Each record is checked against the rules again as it's replayed, and the server won't start if one breaks them.
