@@ -232,14 +232,34 @@ test "a shutdown gives a client half a second to take its replies" {
     listing = open_many_queues()
     expect write_bytes("slow", "LIST\n".repeat(30), 0s).bytes() == ""
     wait(1s)
-    (_, reply) = tasks.all(
-      () => send_sigterm(),
-      () => {
-        wait(delay)
-        write_bytes("slow", "", 1s)
-      },
-    )
-    expect (reply.bytes() == listing.repeat(30)) == gets_all
+    expect (read_during_shutdown("slow", delay) == listing.repeat(30)) == gets_all
+  })
+}
+
+// Sends SIGTERM, and returns what the connection gets if it begins to read after the delay.
+fn read_during_shutdown(connection: Str, delay: Duration) -> Text {
+  (_, reply) = tasks.all(
+    () => send_sigterm(),
+    () => {
+      wait(delay)
+      write_bytes(connection, "", 1s)
+    },
+  )
+  reply.bytes().utf8_lossy()
+}
+
+test "a shutdown confirms every pop that it has kept, even to a client that's held back" {
+  with_server(() => {
+    _ = open_many_queues()
+    expect send("slow", "OPEN disk 128") == "OK"
+    requests = List.filled_by(100, head => "POP disk {head} {head}\nLIST\n").join("")
+    expect write_bytes("slow", requests, 0s).bytes() == ""
+    wait(1s)
+    confirmed = read_during_shutdown("slow", 100ms).lines().count(line => line == "OK")
+    expect 0 < confirmed < 100
+
+    start([])
+    expect send("new", "RECOVER disk").lines()[0] == "OK {confirmed}"
   })
 }
 
