@@ -28,6 +28,9 @@ claim never uses journal.commit except [Journal.execute]
 claim never uses Journal.execute except [session.Session.run_requests]
 claim never uses session.Session.release_replies except [server.Server.answer_due_sessions]
 claim never uses conns.Conns.send except [server.Server.send_replies]
+claim never uses conns.Conns.close except [server.Server.send_replies]
+claim never uses conns.Conns.abort except [server.Server.send_replies]
+claim never uses session.Session.clear_outbox except [server.Server.send_replies]
 claim never uses Net.write except [conns.Conns.add, conns.Conns.wait, conns.Conns.wait_and_accept]
 
 // The exit code is 2 for a bad option, 3 if the data is in use, 4 if it's damaged, and 1 for any

@@ -101,6 +101,16 @@ fn Server.send_replies(edit self, id: SessionId) {
     to == id and (old @sessions).get(id) is some(session) and bytes == session.outbox.bytes
   }
 
+  // Replies are only let go once the socket has taken them, or their client has gone.
+  claim before Session.clear_outbox(_) { last Conns<SessionId>.send returned :queued }
+  claim before Conns<SessionId>.close(_, closed) {
+    closed == id and last Conns<SessionId>.send returned :queued
+  }
+
+  claim before Conns<SessionId>.abort(_, aborted) {
+    aborted == id and last Conns<SessionId>.send returned :closed
+  }
+
   edit session = @sessions[id]
   match @sockets.send(id, session.outbox) {
     :full => @sockets.pause(id, true)  // A :writable event will follow.
