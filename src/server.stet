@@ -1,6 +1,7 @@
 // The event loop. Each round takes in what has arrived on every connection, and answers it.
 import conns { Conns }
 import net
+import system
 import tasks
 import ./journal { Journal }
 import ./session { Session }
@@ -133,7 +134,13 @@ fn Server.send_replies(edit self, id: SessionId) {
 }
 
 fn Server.close_all(edit self) {
-  for id, _ in @sessions { @sockets.close(id) }
+  for id in @sessions.keys() {
+    // There's no later round, so the socket has to take the outbox even if its client is behind.
+    @sockets.set_max_unsent(id, system.no_limit)
+    @sessions[id].finish()
+    @send_replies(id)
+  }
+
   tasks.limit_waits(drain_timeout, () => {
     while not @sockets.is_empty() and not tasks.is_canceled() {
       @sockets.wait()

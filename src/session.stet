@@ -29,6 +29,9 @@ pub fn Session.receive(edit self, bytes: [u8]) { @input.extend(bytes) }
 
 pub fn Session.end_input(edit self) { @has_input_ended = true }
 
+// No more requests are run, even those that have arrived.
+pub fn Session.finish(edit self) { @is_finished = true }
+
 pub fn Session.clear_outbox(edit self) { @outbox = "" }
 
 // Carries out the requests that have arrived, and holds their replies.
