@@ -145,19 +145,32 @@ def check_exit_codes():
     assert damaged.returncode == 4, "a log that has lost records may not be served"
 
 
-def check_short_memory():
-    """Fills queues until memory runs short. Completions and recoveries have to go on working."""
-    start("small", STET_MEMORY="32M")
+def fill_memory(prefix):
+    """Fills new queues until memory runs short. Returns the heads in flight in each."""
+    queues = {}
     for number in range(100):
-        pops = [f"POP q{number} {head} {head}" for head in range(MAX_SIZE)]
-        replies = exchange([f"OPEN q{number} {MAX_SIZE}"] + pops)
+        name = f"{prefix}{number}"
+        pops = [f"POP {name} {head} {head}" for head in range(MAX_SIZE)]
+        replies = exchange([f"OPEN {name} {MAX_SIZE}"] + pops)
+        queues[name] = [head for head, reply in enumerate(replies[1:]) if reply == "OK"]
         if set(replies) != {"OK"}:
             break
     assert "ERR no_memory" in replies
+    return queues
 
+
+def check_short_memory():
+    """Completions and recoveries have to go on working, and completions have to make room."""
+    start("small", STET_MEMORY="32M")
+    queues = fill_memory("q")
     confirm(["USED q0 0"])
     kill_and_restart("small", STET_MEMORY="32M")
     assert exchange(["RECOVER q0"]) == listing([(head, head) for head in range(1, MAX_SIZE)])
+
+    queues["q0"].remove(0)
+    for name, heads in queues.items():
+        confirm([f"USED {name} {head}" for head in heads])
+    confirm([f"OPEN next {MAX_SIZE}"] + [f"POP next {head} {head}" for head in range(MAX_SIZE)])
 
 
 # The usual limit of 1,024 open files leaves too little room for that many connections.
