@@ -11,6 +11,7 @@ import socket
 import subprocess
 import threading
 from concurrent.futures import ThreadPoolExecutor
+from contextlib import ExitStack
 
 PROGRAM, PORT = os.environ["PROGRAM"], int(os.environ["PORT"])
 MAX_SIZE, MAX_QUEUES, MAX_CONNECTIONS = 32768, 10000, 1000
@@ -161,7 +162,7 @@ def fill_memory(prefix):
 
 def check_short_memory():
     """Completions and recoveries have to go on working, and completions have to make room."""
-    start("small", STET_MEMORY="32M")
+    kill_and_restart("small", STET_MEMORY="32M")
     queues = fill_memory("q")
     confirm(["USED q0 0"])
     kill_and_restart("small", STET_MEMORY="32M")
@@ -171,6 +172,59 @@ def check_short_memory():
     for name, heads in queues.items():
         confirm([f"USED {name} {head}" for head in heads])
     confirm([f"OPEN next {MAX_SIZE}"] + [f"POP next {head} {head}" for head in range(MAX_SIZE)])
+
+
+def room_after(history, data):
+    """How many chains fit in a new server's memory, once it has been through the history."""
+    kill_and_restart(data, STET_MEMORY="16M")
+    with ExitStack() as connections:
+        history(connections)
+        return sum(map(len, fill_memory("room").values()))
+
+
+def complete_all_but(kept):
+    """A history that fills the memory, and completes all but a few chains of each queue."""
+
+    def history(_):
+        for name, heads in fill_memory("old").items():
+            used = random.sample(heads, max(0, len(heads) - kept))
+            confirm([f"USED {name} {head}" for head in used])
+
+    return history
+
+
+def stay_after(request, unfinished=""):
+    """A history in which many clients each send a burst, take its replies and stay connected."""
+
+    def history(connections):
+        confirm(["OPEN old 8", "POP old 0 0"])
+        burst = [request] * (60_000 // len(f"{request}\n"))
+        replies = "".join(f"{line}\n" for line in exchange(burst))
+        for _ in range(200):
+            client = connections.enter_context(connect())
+            client.sendall(("".join(f"{line}\n" for line in burst) + unfinished).encode())
+            with client.makefile() as reader:
+                assert reader.read(len(replies)) == replies
+
+    return history
+
+
+def check_memory_is_given_back():
+    """Work that's over may not keep memory from later pops, whatever it was."""
+    histories = {
+        "every chain completed": complete_all_but(0),
+        "one chain left in each queue": complete_all_but(1),
+        "a thousand left in each queue": complete_all_but(1000),
+        "bursts of pops": stay_after("POP old 0 0"),
+        "bursts of listings": stay_after("LIST"),
+        "bursts that end within a line": stay_after("POP old 9 9", unfinished="POP ol"),
+    }
+    at_first = room_after(lambda _: None, "room")
+    rooms = {name: room_after(history, name) for name, history in histories.items()}
+
+    # Lists grow by doubling and some work remains, so not quite all of the room comes back.
+    cramped = {name: room for name, room in rooms.items() if room < at_first * 3 // 4}
+    assert not cramped, f"room for {at_first} chains at first, but then {cramped}"
 
 
 # The usual limit of 1,024 open files leaves too little room for that many connections.
@@ -183,6 +237,7 @@ try:
     check_most_queues(check_largest_queue() + check_many_backends())
     check_most_connections()
     check_exit_codes()
+    check_memory_is_given_back()
     check_short_memory()
 finally:
     server.kill()
