@@ -24,6 +24,9 @@ pub type Queue {
 
   // The index of each head in `chains`, so that finding a head takes no scan.
   indexes: Map<u16, u16> = Map(),
+
+  // The most chains that were in flight since spare memory was last freed.
+  peak: Size = 0,
 }
   // **Order and distance.** Each chain is ahead of every earlier one, by no more than the size.
   claim every i in 0..@chains.size {
@@ -158,6 +161,7 @@ pub fn Queue.pop(edit self, chain: Chain) fails Refusal {
   }
 
   @indexes[chain.head] = chain.index
+  @peak = max(@peak, @chains.size)
 }
 
 pub fn Queue.is_in_flight(self, head: u16) -> Bool { @indexes.has(head) }
@@ -178,6 +182,13 @@ pub fn Queue.complete(edit self, head: u16) fails Refusal {
   index = @indexes.get(head) else fail :not_in_flight
   @chains.remove(@count_before(index))
   @indexes.swap_remove(head)
+
+  // Other queues may need the memory. Waiting for a quarter keeps the copying cheap on average.
+  if @chains.size <= @peak / 4 {
+    @chains.shrink_to_fit()
+    @indexes.shrink_to_fit()
+    @peak = @chains.size
+  }
 }
 
 // All that a checkpoint keeps of a queue.

@@ -1,5 +1,4 @@
 // One connection's requests and replies. It never touches the socket.
-import streams
 import ./journal { Journal }
 import ./protocol { Reply }
 
@@ -9,20 +8,20 @@ const max_unsent_bytes = 64 << 10
 
 pub unique type Session {
   input: List<u8> = [],
-  lines: streams.LineReader,
+  consumed: Size = 0,  // Where the next line begins in `input`.
   has_input_ended: Bool = false,
   held: List<Text> = [],                   // Replies that are waiting for the log to be synced.
   pub readonly outbox: Text = "",          // Replies that are ready to send.
   pub readonly has_backlog: Bool = false,  // Whether requests may be waiting for room to reply.
   pub readonly is_finished: Bool = false,  // If so, close the connection after those replies.
-}
+} where consumed <= input.size
   // Nothing gets into the outbox except by `release_replies`.
   claim every method except [release_replies] { @outbox == old @outbox or @outbox.is_empty() }
 
 pub fn Session.new() -> Session {
   claim result.outbox.is_empty() and result.held.is_empty()
 
-  Session { lines: streams.LineReader.new_fail_fast(protocol.max_line_size) }
+  Session {}
 }
 
 pub fn Session.receive(edit self, bytes: [u8]) { @input.extend(bytes) }
@@ -87,7 +86,7 @@ pub fn Session.release_replies(edit self, is_synced: Bool) {
     @outbox.add(if is_synced { reply } else { protocol.format(:refused(:unconfirmed)) })
   }
 
-  @held.clear()
+  @held = []  // `clear` would keep a burst's memory for as long as the client stays.
 }
 
 // Returns none if no whole line has arrived.
@@ -101,12 +100,19 @@ fn Session.run_next_request(edit self) -> Reply? {
   claim if Journal.execute never called { result is none | some(:refused(_)) }
   claim if protocol.parse called { result is not none }
 
-  // Never pass `ended: true`. A backend that dies while it sends `USED disk 12` hasn't used head 1.
-  has_line = @lines.next_from_buffer(edit @input, ended: false) catch _ {
-    return :refused(:line_too_long)
+  // A line needs its newline. A backend that dies while it sends `USED disk 12` hasn't used head 1.
+  rest = @input[@consumed..]
+  end = rest.first_items(protocol.max_line_size).find('\n') else {
+    if rest.size > protocol.max_line_size { return :refused(:line_too_long) }
+
+    // Keep just the unfinished line. A `streams.LineReader` would keep the whole last read.
+    unfinished = copy rest
+    @consumed = 0
+    @input = unfinished
+    return none
   }
 
-  if not has_line { return none }
-  request = protocol.parse(@lines.line()) catch refusal { return :refused(refusal) }
+  @consumed += end + 1
+  request = protocol.parse(rest[..end]) catch refusal { return :refused(refusal) }
   Journal.execute(request)
 }
