@@ -142,6 +142,13 @@ test "a line that isn't a command closes the connection, and the lines after it 
   })
 }
 
+test "a name that isn't UTF-8 is a bad name, and the requests after it are run" {
+  with_server(() => {
+    reply = write_bytes("a", concat(["OPEN d", [0xe9], "sk 8\nOPEN disk 8\n"]), 1s)
+    expect reply.bytes() == "ERR bad_name\nOK\n" and not reply.is_closed()
+  })
+}
+
 test "a line may have 256 bytes with its ending and no more, however it's split" {
   ending = each("\n", "\r\n")
   split_at = each(1, 255)
