@@ -12,7 +12,7 @@ pub data Summary { name: Name, size: QueueSize, in_flight: Size }
 pub type Reply = done | chains(List<Chain>) | queues(List<Summary>) | refused(Refusal)
 
 pub fn parse(line: [u8]) -> Request fails Refusal {
-  text = line.utf8() else fail :unknown_command
+  text = line.utf8_lossy()  // No word allows U+FFFD, so a stray byte is blamed on its own word.
   match text.words().list()[..] {
     ["OPEN", name, size] => :change(:open(parse_name(name), parse_size(size)))
     ["POP", name, head, index] =>

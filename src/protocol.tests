@@ -38,3 +38,25 @@ test "a head or an index beyond 16 bits is refused, and never wraps" (excess: u3
 expect parse("RECOVER {each("!", "~", "Disk", "x".repeat(64))}") succeeds
 expect parse("RECOVER a\u{7f}") fails :bad_name
 expect parse(each("POP disk 3 4 5", "USED disk 3 4", "RECOVER disk 3")) fails :bad_arguments
+
+// Only a line's first word can make it an unknown command, which would close the connection.
+test "any byte that doesn't belong in an argument is blamed on that argument" {
+  byte = u8(each(0..256))
+  (before, after, refusal) = each(
+    ("OPEN d", " 8", Refusal.bad_name),
+    ("OPEN disk 1", "", Refusal.bad_size),
+    ("POP d", " 1 1", Refusal.bad_name),
+    ("POP disk 1", " 1", Refusal.bad_head),
+    ("POP disk 1 1", "", Refusal.bad_index),
+    ("USED d", " 1", Refusal.bad_name),
+    ("USED disk 1", "", Refusal.bad_head),
+    ("RECOVER d", "", Refusal.bad_name),
+  )
+  belongs = if refusal is :bad_name { byte is '!'..='~' } else { byte is '0'..='9' }
+  line = concat([before, [byte], after])
+  if belongs or byte.is_space() {
+    expect parse(line) succeeds
+  } else {
+    expect parse(line) fails reason and reason == refusal
+  }
+}
