@@ -91,7 +91,8 @@ pub fn Session.release_replies(edit self, is_synced: Bool) {
 
 // Returns none if no whole line has arrived.
 fn Session.run_next_request(edit self) -> Reply? {
-  // The journal is only given what was parsed from a line, and its reply is passed on as it is.
+  // The journal is given just what was parsed from a line, and its reply is passed on as it is.
+  claim after protocol.parse(_) returned request { Journal.execute(request) called }
   claim before Journal.execute(request) {
     last protocol.parse returned request and Journal.execute never called
   }
