@@ -21,7 +21,7 @@ There's no sign-in, so listen only where every client is trusted. The log goes t
 
 ## The protocol
 
-A request is one line of words. Requests may be sent without waiting, and each gets one reply, in order.
+A request is one line of words. Requests may be sent without waiting, and each gets one reply, in order. A crash or a shutdown can cut a reply short, so only trust a line that has its newline.
 
 | Request | Reply |
 |-|-|
@@ -45,7 +45,7 @@ Any request may get `ERR reason` instead, and then it changed nothing, unless th
 | `not_saved` | The disk refused the record |
 | `unconfirmed` | The log couldn't be synced, so the request may or may not have taken effect |
 
-After `unconfirmed` or no reply, send the request again before you report anything else about that head. Repeating an `OPEN` or a `POP` that took effect gets `OK`, and repeating such a `USED` gets `not_in_flight`.
+After `unconfirmed` or no reply, send the request again before you report anything else about that head. Repeating an `OPEN` or a `POP` that took effect gets `OK`, and repeating such a `USED` gets `not_in_flight`. That assumes that it was the head's last report. If you had sent more without waiting, repeat them all in order, since an old `USED` completes the head's new chain.
 
 ## What's proved
 
@@ -64,10 +64,11 @@ After `unconfirmed` or no reply, send the request again before you report anythi
 - A checkpoint is given one record for each queue. Replaying them all brings back every queue and no other, with the same size, chains and furthest index.
 
 **Replies**
-- Each line that's parsed gets one reply, in order. It's the journal's answer to the parsed request, or else a refusal. The text of a reply is as in the tables above, and only an accepted change gets a plain `OK`.
+- Each line that's parsed gets one reply, in order. It's the journal's answer to the parsed request, or a refusal if the line didn't parse. The text of a reply is as in the tables above, and only an accepted change gets a plain `OK`.
 - A reply is only handed to a socket after a successful sync that followed its request. If that sync fails, every reply that waited for it becomes `ERR unconfirmed`.
+- The server closes a connection only after handing its ready replies to the socket, or finding that the client has gone. The socket library's timeouts and the end of a shutdown can still cut it off.
 
-The compiler also checks that no other code applies a change, writes a record, releases the held replies or writes to a socket. One way around is left: a new function in src/session.stet that isn't a method could fill a session's outbox.
+The compiler also checks that no other code calls the functions that apply a change, write a record, release the held replies, or write to or close a socket. New code could still go around them: a journal operation that edits the queues itself, or a function in src/session.stet that isn't a method and fills a session's outbox.
 
 The proofs stop at the log and socket libraries, and at the parsed request. They don't say that a sync ever succeeds, or that the event loop gets to every request.
 
@@ -77,7 +78,7 @@ The proofs stop at the log and socket libraries, and at the parsed request. They
 - That the event loop runs each client's requests, and sends it its replies once each.
 - That checkpoints are taken and the log is replayed at a start, so that confirmed reports survive kills, power failures and a full or failing disk.
 - Popped minus used at every step of a run with two queues. The run is repeated with a power failure at each of its changes to the disk, with an error at each of its calls to the disk, and with a second power failure at each change during the restart. Crashes, delays and network faults in that run are only sampled: about 40 of 2,000 by `stet test --thorough`. To search them, run `stet test src/journal.tests --only "at every step" --for 2m`.
-- The lines that are logged, the timeouts, slow clients, short memory, shutdown and the exit codes. A script runs the built server with a full queue of 32768, with 10,000 queues and with 1,000 connections.
+- The lines that are logged, the timeouts, slow clients, short memory, shutdown and the exit codes. A script runs the built server with a full queue of 32768, with 10,000 queues and with 1,000 connections. It also measures that completed chains and idle connections give their memory back.
 
 ## What's checked at run time
 
