@@ -1,9 +1,10 @@
 // These tests run the real main on a simulated network, disk and clock.
+import codec
 import sim
 import tasks
 import server/scenarios {
   checkpoint, close, count_writes_containing, kill, power_loss, send_sigterm, set_disk_fault, start,
-  wait, write_bytes,
+  wait, write_bytes, write_file,
 }
 
 with scenarios
@@ -284,6 +285,26 @@ test "what was confirmed survives a kill, a power failure and a shutdown" {
     start([])
     expect send("new", "RECOVER disk") == "OK 2\n5 65535\n2 0"
     expect send("new", "USED disk 7\nPOP disk 2 0\nLIST") == "ERR not_in_flight\nOK\nOK 1\ndisk 8 2"
+  })
+}
+
+// The start of data/journal.0, as the first version left it when it was killed after `OPEN big
+// 32768`, `POP big 0 0`, `POP big 1 1` and `POP big 2 32769`. It took that last pop for a late one.
+const first_version_log: List<Text> = [
+  "0a323138343231333439362031200a0a3330373732363030303520313520c12073c2971743626967",
+  "1900800a0a3335363135363235373520313520c12073c2e30e4362696782aa79a1a000000a0a3839",
+  "3735393630393120313520c12073c2e30e4362696782aa79a1a001010a0a36303534313433332031",
+  "3520c12073c2e30e4362696782aa79a1a0021901800a",
+]
+
+test "a log that the first version wrote opens with the order that it gave" {
+  scenarios.run(main, autostart: false, settings: ["--listen", "127.0.0.1:8090"], () => {
+    var log = codec.from_hex(first_version_log.join("")) else panic("it's hex")
+    log.grow_to(69_632, 0)
+    write_file("data/journal.0", log)
+    write_file("data/journal.1", "\n{"-".repeat(62)}\n")
+    start([])
+    expect send("a", "RECOVER big") == "OK 3\n2 32769\n0 0\n1 1"
   })
 }
 

@@ -1,3 +1,4 @@
+import codec
 import ./queue { Chain }
 
 type SmallHead = u16 where it <= 4
@@ -44,4 +45,27 @@ test "a record that's damaged or breaks a rule isn't replayed" {
   expect not replay(edit state, snapshot_record("disk", [], furthest: 0))
   expect not replay(edit state, snapshot_record("other", [2, 1], furthest: 2))
   expect not replay(edit state, snapshot_record("other", [1, 2], furthest: each(1, 6)))
+}
+
+fn replay_hex(edit state: State, hex: Str) -> Bool {
+  replay(edit state, codec.from_hex(hex) else panic("it's hex"))
+}
+
+fn rows_of(queue: Queue) -> List<Text> { queue.chains.map(chain => "{chain.head} {chain.index}") }
+
+test "records that the first version wrote give the same chains, order and furthest index" {
+  var state = State.new()
+
+  // A checkpoint of a queue of 32,768, and of one whose furthest chain has completed.
+  expect replay_hex(edit state, "c22ea143626967833a43e27dfcfa01a302aa79a1a00219018000000101190080")
+  expect replay_hex(edit state, "c22ea1446469736b833a43e27dfcfa02a102aa79a1a00119ffff04")
+  expect rows_of(state.queue("big")) == ["2 32769", "0 0", "1 1"]
+  expect rows_of(state.queue("disk")) == ["1 65535"]
+
+  expect replay_hex(edit state, "c12073c2c8044362696702")                  // USED big 2
+  expect replay_hex(edit state, "c12073c2e30e4362696782aa79a1a003190180")  // POP big 3 32769
+  expect replay_hex(edit state, "c12073c2e30e446469736b82aa79a1a00000")    // POP disk 0 0
+  expect rows_of(state.queue("big")) == ["3 32769", "0 0", "1 1"]
+  expect rows_of(state.queue("disk")) == ["1 65535", "0 0"]
+  expect state.queue("big").furthest == 1 and state.queue("disk").furthest == 2
 }
