@@ -49,6 +49,17 @@ test "a recovering backend gets the heads in flight in available-index order" {
   })
 }
 
+test "a slow chain doesn't stop its queue" {
+  with_server(() => {
+    expect send("a", "OPEN slow 4\nPOP slow 0 0") == "OK\nOK"
+    for index in 1..=5 {
+      expect send("a", "POP slow 1 {index}\nUSED slow 1") == "OK\nOK"
+    }
+
+    expect send("a", "POP slow 2 6\nRECOVER slow") == "OK\nOK 2\n0 0\n2 6"
+  })
+}
+
 test "an operator sees every queue's size and count, by name" {
   with_server(() => {
     expect send("operator", "LIST") == "OK 0"
