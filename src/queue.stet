@@ -135,12 +135,11 @@ pub fn Queue.pop(edit self, chain: Chain) fails Refusal {
   claim if fails { identical(self, old self) }
   claim @size == old @size
 
-  // The backend's next pop is never refused, unless it's too far ahead of a chain in flight.
+  // The backend's next pop is never refused, however long any of its chains takes.
   spec is_free = chain.head < old @size and every other in old @chains { other.head != chain.head }
   spec is_next = chain.index == old @furthest +% 1
-  spec is_near = every other in old @chains { 0 < gap(other.index, chain.index) <= old @size }
 
-  claim if is_free and is_next { succeeds == is_near }
+  claim if is_free and is_next { succeeds }
 
   // Any other pop, skipped or late, is accepted or refused just as the rule says.
   claim succeeds == ((old self).pop_refusal(chain) is none)

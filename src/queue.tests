@@ -145,6 +145,52 @@ test "a queue of any size agrees with the model at its limits" (
   }
 }
 
+// A backend that follows its ring. In a burst it pops and completes a free head again and again,
+// while its other chains wait.
+type Burst = few(Counter) | about_a_lap(Nudge)
+type RingStep = pop(SmallHead) | complete(SmallHead) | burst(SmallHead, Burst)
+
+fn Burst.length(self) -> Int {
+  match self {
+    :few(count) => count
+    :about_a_lap(nudge) => 65_535 + nudge
+  }
+}
+
+test "a backend that follows its ring is never refused, and recovers its chains as it popped them" (
+  size: SmallSize,
+  start: u16,
+  steps: List<RingStep>,
+) {
+  var queue = Queue.new(size), next = start, in_flight = List<Chain>()
+  for step in steps {
+    is_free = match step {
+      :pop(head) | :complete(head) | :burst(head, _) =>
+        head < size and not in_flight.any(chain => chain.head == head)
+    }
+
+    match step {
+      :pop(head) if is_free => {
+        queue.pop(Chain { head, index: next })
+        in_flight.push(Chain { head, index: next })
+        next +%= 1
+      }
+      :complete(head) if head < size and not is_free => {
+        queue.complete(head)
+        in_flight.retain(chain => chain.head != head)
+      }
+      :burst(head, burst) if is_free => for _ in 0..burst.length() {
+        queue.pop(Chain { head, index: next })
+        queue.complete(head)
+        next +%= 1
+      }
+      else => {}
+    }
+
+    expect queue.chains == in_flight
+  }
+}
+
 // This index is as far ahead as it's behind. It counts as ahead, unless that doesn't fit.
 expect queue_with(32_768, [0, 32_768]).heads() == [0, 1]
 expect queue_with(32_768, [0, 1, 32_769]).heads() == [2, 0, 1]
