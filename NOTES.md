@@ -1,23 +1,29 @@
 # Notes
 
 ## Open questions about the spec
-- **Which two indexes does the distance rule compare?** The only indexes that a backend reports are available indexes, so we compare those: from the oldest chain in flight to the furthest index popped. This makes "available-index order" well defined across a wrap. It also means that one stalled chain stops its queue's pops `size` indexes later, until it completes, though a virtio ring would carry on. If the spec means available index minus the count of completions, the rule should be loosened, and the order would need a wider counter.
 - **Should a recovery shut out the old backend?** The spec doesn't say so, and it doesn't. A queue belongs to no connection, so reports from a backend that was wrongly taken for dead are still accepted. So is a pop that turns up late on an abandoned connection, even after its chain has completed. A late completion is worse: it names only a head, so if that head has been popped again, the new chain drops out of the next recovery. Ruling these out would take a token that each `RECOVER` renews, or the index in `USED`.
 - **How is a queue removed or resized?** The spec has no such request, so it can't be. Once nothing is in flight, a queue accepts any index, so a ring that was drained and reset can keep its name.
 - **Should clients that don't read share a limit on memory?** Each is held back at about two replies, but there's no limit on their sum, and a reply can be 750 KB. So hundreds of them can go far over the memory limit, and everyone's pops get `no_memory` until they read or are disconnected. A shared limit would make other clients' recoveries wait instead.
 
 ## Rules that must always hold
 1. The heads in flight are exactly those that were popped and not yet used.
-2. A recovering backend gets them in available-index order, even across a wrap from 65535 to 0.
-3. No two indexes in flight are further apart than the queue's size. A pop that would break this is refused.
+2. A recovering backend gets them in available-index order, however many wraps lie between them. That's the order that the indexes would have if they never wrapped.
+3. The distance rule compares the index reported with the furthest popped since the queue was last empty. The age of the chains in flight doesn't count.
+   - An index that's 1 to `size` ahead of the furthest, modulo 65536, is in range, and becomes the furthest. One that's 0 to `size` behind is in range as a late pop, and moves nothing. Any other gets `too_far`. An empty queue takes any index.
+   - In a queue of 32768, an index exactly 32768 from the furthest counts as ahead.
+   - A chain may stay in flight while the indexes go round any number of times. Recoveries show 16-bit indexes, so one index may appear twice.
+   - `index_in_flight` is only for a chain at that index on the same lap.
+   - Repeating the pop of a chain in flight, with the same head and index, gets `OK` and changes nothing, however old the chain is. That head with another index gets `head_in_flight`.
+   - All of this survives restarts, kills and checkpoints. Data that the first version wrote opens with the same chains, in the same order, with the same furthest index.
 4. A completion for a head that isn't in flight is rejected, and a refused request changes nothing.
 5. Nothing is confirmed before it's synced, so no crash or power failure undoes what a backend was told.
 6. A line that a dying backend didn't finish is never taken for a report.
+7. A backend that pops each next index with a free head is never told `too_far` or `index_in_flight`, however long any of its chains takes.
+8. No more chains than a queue's size are ever in flight.
 
 ## Other rules
 - A size needn't be a power of two. It stops at 32768, as in virtio, because beyond that the order of two 16-bit indexes is ambiguous.
-- Indexes may skip, and pops may be reported out of order. A late one has to be within the size of the furthest index popped since the queue was last empty, even if that chain has completed.
-- If an index could be either exactly 32768 ahead or behind, it counts as ahead where that fits.
+- Indexes may skip, and pops may be reported out of order. The furthest index stays where it is when its chain completes.
 - A recovery changes nothing. Its heads stay in flight until they're used.
 - Listings and refusals wait for the sync too. So while the disk can't sync, a recovery gets `ERR unconfirmed`. That includes a start after a crash that left a record unsynced, if there's no room to copy the log.
 - When memory is short, completions are still accepted. A queue gives memory back each time it drains to a quarter of its peak.

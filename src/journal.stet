@@ -24,7 +24,7 @@ pub Queues is Journal {
   fn execute(edit self, request: Request) -> Reply {
     // `OK` means that the change was made, and any other reply means that nothing changed.
     claim match request {
-      :change(change) if result is :done => @state.results_from(old @state, change)
+      :change(change) if result is :done => @state.results_from(old @state, change, :from_furthest)
       else => identical(@state, old @state)
     }
 
@@ -54,7 +54,7 @@ pub Queues is Journal {
 // A change that breaks a rule is told which. Any other is accepted, unless the log refused its
 // record, or it needed memory and that was short.
 spec fn answers_change(reply: Reply, state: State, change: Change) -> Bool {
-  match (state.refusal_of(change), reply) {
+  match (state.refusal_of(change, :from_furthest), reply) {
     (some(reason), :refused(given)) => given == reason
     (none, :done) => true
     (none, :refused(:not_saved)) => wal.write failed _
@@ -137,15 +137,18 @@ fn respond(edit state: State, request: Request) -> Reply {
 
 fn commit(edit state: State, change: Change) -> Reply {
   // Memory never gets ahead of the log, and a refused change reaches neither.
-  claim before State.apply(_, _) { wal.write returned _ }
+  claim before State.apply(_, _, _) { wal.write returned _ }
   claim if fails { identical(state, old state) and wal.write never returned _ }
 
   // The log gets the very change that's applied, once, and no record that isn't then applied.
   claim before wal.write(record) {
-    records.holds_change(record, change) and wal.write never called
+    records.holds_change(record, change, :from_furthest) and wal.write never called
   }
 
-  claim before State.apply(_, applied) { applied == change and State.apply never called }
+  claim before State.apply(_, applied, rule) {
+    applied == change and rule is :from_furthest and State.apply never called
+  }
+
   claim after wal.write(_) returned _ { State.apply returned _ }
 
   // `OK` never stands for a report that wasn't applied.
@@ -159,7 +162,7 @@ fn commit(edit state: State, change: Change) -> Reply {
   if change is not :used(_, _) and not config.has_memory_for_growth() { fail Refusal.no_memory }
 
   // The log can't take a record back, so the change is checked first and applied afterward.
-  _ = wal.write(records.encode(:change(change))) catch e {
+  _ = wal.write(records.encode(:change_v2(change))) catch e {
     logging.error("can't write to the log", [("reason", "{e}")])
     fail Refusal.not_saved
   }

@@ -265,7 +265,7 @@ test "nothing is lost if the power fails again at any point of the restart" {
 
 fn write_log(changes: [Change]) {
   var log = wal.open_blocking("data", "journal", _ => true)
-  for change in changes { log.append(records.encode(:change(change))) }
+  for change in changes { log.append(records.encode(:change_v2(change))) }
   wal.ended(log)
 }
 

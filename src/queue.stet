@@ -11,6 +11,11 @@ pub type QueueSize = Int where 1 <= it <= max_size
 // A descriptor chain, known by its head, and the available index at which it was popped.
 pub data Chain { head: u16, index: u16 }
 
+// Where the distance of a pop that moves `furthest` on is measured from. The first version measured
+// from the oldest chain in flight, and its records still have to be replayed that way: in a queue
+// of 32,768 it took some pops for late ones that now count as ahead.
+pub type Rule = from_furthest | from_oldest
+
 pub type Queue {
   pub readonly size: QueueSize,
 
@@ -18,19 +23,25 @@ pub type Queue {
   pub readonly chains: List<Chain> = [],
 
   // The furthest index popped since the queue was last empty, even if that chain has completed.
-  // The newest chain in flight wouldn't do: in a queue of 32,768, a pop that's one too far ahead of
-  // a stalled chain would then look like a late report from before it.
   pub readonly furthest: u16 = 0,
 
-  // The index of each head in `chains`, so that finding a head takes no scan.
+  // How many of the first chains are more than the size behind `furthest`, by any number of laps.
+  // No pop can come before one of those or share its place, so their indexes are never compared,
+  // and laps needn't be counted.
+  pub readonly stragglers: Size = 0,
+
+  // The index of each head in `chains`, so that only finding a straggler takes a scan.
   indexes: Map<u16, u16> = Map(),
 
   // The most chains that were in flight since spare memory was last freed.
   peak: Size = 0,
-}
-  // **Order and distance.** Each chain is ahead of every earlier one, by no more than the size.
-  claim every i in 0..@chains.size {
-    every j in i + 1..@chains.size { 0 < gap(@chains[i].index, @chains[j].index) <= @size }
+} where stragglers <= chains.size
+  // The other chains are within the size of `furthest`, and each is nearer to it than the last.
+  claim every i in @stragglers..@chains.size { gap(@chains[i].index, @furthest) <= @size }
+  claim every i in @stragglers..@chains.size {
+    every j in i + 1..@chains.size {
+      gap(@chains[i].index, @furthest) > gap(@chains[j].index, @furthest)
+    }
   }
 
   // No head is listed twice, so a recovering backend never resubmits a chain twice.
@@ -40,13 +51,7 @@ pub type Queue {
 
   claim every chain in @chains { chain.head < @size }
 
-  // `furthest` and `indexes` agree with the chains.
-  claim every chain in @chains { gap(chain.index, @furthest) <= @size }
-  claim every i in 0..@chains.size {
-    every j in i + 1..@chains.size {
-      gap(@chains[i].index, @furthest) > gap(@chains[j].index, @furthest)
-    }
-  }
+  // `indexes` agrees with the chains.
   claim every chain in @chains { @indexes.get(chain.head) == chain.index }
   claim every head, index in @indexes { @chains.has(Chain { head, index }) }
 
@@ -56,16 +61,17 @@ spec fn gap(from: Int, to: Int) -> Int {
   if to >= from { to - from } else { to - from + 65_536 }
 }
 
-// Whether a pop may report this index, as README.md and NOTES.md put it. It may move `furthest` on,
-// skipping or not, if every chain in flight stays within the size. Or it may be late by up to the
-// size.
-spec fn Queue.is_in_range(self, index: u16) -> Bool {
-  @is_advance(index) or gap(index, @furthest) <= @size
+// Whether a pop may report this index, as README.md and NOTES.md put it. It may move `furthest` on
+// by up to the size, or it may be late by up to the size.
+spec fn Queue.is_in_range(self, index: u16, rule: Rule) -> Bool {
+  @is_advance(index, rule) or gap(index, @furthest) <= @size
 }
 
-pub spec fn Queue.is_advance(self, index: u16) -> Bool {
-  every chain in @chains {
-    gap(chain.index, @furthest) < gap(chain.index, index) <= @size
+pub spec fn Queue.is_advance(self, index: u16, rule: Rule) -> Bool {
+  step = gap(@furthest, index)
+  @chains.is_empty() or match rule {
+    :from_furthest => 1 <= step <= @size
+    :from_oldest => step >= 1 and gap(@chains[0].index, @furthest) + step <= @size
   }
 }
 
@@ -75,12 +81,16 @@ pub spec fn Queue.has_head(self, head: u16) -> Bool {
 
 // Why a pop has to be refused, or none if it has to be accepted. Claims judge `place` by this, so
 // the two share no code.
-pub spec fn Queue.pop_refusal(self, chain: Chain) -> Refusal? {
+pub spec fn Queue.pop_refusal(self, chain: Chain, rule: Rule) -> Refusal? {
   if @chains.has(chain) { return none }
   if chain.head >= @size { return :bad_head }
   if @has_head(chain.head) { return :head_in_flight }
-  if not @is_in_range(chain.index) { return :too_far }
-  if any other in @chains { other.index == chain.index } { return :index_in_flight }
+  if not @is_in_range(chain.index, rule) { return :too_far }
+  if @is_advance(chain.index, rule) { return none }
+  if any i in @stragglers..@chains.size { @chains[i].index == chain.index } {
+    return :index_in_flight
+  }
+
   none
 }
 
@@ -98,9 +108,9 @@ fn distance(from: u16, to: u16) -> Int { to -% from }
 pub type Placement = repeat | ahead | behind(position: Size)
 
 // Decides what a pop would do, without doing it.
-pub fn Queue.place(self, chain: Chain) -> Placement fails Refusal {
-  claim succeeds == (@pop_refusal(chain) is none)
-  claim if fails refusal { @pop_refusal(chain) == refusal }
+pub fn Queue.place(self, chain: Chain, rule: Rule = :from_furthest) -> Placement fails Refusal {
+  claim succeeds == (@pop_refusal(chain, rule) is none)
+  claim if fails refusal { @pop_refusal(chain, rule) == refusal }
 
   if chain.head >= @size { fail :bad_head }
   if @indexes.get(chain.head) is some(index) {
@@ -109,22 +119,28 @@ pub fn Queue.place(self, chain: Chain) -> Placement fails Refusal {
   }
 
   oldest = @chains.first() else return :ahead
-  span = distance(oldest.index, @furthest)
-  if span < distance(oldest.index, chain.index) <= @size { return :ahead }
+  max_step = match rule {
+    :from_furthest => Int(@size)
+    :from_oldest => @size - distance(oldest.index, @furthest)
+  }
+
+  if 0 < distance(@furthest, chain.index) <= max_step { return :ahead }
 
   // Reports can arrive out of order, as when a backend has several connections.
-  if distance(chain.index, @furthest) > @size { fail :too_far }
-  position = @count_before(chain.index)
+  lag = distance(chain.index, @furthest)
+  if lag > @size { fail :too_far }
+  position = @count_further_behind(lag)
   if @chains.get(position)?.index == chain.index { fail :index_in_flight }
   :behind(position)
 }
 
-// The number of chains in flight that come before an index which isn't ahead of `furthest`.
-fn Queue.count_before(self, index: u16) -> Size {
-  @chains.partition_point(chain => distance(chain.index, @furthest) > distance(index, @furthest))
+// The number of chains that are more than `lag` behind `furthest`, with all the stragglers.
+fn Queue.count_further_behind(self, lag: Int) -> Size {
+  others = @chains[@stragglers..]
+  @stragglers + others.partition_point(chain => distance(chain.index, @furthest) > lag)
 }
 
-pub fn Queue.pop(edit self, chain: Chain) fails Refusal {
+pub fn Queue.pop(edit self, chain: Chain, rule: Rule = :from_furthest) fails Refusal {
   // A pop adds its chain to those in flight, and does nothing else to them.
   claim if succeeds {
     every other: Chain {
@@ -139,20 +155,26 @@ pub fn Queue.pop(edit self, chain: Chain) fails Refusal {
   spec is_free = chain.head < old @size and every other in old @chains { other.head != chain.head }
   spec is_next = chain.index == old @furthest +% 1
 
-  claim if is_free and is_next { succeeds }
+  claim if is_free and is_next and rule is :from_furthest { succeeds }
 
   // Any other pop, skipped or late, is accepted or refused just as the rule says.
-  claim succeeds == ((old self).pop_refusal(chain) is none)
-  claim if fails refusal { (old self).pop_refusal(chain) == refusal }
+  claim succeeds == ((old self).pop_refusal(chain, rule) is none)
+  claim if fails refusal { (old self).pop_refusal(chain, rule) == refusal }
 
   // A late pop or a repeat leaves `furthest` where it was.
   claim if succeeds {
-    @furthest == if (old self).is_advance(chain.index) { chain.index } else { old @furthest }
+    @furthest
+      == if (old self).is_advance(chain.index, rule) and not (old @chains).has(chain) {
+        chain.index
+      } else {
+        old @furthest
+      }
   }
 
-  match @place(chain) {
+  match @place(chain, rule) {
     :repeat => return
     :ahead => {
+      @stragglers = @count_further_behind(@size - distance(@furthest, chain.index))
       @chains.push(chain)
       @furthest = chain.index
     }
@@ -179,7 +201,9 @@ pub fn Queue.complete(edit self, head: u16) fails Refusal {
   claim @size == old @size and @furthest == old @furthest
 
   index = @indexes.get(head) else fail :not_in_flight
-  @chains.remove(@count_before(index))
+  position = @position_of(Chain { head, index })
+  if position < @stragglers { @stragglers -= 1 }
+  @chains.remove(position)
   @indexes.swap_remove(head)
 
   // Other queues may need the memory. Waiting for a quarter keeps the copying cheap on average.
@@ -190,18 +214,26 @@ pub fn Queue.complete(edit self, head: u16) fails Refusal {
   }
 }
 
-// All that a checkpoint keeps of a queue.
-pub data Snapshot { size: QueueSize, chains: List<Chain>, furthest: u16 }
+fn Queue.position_of(self, chain: Chain) -> Size {
+  position = @count_further_behind(distance(chain.index, @furthest))
+  if @chains.get(position) == chain { return position }
+  @chains[..@stragglers].find(chain) else panic("the chain is in flight")
+}
+
+// All that a checkpoint keeps of a queue. The first version had no stragglers.
+pub data Snapshot { size: QueueSize, chains: List<Chain>, furthest: u16, stragglers: Size = 0 }
 
 spec fn Snapshot.is_valid(self) -> Bool {
-  every i in 0..@chains.size {
-    @chains[i].head < @size
-      and gap(@chains[i].index, @furthest) <= @size
-      and every j in i + 1..@chains.size {
-        @chains[i].head != @chains[j].head
-          and gap(@chains[i].index, @furthest) > gap(@chains[j].index, @furthest)
+  @stragglers <= @chains.size
+    and every i in 0..@chains.size {
+      @chains[i].head < @size
+        and every j in i + 1..@chains.size { @chains[i].head != @chains[j].head }
+    }
+    and every i in @stragglers..@chains.size {
+      gap(@chains[i].index, @furthest) <= @size and every j in i + 1..@chains.size {
+        gap(@chains[i].index, @furthest) > gap(@chains[j].index, @furthest)
       }
-  }
+    }
 }
 
 // Any queue can be restored from its snapshot, so a checkpoint never stops the server from
@@ -211,10 +243,11 @@ pub proof fn restores_exactly(queue: Queue) {
     and restored.size == queue.size
     and restored.chains == queue.chains
     and restored.furthest == queue.furthest
+    and restored.stragglers == queue.stragglers
 }
 
 pub fn Queue.snapshot(self) -> Snapshot {
-  Snapshot { size: @size, chains: @chains, furthest: @furthest }
+  Snapshot { size: @size, chains: @chains, furthest: @furthest, stragglers: @stragglers }
 }
 
 // Returns none if no queue could have had this snapshot.
@@ -222,22 +255,25 @@ pub fn Queue.restore(snapshot: Snapshot) -> Queue? {
   claim if result is some(restored) { restored.snapshot() == snapshot }
   claim if snapshot.is_valid() { result is not none }
 
-  var queue = Queue.new(snapshot.size)
-  for at, chain in snapshot.chains {
-    invariant if snapshot.is_valid() {
-      queue.chains == snapshot.chains[..at]
-        and (at == 0 or queue.furthest == snapshot.chains[at - 1].index)
+  Snapshot { size, chains, furthest, stragglers } = snapshot
+  if stragglers > chains.size { return none }
+  for at in stragglers..chains.size {
+    max_lag = if at == stragglers {
+      Int(size)
+    } else {
+      distance(chains[at - 1].index, furthest) - 1
     }
 
-    queue.pop(chain) catch _ { return none }
+    if distance(chains[at].index, furthest) > max_lag { return none }
   }
 
-  if queue.chains != snapshot.chains { return none }
-  if queue.chains.first() is some(oldest) {
-    span = distance(oldest.index, snapshot.furthest)
-    if not (distance(oldest.index, queue.furthest) <= span <= queue.size) { return none }
+  var indexes = Map<u16, u16>()
+  for at, chain in chains {
+    invariant every head, index in indexes { chains[..at].has(Chain { head, index }) }
+
+    if chain.head >= size or indexes.has(chain.head) { return none }
+    indexes[chain.head] = chain.index
   }
 
-  queue.furthest = snapshot.furthest
-  queue
+  Queue { size, chains, furthest, stragglers, indexes, peak: chains.size }
 }

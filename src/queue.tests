@@ -39,20 +39,18 @@ test "a queue with nothing in flight accepts any index" {
   expect queue.heads() == [0]
 }
 
-test "a stalled chain is never overtaken, even in the largest queue" {
+test "a stalled chain stays first while the indexes go round, even in the largest queue" {
   size: QueueSize = each(2, 256, 32_767, 32_768)
   var queue = queue_with(size, [0])
-  for index in 1..=size {
-    queue.pop(Chain { head: 1, index: u16(index) })
+  for counter in 1..=2 * 65_536 {
+    queue.pop(Chain { head: 1, index: u16(counter % 65_536) })
+    expect queue.heads() == [0, 1]
     queue.complete(1)
   }
 
-  for index in size + 1..65_536 {
+  for index in size + 1..65_536 - size {
     expect queue.pop(Chain { head: 1, index: u16(index) }) fails :too_far
   }
-
-  queue.complete(0)
-  queue.pop(Chain { head: 1, index: u16(size + 1) })
 }
 
 // The model numbers its pops with counters that don't wrap, so that their order is plain.
@@ -60,13 +58,17 @@ type Counter = Int where 0 <= it <= 11
 type SmallHead = u16 where it <= 5
 type SmallSize = Int where 1 <= it <= 5
 type Step = pop(SmallHead, Counter) | complete(SmallHead)
-type Model { size: Int, counters: Map<u16, Int> = Map(), highest: Int = 0 }
+type Model { size: Int, rule: Rule, counters: Map<u16, Int> = Map(), highest: Int = 0 }
 
 fn Model.pop(edit self, head: u16, counter: Int) -> Bool {
-  if @counters.get(head) is some(earlier) { return earlier == counter }
+  if @counters.get(head) is some(earlier) { return (earlier - counter) % 65_536 == 0 }
   if head >= @size or @counters.values().has(counter) { return false }
   highest = if @counters.is_empty() { counter } else { max(@highest, counter) }
-  lowest = min(@counters.values().min() else counter, counter)
+  lowest = match @rule {
+    :from_furthest => if @counters.is_empty() { counter } else { min(@highest, counter) }
+    :from_oldest => min(@counters.values().min() else counter, counter)
+  }
+
   if highest - lowest > @size { return false }
   @counters[head] = counter
   @highest = highest
@@ -79,13 +81,14 @@ fn is_accepted(attempt: fn() fails Refusal) -> Bool {
 }
 
 test "a queue agrees with a model whose indexes don't wrap" (size: SmallSize, steps: List<Step>) {
+  rule = each(Rule.all)
   for start in [0, 32_762, 65_530] {
-    var queue = Queue.new(size), model = Model { size }
+    var queue = Queue.new(size), model = Model { size, rule }
     for step in steps {
       match step {
         :pop(head, counter) => {
           chain = Chain { head, index: u16((start + counter) % 65_536) }
-          expect is_accepted(() => queue.pop(chain)) == model.pop(head, counter)
+          expect is_accepted(() => queue.pop(chain, rule)) == model.pop(head, counter)
         }
         :complete(head) => {
           was_in_flight = model.counters.swap_remove(head) is not none
@@ -105,7 +108,14 @@ fn Model.pop_index(edit self, head: u16, index: u16) -> Bool {
 }
 
 // Generated indexes would seldom be near a large queue's limits, so these steps aim at them.
-type Landmark = oldest | furthest | size_after_oldest | size_before_furthest | opposite_furthest
+type Landmark =
+  | oldest
+  | furthest
+  | size_after_oldest
+  | size_after_furthest
+  | size_before_furthest
+  | opposite_furthest
+
 type Nudge = Int where -2 <= it <= 2
 type AimedStep = pop(SmallHead, Landmark, Nudge) | complete(SmallHead)
 
@@ -115,6 +125,7 @@ fn Model.counter_at(self, landmark: Landmark) -> Int {
     :oldest => oldest
     :furthest => @highest
     :size_after_oldest => oldest + @size
+    :size_after_furthest => @highest + @size
     :size_before_furthest => @highest - @size
     :opposite_furthest => @highest + 32_768
   }
@@ -125,13 +136,15 @@ test "a queue of any size agrees with the model at its limits" (
   start: u16,
   steps: List<AimedStep>,
 ) {
+  rule = each(Rule.all)
   for size in [any_size, 32_767, 32_768] {
-    var queue = Queue.new(size), model = Model { size, highest: start }
+    var queue = Queue.new(size), model = Model { size, rule, highest: start }
     for step in steps {
       match step {
         :pop(head, landmark, nudge) => {
           index = u16((model.counter_at(landmark) + nudge).floor_mod(65_536))
-          expect is_accepted(() => queue.pop(Chain { head, index })) == model.pop_index(head, index)
+          chain = Chain { head, index }
+          expect is_accepted(() => queue.pop(chain, rule)) == model.pop_index(head, index)
         }
         :complete(head) => {
           was_in_flight = model.counters.swap_remove(head) is not none
@@ -191,6 +204,6 @@ test "a backend that follows its ring is never refused, and recovers its chains 
   }
 }
 
-// This index is as far ahead as it's behind. It counts as ahead, unless that doesn't fit.
+// This index is as far ahead as it's behind. It counts as ahead.
 expect queue_with(32_768, [0, 32_768]).heads() == [0, 1]
-expect queue_with(32_768, [0, 1, 32_769]).heads() == [2, 0, 1]
+expect queue_with(32_768, [0, 1, 32_769]).heads() == [0, 1, 2]

@@ -1,16 +1,23 @@
 // What the log holds, and how it's read back.
 import bytes { Bytes }
-import ./queue { Queue, Snapshot }
+import ./queue { Queue, Rule, Snapshot }
 import ./state { Change, Name, State, max_queues }
 
 // The log begins with a checkpoint, which has a snapshot of each queue. Changes follow it.
-pub type Record = change(Change) | snapshot(name: Name, snapshot: Snapshot)
+pub type Record =
+  | snapshot(name: Name, snapshot: Snapshot)
+  | change_v2(Change)
+  | change(Change)  // Only the first version wrote these, and they're replayed by its rule.
+
 Record is Bytes
 
 pub fn encode(record: Record) -> List<u8> { bytes.encode(record) }
 
-pub spec fn holds_change(encoded: [u8], change: Change) -> Bool {
-  bytes.spells(encoded, Record.change(change))
+pub spec fn holds_change(encoded: [u8], change: Change, rule: Rule) -> Bool {
+  match rule {
+    :from_furthest => bytes.spells(encoded, Record.change_v2(change))
+    :from_oldest => bytes.spells(encoded, Record.change(change))
+  }
 }
 
 pub spec fn holds_queue(encoded: [u8], name: Name, queue: Queue) -> Bool {
@@ -27,10 +34,10 @@ pub fn is_readable(encoded: [u8]) -> Bool { bytes.try_decode<Record>(encoded) is
 // Returns false if the record is damaged, or breaks a rule.
 pub fn replay(edit state: State, encoded: [u8]) -> Bool {
   // A change is accepted as it was when it was logged, and has the same effect.
-  claim every change: Change {
-    if holds_change(encoded, change) {
-      result == ((old state).refusal_of(change) is none)
-        and if result { state.results_from(old state, change) }
+  claim every change: Change, rule: Rule {
+    if holds_change(encoded, change, rule) {
+      result == ((old state).refusal_of(change, rule) is none)
+        and if result { state.results_from(old state, change, rule) }
     }
   }
 
@@ -50,12 +57,15 @@ pub fn replay(edit state: State, encoded: [u8]) -> Bool {
 
   record = bytes.try_decode<Record>(encoded) else return false
   match record {
-    :change(change) => {
-      state.apply(change) catch _ { return false }
-      true
-    }
-    :snapshot(name, snapshot) => state.restore(name, Queue.restore(snapshot) else return false)
+    :snapshot(name, snapshot) =>
+      return state.restore(name, Queue.restore(snapshot) else return false)
+    :change_v2(change) => state.apply(change)
+    :change(change) => state.apply(change, :from_oldest)
+  } catch _ {
+    return false
   }
+
+  true
 }
 
 // A checkpoint and a restart, without the disk between them. It's only here for its claim.
@@ -86,4 +96,5 @@ spec fn has_copy(state: State, name: Name, queue: Queue) -> Bool {
     and found.size == queue.size
     and found.chains == queue.chains
     and found.furthest == queue.furthest
+    and found.stragglers == queue.stragglers
 }

@@ -18,7 +18,7 @@ test "a checkpoint and the changes after it rebuild the state" (
   dump(live, record => { expect is_readable(record) and replay(edit rebuilt, record) })
   for step in after {
     live.apply(change_of(step)) catch _ { continue }
-    expect replay(edit rebuilt, encode(:change(change_of(step))))
+    expect replay(edit rebuilt, encode(:change_v2(change_of(step))))
   }
 
   expect rebuilt.queues.keys() == ["disk", "idle"]
@@ -41,7 +41,7 @@ test "a record that's damaged or breaks a rule isn't replayed" {
   var state = State.new()
   expect replay(edit state, snapshot_record("disk", [1, 2], furthest: 5))
   expect not replay(edit state, "junk")
-  expect not replay(edit state, encode(:change(:used("disk", 3))))
+  expect not replay(edit state, encode(:change_v2(:used("disk", 3))))
   expect not replay(edit state, snapshot_record("disk", [], furthest: 0))
   expect not replay(edit state, snapshot_record("other", [2, 1], furthest: 2))
   expect not replay(edit state, snapshot_record("other", [1, 2], furthest: each(1, 6)))

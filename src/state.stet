@@ -1,7 +1,7 @@
 // All the queues, and the changes that can be made to them. Nothing here waits or saves.
 must only panic explicitly
 
-import ./queue { Chain, Queue, QueueSize }
+import ./queue { Chain, Queue, QueueSize, Rule }
 import ./refusal { Refusal }
 
 pub const max_queues = 10_000
@@ -22,14 +22,14 @@ pub spec fn State.has_chain(self, name: Name, chain: Chain) -> Bool {
 }
 
 // Why a change has to be refused, or none if the rules allow it.
-pub spec fn State.refusal_of(self, change: Change) -> Refusal? {
+pub spec fn State.refusal_of(self, change: Change, rule: Rule) -> Refusal? {
   match change {
     :open(name, size) => match @queues.get(name) {
       some(found) => if found.size == size { none } else { :size_differs }
       none => if @queues.size < 10_000 { none } else { :too_many_queues }
     }
     :pop(name, chain) => match @queues.get(name) {
-      some(found) => found.pop_refusal(chain)
+      some(found) => found.pop_refusal(chain, rule)
       none => :no_queue
     }
     :used(name, head) => match @queues.get(name) {
@@ -40,11 +40,11 @@ pub spec fn State.refusal_of(self, change: Change) -> Refusal? {
 }
 
 // Whether this is the state that a change leaves, if it's accepted in the state `before`.
-pub spec fn State.results_from(self, before: State, change: Change) -> Bool {
+pub spec fn State.results_from(self, before: State, change: Change, rule: Rule) -> Bool {
   @is_popped_minus_used(before, change) and every name: Name {
     @queues.get(name)?.size == before.size_after(change, name)
       and if before.queues.has(name) {
-        @queues.get(name)?.furthest == before.furthest_after(change, name)
+        @queues.get(name)?.furthest == before.furthest_after(change, name, rule)
       }
   }
 }
@@ -67,10 +67,12 @@ spec fn State.size_after(self, change: Change, name: Name) -> QueueSize? {
   if change is :open(target, size) and name == target { size } else { @queues.get(name)?.size }
 }
 
-spec fn State.furthest_after(self, change: Change, name: Name) -> u16? {
+spec fn State.furthest_after(self, change: Change, name: Name, rule: Rule) -> u16? {
   found = @queues.get(name) else return none
   match change {
-    :pop(target, chain) if name == target and found.is_advance(chain.index) => chain.index
+    :pop(target, chain)
+      if name == target and not found.chains.has(chain) and found.is_advance(chain.index, rule) =>
+        chain.index
     else => found.furthest
   }
 }
@@ -84,8 +86,8 @@ pub fn State.queue(self, name: Name) -> read Queue fails Refusal {
 // Fails if the change would be refused. Returns false if it has been made already, as when a
 // backend sends a request again after losing the reply.
 pub fn State.check(self, change: Change) -> Bool fails Refusal {
-  claim succeeds == (@refusal_of(change) is none)
-  claim if fails refusal { @refusal_of(change) == refusal }
+  claim succeeds == (@refusal_of(change, :from_furthest) is none)
+  claim if fails refusal { @refusal_of(change, :from_furthest) == refusal }
 
   // A report is only taken for a repeat if it's a pop whose chain really is in flight.
   claim if succeeds and not result {
@@ -123,19 +125,19 @@ fn State.check_open(self, name: Name, size: QueueSize) -> Bool fails Refusal {
 }
 
 // Makes the change, or fails and changes nothing.
-pub fn State.apply(edit self, change: Change) fails Refusal {
-  claim if succeeds { @results_from(old self, change) }
+pub fn State.apply(edit self, change: Change, rule: Rule = :from_furthest) fails Refusal {
+  claim if succeeds { @results_from(old self, change, rule) }
   claim if fails { identical(self, old self) }
-  claim succeeds == ((old self).refusal_of(change) is none)
+  claim succeeds == ((old self).refusal_of(change, rule) is none)
 
   // It agrees with `check`, so the log never gets a record that can't be applied.
-  claim succeeds == (old self).passes_check(change)
+  claim if rule is :from_furthest { succeeds == (old self).passes_check(change) }
 
   match change {
     :open(name, size) => if @check_open(name, size) { @queues[name] = Queue.new(size) }
     :pop(name, chain) => {
       edit found = @queues.get(name) else fail :no_queue
-      found.pop(chain)
+      found.pop(chain, rule)
     }
     :used(name, head) => {
       edit found = @queues.get(name) else fail :no_queue

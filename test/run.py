@@ -74,12 +74,13 @@ def check_largest_queue():
     assert exchange([f"RECOVER {name}"] * 20) == listing(chains) * 20
 
     confirm([f"USED {name} {head}" for head in heads[1::2]])
-    too_far = (50000 + MAX_SIZE + 1) % 65536
-    assert exchange([f"POP {name} {heads[1]} {too_far}"]) == ["ERR too_far"]
+    # No index is too far in this queue. The one opposite the furthest counts as ahead.
+    opposite = (heads[1], (chains[-1][1] + MAX_SIZE) % 65536)
+    confirm([f"POP {name} {opposite[0]} {opposite[1]}"])
     assert exchange([], unfinished=f"USED {name} {heads[0]}") == []
     kill_and_restart()
-    assert exchange([f"RECOVER {name}"]) == listing(chains[::2])
-    return [(name, MAX_SIZE, MAX_SIZE // 2)]
+    assert exchange([f"RECOVER {name}"]) == listing(chains[::2] + [opposite])
+    return [(name, MAX_SIZE, MAX_SIZE // 2 + 1)]
 
 
 def check_many_backends():
