@@ -1,6 +1,8 @@
 // One queue, and the rules for the chains that it has in flight.
 must only panic explicitly
 
+part order
+
 import ./refusal { Refusal }
 
 // Beyond half the range of an index, two indexes could each be taken for the earlier one.
@@ -55,6 +57,12 @@ pub type Queue {
   claim every chain in @chains { @indexes.get(chain.head) == chain.index }
   claim every head, index in @indexes { @chains.has(Chain { head, index }) }
 
+pub proof fn never_exceeds_its_size(queue: Queue) {
+  claim queue.chains.size <= queue.size
+
+  pigeonhole_in_range(queue.chains, chain => chain.head, 0, queue.size)
+}
+
 // The spec's distance, for claims. It's kept apart from `distance`, so that one slip can't change
 // both.
 spec fn gap(from: Int, to: Int) -> Int {
@@ -96,6 +104,7 @@ pub spec fn Queue.pop_refusal(self, chain: Chain, rule: Rule) -> Refusal? {
 
 pub fn Queue.new(size: QueueSize) -> Queue {
   claim result.size == size and result.chains.is_empty()
+  claim result.is_ordered_by(Unwrapped { furthest: 0, by_head: List.filled(size, 0) })
 
   Queue { size }
 }
@@ -151,11 +160,22 @@ pub fn Queue.pop(edit self, chain: Chain, rule: Rule = :from_furthest) fails Ref
   claim if fails { identical(self, old self) }
   claim @size == old @size
 
-  // The backend's next pop is never refused, however long any of its chains takes.
+  // The backend's next pop is never refused, however long any of its chains takes, and it comes
+  // last.
   spec is_free = chain.head < old @size and every other in old @chains { other.head != chain.head }
   spec is_next = chain.index == old @furthest +% 1
 
-  claim if is_free and is_next and rule is :from_furthest { succeeds }
+  claim if is_free and is_next and rule is :from_furthest {
+    succeeds and @chains == old @chains + [chain]
+  }
+
+  // A repeat changes nothing, however old its chain is.
+  claim if (old @chains).has(chain) { succeeds and identical(self, old self) }
+
+  // While chains are in flight, nothing new gets in from further than the size from `furthest`.
+  claim if @chains.size > old @chains.size > 0 {
+    min(gap(old @furthest, chain.index), gap(chain.index, old @furthest)) <= @size
+  }
 
   // Any other pop, skipped or late, is accepted or refused just as the rule says.
   claim succeeds == ((old self).pop_refusal(chain, rule) is none)
@@ -169,6 +189,17 @@ pub fn Queue.pop(edit self, chain: Chain, rule: Rule = :from_furthest) fails Ref
       } else {
         old @furthest
       }
+  }
+
+  // The chains stay in available-index order, however many wraps lie between them.
+  claim if succeeds {
+    every unwrapped: Unwrapped {
+      if (old self).is_ordered_by(unwrapped) {
+        @is_ordered_by((old self).after_pop(unwrapped, chain, rule))
+      }
+    }
+  } by {
+    pop_keeps_order(old self, self, chain, rule, unwrapped)
   }
 
   match @place(chain, rule) {
@@ -199,6 +230,11 @@ pub fn Queue.complete(edit self, head: u16) fails Refusal {
   claim if fails { identical(self, old self) }
   claim if fails refusal { refusal is :not_in_flight }
   claim @size == old @size and @furthest == old @furthest
+
+  // The others stay in available-index order.
+  claim every unwrapped: Unwrapped {
+    if (old self).is_ordered_by(unwrapped) { @is_ordered_by(unwrapped) }
+  }
 
   index = @indexes.get(head) else fail :not_in_flight
   position = @position_of(Chain { head, index })
@@ -244,6 +280,9 @@ pub proof fn restores_exactly(queue: Queue) {
     and restored.chains == queue.chains
     and restored.furthest == queue.furthest
     and restored.stragglers == queue.stragglers
+    and every unwrapped: Unwrapped {
+      restored.is_ordered_by(unwrapped) == queue.is_ordered_by(unwrapped)
+    }
 }
 
 pub fn Queue.snapshot(self) -> Snapshot {

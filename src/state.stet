@@ -1,7 +1,7 @@
 // All the queues, and the changes that can be made to them. Nothing here waits or saves.
 must only panic explicitly
 
-import ./queue { Chain, Queue, QueueSize, Rule }
+import ./queue { Chain, Queue, QueueSize, Rule, Unwrapped }
 import ./refusal { Refusal }
 
 pub const max_queues = 10_000
@@ -41,12 +41,14 @@ pub spec fn State.refusal_of(self, change: Change, rule: Rule) -> Refusal? {
 
 // Whether this is the state that a change leaves, if it's accepted in the state `before`.
 pub spec fn State.results_from(self, before: State, change: Change, rule: Rule) -> Bool {
-  @is_popped_minus_used(before, change) and every name: Name {
-    @queues.get(name)?.size == before.size_after(change, name)
-      and if before.queues.has(name) {
-        @queues.get(name)?.furthest == before.furthest_after(change, name, rule)
-      }
-  }
+  @is_popped_minus_used(before, change)
+    and @keeps_order(before, change, rule)
+    and every name: Name {
+      @queues.get(name)?.size == before.size_after(change, name)
+        and if before.queues.has(name) {
+          @queues.get(name)?.furthest == before.furthest_after(change, name, rule)
+        }
+    }
 }
 
 // **Popped minus used.** Across all queues, a pop adds its chain, a completion removes its head,
@@ -58,6 +60,18 @@ spec fn State.is_popped_minus_used(self, before: State, change: Change) -> Bool 
       :open(_, _) => was_in_flight
       :pop(target, popped) => was_in_flight or (name == target and chain == popped)
       :used(target, head) => was_in_flight and not (name == target and chain.head == head)
+    }
+  }
+}
+
+// Every queue stays in available-index order, and only a new chain gets a new place in it.
+spec fn State.keeps_order(self, before: State, change: Change, rule: Rule) -> Bool {
+  every name: Name, unwrapped: Unwrapped {
+    if before.queues.get(name) is some(earlier) and earlier.is_ordered_by(unwrapped) {
+      @queues.get(name) is some(later) and later.is_ordered_by(match change {
+        :pop(target, chain) if name == target => earlier.after_pop(unwrapped, chain, rule)
+        else => unwrapped
+      })
     }
   }
 }

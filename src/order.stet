@@ -1,0 +1,85 @@
+// What available-index order means across any number of wraps. It's only here for claims.
+part of queue
+
+// The indexes as they would be if they never wrapped: the furthest, and the latest of each head. A
+// queue doesn't keep these, so claims are about any that fit it.
+pub spec data Unwrapped { furthest: Int, by_head: List<Int> }
+
+// **Available-index order.** The chains are in the order of their unwrapped indexes, however far
+// apart those are, and the stragglers are just those that are more than the size behind.
+pub spec fn Queue.is_ordered_by(self, unwrapped: Unwrapped) -> Bool {
+  Unwrapped { furthest, by_head } = unwrapped
+  by_head.size == @size
+    and furthest.floor_mod(65_536) == @furthest
+    and every i, chain in @chains {
+      by_head[chain.head].floor_mod(65_536) == chain.index
+        and by_head[chain.head] <= furthest
+        and (furthest - by_head[chain.head] > @size) == (i < @stragglers)
+    }
+    and every i in 0..@chains.size {
+      every j in i + 1..@chains.size { by_head[@chains[i].head] < by_head[@chains[j].head] }
+    }
+}
+
+// What a reported index stands for.
+spec fn Queue.unwrap(self, unwrapped: Unwrapped, index: u16, rule: Rule) -> Int {
+  if @is_advance(index, rule) {
+    unwrapped.furthest + gap(@furthest, index)
+  } else {
+    unwrapped.furthest - gap(index, @furthest)
+  }
+}
+
+// A new chain gets its unwrapped index, and keeps that for as long as it's in flight.
+pub spec fn Queue.after_pop(self, unwrapped: Unwrapped, chain: Chain, rule: Rule) -> Unwrapped {
+  Unwrapped { furthest, by_head } = unwrapped
+  if @chains.has(chain) or chain.head >= by_head.size { return unwrapped }
+  index = @unwrap(unwrapped, chain.index, rule)
+  Unwrapped {
+    furthest: max(furthest, index),
+    by_head: by_head[..chain.head] + [index] + by_head[chain.head + 1..],
+  }
+}
+
+// Only a chain on the same lap stands in the way of a pop.
+pub proof fn earlier_laps_are_no_obstacle(queue: Queue, unwrapped: Unwrapped, chain: Chain) {
+  require queue.is_ordered_by(unwrapped)
+  require queue.pop_refusal(chain, :from_furthest) is none | some(:index_in_flight)
+  require not queue.chains.has(chain)
+
+  claim (queue.pop_refusal(chain, :from_furthest) is some(:index_in_flight))
+    == any other in queue.chains {
+      unwrapped.by_head[other.head] == queue.unwrap(unwrapped, chain.index, :from_furthest)
+    }
+}
+
+proof fn pop_keeps_order(
+  before: Queue,
+  after: Queue,
+  chain: Chain,
+  rule: Rule,
+  unwrapped: Unwrapped,
+) {
+  require before.is_ordered_by(unwrapped),
+    before.pop_refusal(chain, rule) is none,
+    after.size == before.size
+  require if before.chains.has(chain) {
+    identical(after, before)
+  } else if before.is_advance(chain.index, rule) {
+    after.chains == before.chains + [chain]
+      and after.furthest == chain.index
+      and before.stragglers <= after.stragglers <= before.chains.size
+      and every i in before.stragglers..after.stragglers {
+        gap(before.chains[i].index, before.furthest) + gap(before.furthest, chain.index)
+          > before.size
+      }
+  } else {
+    after.furthest == before.furthest
+      and after.stragglers == before.stragglers
+      and any at in before.stragglers..=before.chains.size {
+        after.chains == before.chains[..at] + [chain] + before.chains[at..]
+      }
+  }
+
+  claim after.is_ordered_by(before.after_pop(unwrapped, chain, rule))
+}
