@@ -19,6 +19,16 @@ fn send(connection: Str, lines: Str) -> Text {
   write_bytes(connection, "{lines}\n", 10s).bytes().utf8_lossy().trim_end()
 }
 
+fn restart(stop: Str) {
+  match stop {
+    "kill" => kill()
+    "power" => power_loss()
+    else => send_sigterm()
+  }
+
+  start([])
+}
+
 test "a queue can be opened again, but only with the same size" {
   with_server(() => {
     expect send("a", "OPEN disk 8") == "OK"
@@ -57,6 +67,56 @@ test "a slow chain doesn't stop its queue" {
     }
 
     expect send("a", "POP slow 2 6\nRECOVER slow") == "OK\nOK 2\n0 0\n2 6"
+
+    expect send("a", "POP slow 1 11\nPOP slow 1 1") == "ERR too_far\nERR too_far"
+    expect send("a", "POP slow 1 10\nPOP slow 3 6\nPOP slow 3 7") == "OK\nERR index_in_flight\nOK"
+    expect send("a", "RECOVER slow") == "OK 4\n0 0\n2 6\n3 7\n1 10"
+
+    expect send("a", "POP slow 0 0\nPOP slow 0 11") == "OK\nERR head_in_flight"
+    expect send("a", "USED slow 3\nPOP slow 3 14") == "OK\nOK"
+    expect send("a", "RECOVER slow") == "OK 4\n0 0\n2 6\n1 10\n3 14"
+  })
+}
+
+// Leaves head 3 in flight at 65534, and takes the furthest index round to 65532 in long strides.
+fn lap_a_slow_chain() {
+  expect send("a", "OPEN lap 20000\nPOP lap 3 65534") == "OK\nOK"
+  for index in [15_000, 30_000, 46_000, 65_532] {
+    expect send("a", "POP lap 1 {index}\nUSED lap 1") == "OK\nOK"
+  }
+}
+
+test "a chain from an earlier lap stays first, through checkpoints and any kind of restart" {
+  (stop, takes_checkpoint) = (each("kill", "power", "term"), each(false, true))
+  with_server(() => {
+    lap_a_slow_chain()
+    expect send("a", "POP lap 0 65534\nPOP lap 2 65533") == "OK\nOK"
+    if takes_checkpoint { wait(2h, jumps: 4) }
+    restart(stop)
+
+    expect send("b", "RECOVER lap") == "OK 3\n3 65534\n2 65533\n0 65534"
+    expect send("b", "POP lap 1 65534\nUSED lap 0") == "ERR index_in_flight\nOK"
+    restart(stop)
+    expect send("c", "RECOVER lap") == "OK 2\n3 65534\n2 65533"
+    expect send("c", "POP lap 1 65534\nRECOVER lap") == "OK\nOK 3\n3 65534\n2 65533\n1 65534"
+  })
+}
+
+test "repeating an old chain's pop moves nothing, even if its index has come round again" {
+  with_server(() => {
+    lap_a_slow_chain()
+    expect send("a", "POP lap 3 65534\nPOP lap 1 19997") == "OK\nERR too_far"
+    expect send("a", "POP lap 1 45532\nRECOVER lap") == "OK\nOK 2\n3 65534\n1 45532"
+  })
+}
+
+test "in the largest queue, the index opposite the furthest is ahead, and stays so at a restart" {
+  with_server(() => {
+    expect send("a", "OPEN big 32768\nPOP big 0 0\nPOP big 1 1\nPOP big 2 32769")
+      == "OK\nOK\nOK\nOK"
+    expect send("a", "RECOVER big") == "OK 3\n0 0\n1 1\n2 32769"
+    restart("kill")
+    expect send("b", "RECOVER big") == "OK 3\n0 0\n1 1\n2 32769"
   })
 }
 
@@ -287,13 +347,7 @@ test "what was confirmed survives a kill, a power failure and a shutdown" {
   with_server(() => {
     expect send("old", "OPEN disk 8\nPOP disk 5 65535\nPOP disk 7 1\nPOP disk 2 0\nUSED disk 7")
       == "OK\nOK\nOK\nOK\nOK"
-    match stop {
-      "kill" => kill()
-      "power" => power_loss()
-      else => send_sigterm()
-    }
-
-    start([])
+    restart(stop)
     expect send("new", "RECOVER disk") == "OK 2\n5 65535\n2 0"
     expect send("new", "USED disk 7\nPOP disk 2 0\nLIST") == "ERR not_in_flight\nOK\nOK 1\ndisk 8 2"
   })
@@ -316,6 +370,12 @@ test "a log that the first version wrote opens with the order that it gave" {
     write_file("data/journal.1", "\n{"-".repeat(62)}\n")
     start([])
     expect send("a", "RECOVER big") == "OK 3\n2 32769\n0 0\n1 1"
+
+    // The same index now counts as ahead, and each pop keeps its meaning from then on.
+    expect send("a", "POP big 3 32769") == "OK"
+    if each(false, true) { wait(2h, jumps: 4) }  // The log takes a checkpoint in this time.
+    restart("kill")
+    expect send("b", "RECOVER big") == "OK 4\n2 32769\n0 0\n1 1\n3 32769"
   })
 }
 

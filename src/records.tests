@@ -32,9 +32,9 @@ fn change_of(step: Step) -> Change {
   }
 }
 
-fn snapshot_record(name: Name, indexes: [u16], furthest: u16) -> List<u8> {
+fn snapshot_record(name: Name, indexes: [u16], furthest: u16, stragglers: Size = 0) -> List<u8> {
   chains = List.filled_by(indexes.size, head => Chain { head: u16(head), index: indexes[head] })
-  encode(:snapshot(name, Snapshot { size: 4, chains, furthest }))
+  encode(:snapshot(name, Snapshot { size: 4, chains, furthest, stragglers }))
 }
 
 test "a record that's damaged or breaks a rule isn't replayed" {
@@ -45,6 +45,13 @@ test "a record that's damaged or breaks a rule isn't replayed" {
   expect not replay(edit state, snapshot_record("disk", [], furthest: 0))
   expect not replay(edit state, snapshot_record("other", [2, 1], furthest: 2))
   expect not replay(edit state, snapshot_record("other", [1, 2], furthest: each(1, 6)))
+
+  // Only a straggler may have any index.
+  expect replay(edit state, snapshot_record("slow", [9, 2, 2], furthest: 2, stragglers: 2))
+  expect not replay(
+    edit state,
+    snapshot_record("other", [9, 2, 2], furthest: 2, stragglers: each(1, 4)),
+  )
 }
 
 fn replay_hex(edit state: State, hex: Str) -> Bool {

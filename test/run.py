@@ -83,6 +83,41 @@ def check_largest_queue():
     return [(name, MAX_SIZE, MAX_SIZE // 2 + 1)]
 
 
+def check_slow_chain():
+    """One chain waits while another head goes through every index, and its index comes up again."""
+    confirm(["OPEN lap 4", "POP lap 3 65534"])
+    confirm([line for i in [65535, *range(65533)] for line in [f"POP lap 1 {i}", "USED lap 1"]])
+    confirm(["POP lap 0 65534", "POP lap 2 65533"])
+    chains = [(3, 65534), (2, 65533), (0, 65534)]
+    assert exchange(["RECOVER lap"]) == listing(chains)
+
+    kill_and_restart()
+    assert exchange(["RECOVER lap", "POP lap 1 65534"]) == listing(chains) + ["ERR index_in_flight"]
+    assert exchange(["USED lap 0", "RECOVER lap"]) == ["OK"] + listing(chains[:2])
+
+    server.terminate()
+    assert server.wait(30) == 0
+    start()
+    assert exchange(["RECOVER lap"]) == listing(chains[:2])
+    return [("lap", 4, 2)]
+
+
+def check_most_laps():
+    """Fills the largest queue in strides of half a lap, and completes the newest half."""
+    name = "s" * 64
+    heads = random.sample(range(MAX_SIZE), MAX_SIZE)
+    chains = [(head, at * MAX_SIZE % 65536) for at, head in enumerate(heads)]
+    pops = [f"POP {name} {head} {index}" for head, index in chains]
+    used = [f"USED {name} {head}" for head in reversed(heads)]
+    confirm([f"OPEN {name} {MAX_SIZE}"] + pops + used + pops)
+
+    kill_and_restart()
+    assert exchange([f"RECOVER {name}"]) == listing(chains)
+    confirm(pops + used[: MAX_SIZE // 2])
+    assert exchange([f"RECOVER {name}"]) == listing(chains[: MAX_SIZE // 2])
+    return [(name, MAX_SIZE, MAX_SIZE // 2)]
+
+
 def check_many_backends():
     """Each of 500 connections pops its own head of one queue, and every other one completes it."""
     confirm(["OPEN shared 512"])
@@ -235,7 +270,8 @@ resource.setrlimit(resource.RLIMIT_NOFILE, (2 * MAX_CONNECTIONS, most_files))
 random.seed(1)
 try:
     start()
-    check_most_queues(check_largest_queue() + check_many_backends())
+    rows = check_largest_queue() + check_slow_chain() + check_most_laps() + check_many_backends()
+    check_most_queues(rows)
     check_most_connections()
     check_exit_codes()
     check_memory_is_given_back()
