@@ -1,9 +1,7 @@
 # Notes
 
 ## Open questions about the spec
-- **Should a recovery shut out the old backend?** The spec doesn't say so, and it doesn't. A queue belongs to no connection, so reports from a backend that was wrongly taken for dead are still accepted. So is a pop that turns up late on an abandoned connection, even after its chain has completed. A late completion is worse: it names only a head, so if that head has been popped again, the new chain drops out of the next recovery. Ruling these out would take a token that each `RECOVER` renews, or the index in `USED`.
-- **How is a queue removed or resized?** The spec has no such request, so it can't be. Once nothing is in flight, a queue accepts any index, so a ring that was drained and reset can keep its name.
-- **Should clients that don't read share a limit on memory?** Each is held back at about two replies, but there's no limit on their sum, and a reply can be 750 KB. So hundreds of them can go far over the memory limit, and everyone's pops get `no_memory` until they read or are disconnected. A shared limit would make other clients' recoveries wait instead.
+None.
 
 ## Rules that must always hold
 1. The heads in flight are exactly those that were popped and not yet used.
@@ -24,7 +22,10 @@
 ## Other rules
 - A size needn't be a power of two. It stops at 32768, as in virtio, because beyond that the order of two 16-bit indexes is ambiguous.
 - Indexes may skip, and pops may be reported out of order. The furthest index stays where it is when its chain completes.
-- A recovery changes nothing. Its heads stay in flight until they're used.
+- `RECOVER` only reads, and shuts nobody out. Its heads stay in flight until they're used. A queue belongs to no connection, so reports are accepted from a backend that was wrongly taken for dead, and from an abandoned connection.
+- `USED` names only a head, so it completes whichever chain has that head when it arrives.
+- A queue can't be removed or resized. A drained one takes any index, so a ring that was reset can keep its name.
+- Clients that don't read share no limit on memory. They're trusted, and are disconnected after a minute.
 - Listings and refusals wait for the sync too. So while the disk can't sync, a recovery gets `ERR unconfirmed`. That includes a start after a crash that left a record unsynced, if there's no room to copy the log.
 - When memory is short, completions are still accepted. A queue gives memory back each time it drains to a quarter of its peak.
 - After a kill or a power failure, a log whose end has been cut off looks like an unfinished write. The server starts without those records, even if they were confirmed. After a clean stop, it's refused as damaged.
