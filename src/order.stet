@@ -53,6 +53,7 @@ pub proof fn earlier_laps_are_no_obstacle(queue: Queue, unwrapped: Unwrapped, ch
     }
 }
 
+// Each of a pop's three placements keeps the order.
 proof fn pop_keeps_order(
   before: Queue,
   after: Queue,

@@ -251,6 +251,10 @@ pub fn Queue.complete(edit self, head: u16) fails Refusal {
 }
 
 fn Queue.position_of(self, chain: Chain) -> Size {
+  // The completion is in the log by now, so a panic here would come back at every start.
+  proved require @chains.has(chain)
+  claim never panics
+
   position = @count_further_behind(distance(chain.index, @furthest))
   if @chains.get(position) == chain { return position }
   @chains[..@stragglers].find(chain) else panic("the chain is in flight")
