@@ -18,19 +18,31 @@ None.
 6. A line that a dying backend didn't finish is never taken for a report.
 7. A backend that pops each next index with a free head is never told `too_far` or `index_in_flight`, however long any of its chains takes.
 8. No more chains than a queue's size are ever in flight.
+9. Once a takeover is confirmed, no earlier backend's report ever changes that queue again, whatever crashes in between.
+   - A queue that has been taken accepts reports only with its latest token, and one that never has accepts them only without a token. Any other report gets `not_owner`, even a repeat of a pop that's in flight.
+   - Malformed words are refused first, from left to right. Then comes `no_queue`, then `not_owner`, and then the other reasons.
+   - Only `TAKE` changes who has a queue. A token belongs to no connection, and never expires.
+10. No token is ever confirmed twice. Tokens count 1, 2, 3 across the whole server, and a refused `TAKE` uses none.
+11. A takeover lists exactly the heads popped and not used at that moment, in available-index order. It changes no chain and no furthest index.
+    - It also gives the furthest index, which a drained queue keeps, or `none` if the queue was never popped.
+    - Who has each queue, the count of tokens and that furthest index survive restarts, kills and checkpoints.
+    - Data from either earlier version opens with no queue taken. Where it can't tell a queue never popped from one that drained at index 0, the furthest index is `none`.
 
 ## Other rules
 - A size needn't be a power of two. It stops at 32768, as in virtio, because beyond that the order of two 16-bit indexes is ambiguous.
 - Indexes may skip, and pops may be reported out of order. The furthest index stays where it is when its chain completes.
-- `RECOVER` only reads, and shuts nobody out. Its heads stay in flight until they're used. A queue belongs to no connection, so reports are accepted from a backend that was wrongly taken for dead, and from an abandoned connection.
+- `RECOVER` only reads, and shuts nobody out. Its heads stay in flight until they're used. A queue belongs to no connection, so until the next `TAKE`, reports are accepted from a backend that was wrongly taken for dead, and from an abandoned connection.
 - `USED` names only a head, so it completes whichever chain has that head when it arrives.
 - A queue can't be removed or resized. A drained one takes any index, so a ring that was reset can keep its name.
 - Clients that don't read share no limit on memory. They're trusted, and are disconnected after a minute.
 - Listings and refusals wait for the sync too. So while the disk can't sync, a recovery gets `ERR unconfirmed`. That includes a start after a crash that left a record unsynced, if there's no room to copy the log.
-- When memory is short, completions are still accepted. A queue gives memory back each time it drains to a quarter of its peak.
+- When memory is short, completions and takeovers are still accepted. A queue gives memory back each time it drains to a quarter of its peak.
 - After a kill or a power failure, a log whose end has been cut off looks like an unfinished write. The server starts without those records, even if they were confirmed. After a clean stop, it's refused as damaged.
 - At most 1,000 clients are connected at once, and others wait. One that's silent for 10 minutes, or takes none of its replies for a minute, is disconnected. That doesn't affect its queues.
 - A client that falls behind in reading has its later requests held back, and they're dropped if it disconnects.
 - A shutdown finishes the requests that it has begun, and gives clients half a second to take the replies.
-- A `USED` line that doesn't parse, such as one with a head over 65535, isn't logged as a rejected completion.
-- A recovery's log line has the count of its heads, and the first 128 of them.
+- A head over 65535 is a malformed word, so it gets `bad_head` ahead of `no_queue` and `not_owner`. A token may have leading zeros, as any number may.
+- A line that doesn't parse isn't logged, even if it's a `USED` or a `TAKE`.
+- A recovery's log line has the count of its heads, and the first 128 of them. A takeover's has the token too. A refused one's has the queue and the reason.
+- Each `not_owner` is logged once, as a rejected pop or a rejected completion. Such a line has the queue, the head, the reason and any token sent. No other refused pop is logged.
+- A request is logged as it's run, before the sync. So if a crash undoes a takeover that wasn't confirmed, its token appears in the log again for the next one.
