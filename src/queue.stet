@@ -27,6 +27,9 @@ pub type Queue {
   // The furthest index popped since the queue was last empty, even if that chain has completed.
   pub readonly furthest: u16 = 0,
 
+  // Whether there has ever been a pop. Until then, `furthest` means nothing.
+  pub readonly was_popped: Bool = false,
+
   // How many of the first chains are more than the size behind `furthest`, by any number of laps.
   // No pop can come before one of those or share its place, so their indexes are never compared,
   // and laps needn't be counted.
@@ -52,6 +55,7 @@ pub type Queue {
   }
 
   claim every chain in @chains { chain.head < @size }
+  claim @was_popped or (@chains.is_empty() and @furthest == 0)
 
   // `indexes` agrees with the chains.
   claim every chain in @chains { @indexes.get(chain.head) == chain.index }
@@ -103,10 +107,15 @@ pub spec fn Queue.pop_refusal(self, chain: Chain, rule: Rule) -> Refusal? {
 }
 
 pub fn Queue.new(size: QueueSize) -> Queue {
-  claim result.size == size and result.chains.is_empty()
+  claim result.size == size and result.chains.is_empty() and not result.was_popped
   claim result.is_ordered_by(Unwrapped { furthest: 0, by_head: List.filled(size, 0) })
 
   Queue { size }
+}
+
+// The furthest index, which a drained queue keeps. It's none if the queue was never popped.
+pub fn Queue.furthest_popped(self) -> u16? {
+  if @was_popped { @furthest } else { none }
 }
 
 // How far `to` is ahead of `from`, modulo 65,536.
@@ -208,6 +217,7 @@ pub fn Queue.pop(edit self, chain: Chain, rule: Rule = :from_furthest) fails Ref
       @stragglers = @count_further_behind(@size - distance(@furthest, chain.index))
       @chains.push(chain)
       @furthest = chain.index
+      @was_popped = true
     }
     :behind(position) => @chains.insert(position, chain)
   }
@@ -260,8 +270,17 @@ fn Queue.position_of(self, chain: Chain) -> Size {
   @chains[..@stragglers].find(chain) else panic("the chain is in flight")
 }
 
-// All that a checkpoint keeps of a queue. The first version had no stragglers.
-pub data Snapshot { size: QueueSize, chains: List<Chain>, furthest: u16, stragglers: Size = 0 }
+// All that a checkpoint keeps of a queue. Earlier versions didn't write the fields with defaults.
+pub data Snapshot {
+  size: QueueSize,
+  chains: List<Chain>,
+  furthest: u16,
+  stragglers: Size = 0,
+  was_popped: Bool = false,
+}
+
+// In an earlier version's snapshot, a queue that drained at index 0 looks like one never popped.
+fn Snapshot.shows_a_pop(self) -> Bool { @was_popped or not @chains.is_empty() or @furthest != 0 }
 
 spec fn Snapshot.is_valid(self) -> Bool {
   @stragglers <= @chains.size
@@ -283,6 +302,7 @@ pub proof fn restores_exactly(queue: Queue) {
     and restored.size == queue.size
     and restored.chains == queue.chains
     and restored.furthest == queue.furthest
+    and restored.was_popped == queue.was_popped
     and restored.stragglers == queue.stragglers
     and every unwrapped: Unwrapped {
       restored.is_ordered_by(unwrapped) == queue.is_ordered_by(unwrapped)
@@ -290,15 +310,24 @@ pub proof fn restores_exactly(queue: Queue) {
 }
 
 pub fn Queue.snapshot(self) -> Snapshot {
-  Snapshot { size: @size, chains: @chains, furthest: @furthest, stragglers: @stragglers }
+  Snapshot {
+    size: @size,
+    chains: @chains,
+    furthest: @furthest,
+    stragglers: @stragglers,
+    was_popped: @was_popped,
+  }
 }
 
 // Returns none if no queue could have had this snapshot.
 pub fn Queue.restore(snapshot: Snapshot) -> Queue? {
-  claim if result is some(restored) { restored.snapshot() == snapshot }
+  claim if result is some(restored) {
+    restored.snapshot() == Snapshot { ..snapshot, was_popped: snapshot.shows_a_pop() }
+  }
+
   claim if snapshot.is_valid() { result is not none }
 
-  Snapshot { size, chains, furthest, stragglers } = snapshot
+  Snapshot { size, chains, furthest, stragglers, .. } = snapshot
   if stragglers > chains.size { return none }
   for at in stragglers..chains.size {
     max_lag = if at == stragglers {
@@ -318,5 +347,6 @@ pub fn Queue.restore(snapshot: Snapshot) -> Queue? {
     indexes[chain.head] = chain.index
   }
 
-  Queue { size, chains, furthest, stragglers, indexes, peak: chains.size }
+  was_popped = snapshot.shows_a_pop()
+  Queue { size, chains, furthest, was_popped, stragglers, indexes, peak: chains.size }
 }

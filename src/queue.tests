@@ -39,6 +39,19 @@ test "a queue with nothing in flight accepts any index" {
   expect queue.heads() == [0]
 }
 
+test "a queue has no furthest index until it's popped, and keeps it when it drains" {
+  index: u16 = each(0, 7, 65_535)
+  var queue = Queue.new(4)
+  expect queue.pop(Chain { head: 4, index }) fails :bad_head
+  expect queue.furthest_popped() is none
+  expect Queue.restore(queue.snapshot()) is some(unused) and unused.furthest_popped() is none
+
+  queue.pop(Chain { head: 0, index })
+  queue.complete(0)
+  expect queue.furthest_popped() == index
+  expect Queue.restore(queue.snapshot()) is some(drained) and drained.furthest_popped() == index
+}
+
 test "a stalled chain stays first while the indexes go round, even in the largest queue" {
   size: QueueSize = each(2, 256, 32_767, 32_768)
   var queue = queue_with(size, [0])

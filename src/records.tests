@@ -76,3 +76,33 @@ test "records that the first version wrote give the same chains, order and furth
   expect rows_of(state.queue("disk")) == ["1 65535", "0 0"]
   expect state.queue("big").furthest == 1 and state.queue("disk").furthest == 2
 }
+
+// A checkpoint of a queue never popped, one that drained at index 0, one that drained at 7, and one
+// with a chain in flight at 0.
+const first_version_checkpoint: List<Text> = [
+  "c22ea14469646c65833a43e27dfcfa006004",
+  "c22ea1447a65726f833a43e27dfcfa006004",
+  "c22ea145736576656e833a43e27dfcfa076004",
+  "c22ea14462757379833a43e27dfcfa00a102aa79a1a0010004",
+]
+
+const second_version_checkpoint: List<Text> = [
+  "c22ea14469646c65843a43e27d82e3fcfa00600004",
+  "c22ea1447a65726f843a43e27d82e3fcfa00600004",
+  "c22ea145736576656e843a43e27d82e3fcfa07600004",
+  "c22ea14462757379843a43e27d82e3fcfa00a102aa79a1a001000004",
+]
+
+test "an earlier version's data has a furthest index wherever it shows that there was a pop" {
+  (checkpoint, change) =
+    each((first_version_checkpoint, "c12073"), (second_version_checkpoint, "c1a0bd"))
+  var state = State.new()
+  for record in checkpoint { expect replay_hex(edit state, record) }
+  expect state.queue(each("idle", "zero")).furthest_popped() is none
+  expect state.queue("seven").furthest_popped() == 7
+  expect state.queue("busy").furthest_popped() == 0
+
+  expect replay_hex(edit state, "{change}c2e30e447a65726f82aa79a1a00100")  // POP zero 1 0
+  expect replay_hex(edit state, "{change}c2c804447a65726f01")              // USED zero 1
+  expect state.queue("zero").furthest_popped() == 0
+}
