@@ -4,7 +4,7 @@ import tasks
 import server/config
 import server/wal
 import ./protocol { Reply, Request, Summary }
-import ./queue { Chain }
+import ./queue { Chain, Token }
 import ./records
 import ./refusal { Refusal }
 import ./state { Change, Name, State }
@@ -24,14 +24,15 @@ pub Queues is Journal {
   fn execute(edit self, request: Request) -> Reply {
     // `OK` means that the change was made, and any other reply means that nothing changed.
     claim match request {
-      :change(change) if result is :done => @state.results_from(old @state, change, :from_furthest)
+      :change(change, _) if result is :done =>
+        @state.results_from(old @state, change, :from_furthest)
       else => identical(@state, old @state)
     }
 
     // Whatever changed is in the log.
     claim identical(@state, old @state) or wal.write returned _
 
-    claim if request is :change(change) { answers_change(result, old @state, change) }
+    claim if request is :change(change, token) { answers_change(result, old @state, change, token) }
     claim if request is :recover(name) { answers_recovery(result, old @state, name) }
     claim if request is :list { result is :queues(rows) and lists_queues(rows, old @state) }
 
@@ -51,10 +52,11 @@ pub Queues is Journal {
   }
 }
 
-// A change that breaks a rule is told which. Any other is accepted, unless the log refused its
-// record, or it needed memory and that was short.
-spec fn answers_change(reply: Reply, state: State, change: Change) -> Bool {
+// A change that breaks a rule is told which, and `not_owner` comes first. Any other is accepted,
+// unless the log refused its record, or it needed memory and that was short.
+spec fn answers_change(reply: Reply, state: State, change: Change, token: Token?) -> Bool {
   match (state.refusal_of(change, :from_furthest), reply) {
+    _ if state.shuts_out(change, token) => reply is :refused(:not_owner)
     (some(reason), :refused(given)) => given == reason
     (none, :done) => true
     (none, :refused(:not_saved)) => wal.write failed _
@@ -127,7 +129,7 @@ pub fn sync() -> Bool {
 
 fn respond(edit state: State, request: Request) -> Reply {
   match request {
-    :change(change) => commit(edit state, change)
+    :change(change, token) => commit(edit state, change, token)
     :recover(name) => recover(state, name)
     :list => list(state)
   } catch refusal {
@@ -135,7 +137,7 @@ fn respond(edit state: State, request: Request) -> Reply {
   }
 }
 
-fn commit(edit state: State, change: Change) -> Reply {
+fn commit(edit state: State, change: Change, token: Token?) -> Reply {
   // Memory never gets ahead of the log, and a refused change reaches neither.
   claim before State.apply(_, _, _) { wal.write returned _ }
   claim if fails { identical(state, old state) and wal.write never returned _ }
@@ -157,6 +159,7 @@ fn commit(edit state: State, change: Change) -> Reply {
     every index: u16 { not state.has_chain(name, Chain { head, index }) }
   }
 
+  state.check_owner(change, token)
   is_new = state.check(change)
   if not is_new { return :done }
   if change is not :used(_, _) and not config.has_memory_for_growth() { fail Refusal.no_memory }
@@ -190,11 +193,10 @@ fn list(state: State) -> Reply {
 
 fn log_outcome(request: Request, reply: Reply) {
   match (request, reply) {
-    (:change(:used(name, head)), :refused(refusal)) => logging.warn("rejected a completion", [
-      ("queue", "{name}"),
-      ("head", "{head}"),
-      ("reason", "{refusal.name}"),
-    ])
+    (:change(:pop(name, chain), token), :refused(:not_owner)) =>
+      logging.warn("rejected a pop", report_fields(name, chain.head, token, :not_owner))
+    (:change(:used(name, head), token), :refused(refusal)) =>
+      logging.warn("rejected a completion", report_fields(name, head, token, refusal))
     (:recover(name), :refused(refusal)) =>
       logging.warn("rejected a recovery", [("queue", "{name}"), ("reason", "{refusal.name}")])
     (:recover(name), :chains(chains)) => {
@@ -207,4 +209,12 @@ fn log_outcome(request: Request, reply: Reply) {
     }
     else => {}
   }
+}
+
+type LogFields = List<(LogLine, LogLine)>
+
+fn report_fields(name: Name, head: u16, token: Token?, refusal: Refusal) -> LogFields {
+  var fields: LogFields = [("queue", "{name}"), ("head", "{head}"), ("reason", "{refusal.name}")]
+  if token is some(sent) { fields.push(("token", "{sent}")) }
+  fields
 }

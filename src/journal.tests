@@ -65,8 +65,8 @@ type Watcher {
 fn Watcher.observe(edit self, take chains: List<QueuedChain>, request: Request, reply: Reply) {
   @chains = chains
   match (request, reply) {
-    (:change(:pop(queue, chain)), :done) => @popped.add(QueuedChain { queue, chain })
-    (:change(:used(queue, head)), :done) => @used.push(QueuedHead { queue, head })
+    (:change(:pop(queue, chain), _), :done) => @popped.add(QueuedChain { queue, chain })
+    (:change(:used(queue, head), _), :done) => @used.push(QueuedHead { queue, head })
     else => {}
   }
 }

@@ -141,6 +141,17 @@ test "a refused request changes nothing, and the connection stays open" {
     ("POP disk 2 65547", "bad_index"),
     ("OPEN disk 8", "size_differs"),
     ("USED disk", "bad_arguments"),
+    ("USED disk 1 0", "bad_token"),
+    ("USED other 1 x", "bad_token"),
+    ("USED other 1 1", "no_queue"),
+    ("POP other 1 10 1", "no_queue"),
+
+    // A queue that has never been taken accepts no token, whatever else is wrong with the report.
+    ("USED disk 1 1", "not_owner"),
+    ("USED disk 2 1", "not_owner"),
+    ("POP disk 2 11 1", "not_owner"),
+    ("POP disk 1 10 1", "not_owner"),
+    ("POP disk 4 11 1", "not_owner"),
   )
   with_server(() => {
     expect send("a", "OPEN disk 4\nPOP disk 1 10") == "OK\nOK"
@@ -158,6 +169,17 @@ test "rejected completions and recoveries are logged with their queue and heads"
       `warn: rejected a completion queue="disk" head=3 reason="not_in_flight"`,
       `info: recovering a queue queue="disk" in_flight=2 heads="5 2"`,
       `warn: rejected a recovery queue="other" reason="no_queue"`,
+    ]
+  })
+}
+
+test "each not_owner is logged once, and no other refused pop is" {
+  with_server(() => {
+    since = checkpoint()
+    _ = send("a", "OPEN disk 8\nPOP disk 5 0 7\nUSED disk 2 9\nPOP disk 8 0")
+    expect since.log_lines() == [
+      `warn: rejected a pop queue="disk" head=5 reason="not_owner" token=7`,
+      `warn: rejected a completion queue="disk" head=2 reason="not_owner" token=9`,
     ]
   })
 }

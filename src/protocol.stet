@@ -1,11 +1,12 @@
 // Parses requests and formats replies. README.md describes both.
-import ./queue { Chain, QueueSize }
+import ./queue { Chain, QueueSize, Token }
 import ./refusal { Refusal }
 import ./state { Change, Name }
 
 pub const max_line_size = 256
 
-pub type Request = change(Change) | recover(name: Name) | list
+// Only a pop or a completion is ever sent with a token.
+pub type Request = change(Change, Token?) | recover(name: Name) | list
 
 pub data Summary { name: Name, size: QueueSize, in_flight: Size }
 
@@ -14,10 +15,11 @@ pub type Reply = done | chains(List<Chain>) | queues(List<Summary>) | refused(Re
 pub fn parse(line: [u8]) -> Request fails Refusal {
   text = line.utf8_lossy()  // No word allows U+FFFD, so a stray byte is blamed on its own word.
   match text.words().list()[..] {
-    ["OPEN", name, size] => :change(:open(parse_name(name), parse_size(size)))
-    ["POP", name, head, index] =>
-      :change(:pop(parse_name(name), Chain { head: parse_head(head), index: parse_index(index) }))
-    ["USED", name, head] => :change(:used(parse_name(name), parse_head(head)))
+    ["OPEN", name, size] => :change(:open(parse_name(name), parse_size(size)), none)
+    ["POP", name, head, index] => :change(parse_pop(name, head, index), none)
+    ["POP", name, head, index, token] => :change(parse_pop(name, head, index), parse_token(token))
+    ["USED", name, head] => :change(parse_used(name, head), none)
+    ["USED", name, head, token] => :change(parse_used(name, head), parse_token(token))
     ["RECOVER", name] => :recover(parse_name(name))
     ["LIST"] => :list
     ["OPEN" | "POP" | "USED" | "RECOVER" | "LIST", ..] => fail :bad_arguments
@@ -25,10 +27,22 @@ pub fn parse(line: [u8]) -> Request fails Refusal {
   }
 }
 
+fn parse_pop(name: Str, head: Str, index: Str) -> Change fails Refusal {
+  :pop(parse_name(name), Chain { head: parse_head(head), index: parse_index(index) })
+}
+
+fn parse_used(name: Str, head: Str) -> Change fails Refusal {
+  :used(parse_name(name), parse_head(head))
+}
+
 fn parse_name(word: Str) -> Name fails Refusal { Name.of(word) else fail :bad_name }
 
 fn parse_size(word: Str) -> QueueSize fails Refusal {
   QueueSize.of(word.parse_digits(10) else fail :bad_size) else fail :bad_size
+}
+
+fn parse_token(word: Str) -> Token fails Refusal {
+  Token.of(word.parse_digits(10) else fail :bad_token) else fail :bad_token
 }
 
 fn parse_head(word: Str) -> u16 fails Refusal { parse_u16(word) else fail :bad_head }

@@ -1,5 +1,5 @@
-expect parse("OPEN disk/0 32768") == :change(:open("disk/0", 32_768))
-expect parse(" OPEN  disk\t1 ") == :change(:open("disk", 1))
+expect parse("OPEN disk/0 32768") == :change(:open("disk/0", 32_768), none)
+expect parse(" OPEN  disk\t1 ") == :change(:open("disk", 1), none)
 
 expect parse(
   "OPEN disk {each("0", "32769", "-1", "+8", "8x", "99999999999999999999")}"
@@ -10,7 +10,7 @@ expect parse(each("OPEN", "OPEN disk", "OPEN disk 8 9")) fails :bad_arguments
 expect parse(each("", "open disk 8", "GET / HTTP/1.1")) fails :unknown_command
 expect parse([0xff]) fails :unknown_command
 
-expect parse("POP disk 3 65535") == :change(:pop("disk", Chain { head: 3, index: 65_535 }))
+expect parse("POP disk 3 65535") == :change(:pop("disk", Chain { head: 3, index: 65_535 }), none)
 expect parse("POP disk 3 {each("65536", "-1", "x")}") fails :bad_index
 expect parse("USED disk {each("65536", "-1", "x")}") fails :bad_head
 expect parse(each("POP disk 3", "USED disk", "RECOVER", "LIST disk")) fails :bad_arguments
@@ -21,10 +21,14 @@ test "every request is read as it was written" (
   size: QueueSize,
   head: u16,
   index: u16,
+  token: Token,
 ) {
-  expect parse("OPEN {name} {size}") == :change(:open(name, size))
-  expect parse("POP {name} {head} {index}") == :change(:pop(name, Chain { head, index }))
-  expect parse("USED {name} {head}") == :change(:used(name, head))
+  expect parse("OPEN {name} {size}") == :change(:open(name, size), none)
+  expect parse("POP {name} {head} {index}") == :change(:pop(name, Chain { head, index }), none)
+  expect parse("USED {name} {head}") == :change(:used(name, head), none)
+  expect parse("POP {name} {head} {index} {token}")
+    == :change(:pop(name, Chain { head, index }), token)
+  expect parse("USED {name} {head} {token}") == :change(:used(name, head), token)
   expect parse("RECOVER {name}") == :recover(name)
 }
 
@@ -37,7 +41,21 @@ test "a head or an index beyond 16 bits is refused, and never wraps" (excess: u3
 
 expect parse("RECOVER {each("!", "~", "Disk", "x".repeat(64))}") succeeds
 expect parse("RECOVER a\u{7f}") fails :bad_name
-expect parse(each("POP disk 3 4 5", "USED disk 3 4", "RECOVER disk 3")) fails :bad_arguments
+expect parse(each("POP disk 3 4 5 6", "USED disk 3 4 5", "RECOVER disk 3")) fails :bad_arguments
+
+test "a token is digits, from 1 to 10^18" {
+  report = each("POP disk 3 4", "USED disk 3")
+  expect parse("{report} 001") is :change(_, some(1))
+  expect parse("{report} 1000000000000000000") is :change(_, some(1_000_000_000_000_000_000))
+  for word in ["0", "-1", "+1", "1.0", "none", "1000000000000000001", "18446744073709551617"] {
+    expect parse("{report} {word}") fails :bad_token
+  }
+}
+
+// The first malformed word is the one that's blamed.
+expect parse(each("POP é x x x", "USED é x x")) fails :bad_name
+expect parse(each("POP disk x x x", "USED disk 65536 x")) fails :bad_head
+expect parse("POP disk 3 x x") fails :bad_index
 
 // Only a line's first word can make it an unknown command, which would close the connection.
 test "any byte that doesn't belong in an argument is blamed on that argument" {
@@ -48,8 +66,10 @@ test "any byte that doesn't belong in an argument is blamed on that argument" {
     ("POP d", " 1 1", Refusal.bad_name),
     ("POP disk 1", " 1", Refusal.bad_head),
     ("POP disk 1 1", "", Refusal.bad_index),
+    ("POP disk 1 1 1", "", Refusal.bad_token),
     ("USED d", " 1", Refusal.bad_name),
     ("USED disk 1", "", Refusal.bad_head),
+    ("USED disk 1 1", "", Refusal.bad_token),
     ("RECOVER d", "", Refusal.bad_name),
   )
   belongs = if refusal is :bad_name { byte is '!'..='~' } else { byte is '0'..='9' }

@@ -10,6 +10,9 @@ pub const max_size = 32_768
 
 pub type QueueSize = Int where 1 <= it <= max_size
 
+// A takeover gives its backend a token, which that backend's reports then carry.
+pub type Token = Int where 1 <= it <= 1_000_000_000_000_000_000
+
 // A descriptor chain, known by its head, and the available index at which it was popped.
 pub data Chain { head: u16, index: u16 }
 

@@ -10,6 +10,8 @@ pub type Refusal =
   | no_queue
   | bad_head
   | bad_index
+  | bad_token
+  | not_owner
   | head_in_flight
   | index_in_flight
   | too_far

@@ -1,7 +1,7 @@
 // All the queues, and the changes that can be made to them. Nothing here waits or saves.
 must only panic explicitly
 
-import ./queue { Chain, Queue, QueueSize, Rule, Unwrapped }
+import ./queue { Chain, Queue, QueueSize, Rule, Token, Unwrapped }
 import ./refusal { Refusal }
 
 pub const max_queues = 10_000
@@ -37,6 +37,11 @@ pub spec fn State.refusal_of(self, change: Change, rule: Rule) -> Refusal? {
       none => :no_queue
     }
   }
+}
+
+// Whether this is a report from a backend that doesn't have the queue.
+pub spec fn State.shuts_out(self, change: Change, token: Token?) -> Bool {
+  change is :pop(name, _) | :used(name, _) and @queues.has(name) and token is not none
 }
 
 // Whether this is the state that a change leaves, if it's accepted in the state `before`.
@@ -95,6 +100,18 @@ pub fn State.new() -> State { State {} }
 
 pub fn State.queue(self, name: Name) -> read Queue fails Refusal {
   @queues.get(name) else fail :no_queue
+}
+
+// Fails if a report comes from a backend that doesn't have the queue. It's apart from `check`
+// because the log holds only the changes that passed, without their tokens.
+pub fn State.check_owner(self, change: Change, token: Token?) fails Refusal {
+  claim fails == @shuts_out(change, token)
+  claim if fails refusal { refusal is :not_owner }
+
+  match change {
+    :pop(name, _) | :used(name, _) => if @queues.has(name) and token is not none { fail :not_owner }
+    :open(_, _) => {}
+  }
 }
 
 // Fails if the change would be refused. Returns false if it has been made already, as when a
