@@ -3,7 +3,7 @@ import logging
 import tasks
 import server/config
 import server/wal
-import ./protocol { Reply, Request, Summary }
+import ./protocol { Handover, Reply, Request, Summary }
 import ./queue { Chain, Token }
 import ./records
 import ./refusal { Refusal }
@@ -24,7 +24,7 @@ pub Queues is Journal {
   fn execute(edit self, request: Request) -> Reply {
     // `OK` means that the change was made, and any other reply means that nothing changed.
     claim match request {
-      :change(change, _) if result is :done =>
+      :change(change, _) if result is :done | :taken(_) =>
         @state.results_from(old @state, change, :from_furthest)
       else => identical(@state, old @state)
     }
@@ -58,10 +58,11 @@ spec fn answers_change(reply: Reply, state: State, change: Change, token: Token?
   match (state.refusal_of(change, :from_furthest), reply) {
     _ if state.shuts_out(change, token) => reply is :refused(:not_owner)
     (some(reason), :refused(given)) => given == reason
-    (none, :done) => true
+    (none, :done) => change is not :takeover(_)
+    (none, :taken(_)) => change is :takeover(_)
     (none, :refused(:not_saved)) => wal.write failed _
     (none, :refused(:no_memory)) =>
-      change is not :used(_, _) and config.has_memory_for_growth returned false
+      change is :open(_, _) | :pop(_, _) and config.has_memory_for_growth returned false
     else => false
   }
 }
@@ -162,7 +163,9 @@ fn commit(edit state: State, change: Change, token: Token?) -> Reply {
   state.check_owner(change, token)
   is_new = state.check(change)
   if not is_new { return :done }
-  if change is not :used(_, _) and not config.has_memory_for_growth() { fail Refusal.no_memory }
+  if change is :open(_, _) | :pop(_, _) and not config.has_memory_for_growth() {
+    fail Refusal.no_memory
+  }
 
   // The log can't take a record back, so the change is checked first and applied afterward.
   _ = wal.write(records.encode(:change_v2(change))) catch e {
@@ -171,7 +174,13 @@ fn commit(edit state: State, change: Change, token: Token?) -> Reply {
   }
 
   state.apply(change) catch _ { panic("the change passed its check") }
-  :done
+  if change is :takeover(name) { :taken(handover(state, name)) } else { :done }
+}
+
+fn handover(state: State, name: Name) -> Handover {
+  queue = state.queues[name]
+  token = queue.owner else panic("the queue has just been taken")
+  Handover { token, furthest: queue.furthest_popped(), chains: queue.chains }
 }
 
 fn recover(state: State, name: Name) -> Reply {
@@ -199,13 +208,14 @@ fn log_outcome(request: Request, reply: Reply) {
       logging.warn("rejected a completion", report_fields(name, head, token, refusal))
     (:recover(name), :refused(refusal)) =>
       logging.warn("rejected a recovery", [("queue", "{name}"), ("reason", "{refusal.name}")])
-    (:recover(name), :chains(chains)) => {
-      heads = chains.first_items(max_logged_heads).map(chain => "{chain.head}").join(" ")
-      logging.info("recovering a queue", [
-        ("queue", "{name}"),
-        ("in_flight", "{chains.size}"),
-        ("heads", "{heads}"),
-      ])
+    (:recover(name), :chains(chains)) =>
+      logging.info("recovering a queue", recovery_fields(name, chains))
+    (:change(:takeover(name), _), :refused(refusal)) =>
+      logging.warn("rejected a takeover", [("queue", "{name}"), ("reason", "{refusal.name}")])
+    (:change(:takeover(name), _), :taken(Handover { token, chains, .. })) => {
+      var fields = recovery_fields(name, chains)
+      fields.push(("token", "{token}"))
+      logging.info("taking a queue over", fields)
     }
     else => {}
   }
@@ -217,4 +227,9 @@ fn report_fields(name: Name, head: u16, token: Token?, refusal: Refusal) -> LogF
   var fields: LogFields = [("queue", "{name}"), ("head", "{head}"), ("reason", "{refusal.name}")]
   if token is some(sent) { fields.push(("token", "{sent}")) }
   fields
+}
+
+fn recovery_fields(name: Name, chains: [Chain]) -> LogFields {
+  heads = chains.first_items(max_logged_heads).map(chain => "{chain.head}").join(" ")
+  [("queue", "{name}"), ("in_flight", "{chains.size}"), ("heads", "{heads}")]
 }

@@ -3,8 +3,8 @@ import codec
 import sim
 import tasks
 import server/scenarios {
-  checkpoint, close, count_writes_containing, kill, power_loss, send_sigterm, set_disk_fault, start,
-  wait, write_bytes, write_file,
+  checkpoint, close, count_writes_containing, day, kill, power_loss, send_sigterm, set_disk_fault,
+  start, wait, write_bytes, write_file,
 }
 
 with scenarios
@@ -120,6 +120,71 @@ test "in the largest queue, the index opposite the furthest is ahead, and stays 
   })
 }
 
+test "a takeover shuts the old backend out, and tells the new one what it inherits" {
+  with_server(() => {
+    expect send("old", "OPEN disk 8\nPOP disk 5 40\nPOP disk 2 41\nUSED disk 2") == "OK\nOK\nOK\nOK"
+    expect send("new", "TAKE disk") == "OK 1 1 41\n5 40"
+    expect send("new", "USED disk 5 1\nPOP disk 5 42 1") == "OK\nOK"
+
+    expect send("old", "USED disk 5\nPOP disk 2 41") == "ERR not_owner\nERR not_owner"
+    expect send("old", "OPEN disk 8\nRECOVER disk\nLIST") == "OK\nOK 1\n5 42\nOK 1\ndisk 8 1"
+
+    // Those requests left the queue with its owner, on any connection and however much later.
+    wait(day * 30, jumps: 4)
+    expect send("newer", "USED disk 5\nUSED disk 5 1") == "ERR not_owner\nOK"
+  })
+}
+
+test "only a queue's latest token gets a report as far as the other rules" {
+  (report, answer) = each(
+    ("POP disk 5 42", "OK"),
+    ("POP disk 0 43", "OK"),
+    ("USED disk 5", "OK"),
+    ("USED disk 7", "ERR not_in_flight"),
+    ("POP disk 8 43", "ERR bad_head"),
+    ("POP disk 0 51", "ERR too_far"),
+    ("POP disk 5 43", "ERR head_in_flight"),
+    ("POP disk 0 42", "ERR index_in_flight"),
+  )
+  with_server(() => {
+    expect send("a", "OPEN disk 8\nOPEN other 8\nPOP disk 5 42") == "OK\nOK\nOK"
+    expect send("a", "TAKE disk\nTAKE nope\nTAKE disk\nTAKE other")
+      == "OK 1 1 42\n5 42\nERR no_queue\nOK 1 2 42\n5 42\nOK 0 3 none"
+
+    // No token, an earlier one, another queue's, and one that hasn't been given out.
+    for token in ["", "1", "3", "4"] { expect send("a", "{report} {token}") == "ERR not_owner" }
+    expect send("a", "RECOVER disk\n{report} 2") == "OK 1\n5 42\n{answer}"
+  })
+}
+
+test "when several backends take a queue at once, each gets its own token and the latest wins" {
+  with_server(() => simulate(only: [], () => {
+    expect send("setup", "OPEN disk 8") == "OK"
+    replies = tasks.map_index(3, i => send("{i}", "TAKE disk"))
+    expect replies.sorted() == ["OK 0 1 none", "OK 0 2 none", "OK 0 3 none"]
+    pops = tasks.map_index(3, i => send("{i}", "POP disk {i} {i} {i + 1}"))
+    expect pops == ["ERR not_owner", "ERR not_owner", "OK"]
+  }))
+}
+
+test "owners, the count of tokens and furthest indexes survive checkpoints and any restart" {
+  (stop, takes_checkpoint) = (each("kill", "power", "term"), each(false, true))
+  with_server(() => {
+    expect send("a", "OPEN disk 8\nOPEN idle 2\nOPEN fresh 2\nOPEN free 2") == "OK\nOK\nOK\nOK"
+    expect send("a", "TAKE fresh\nPOP fresh 0 0 1\nUSED fresh 0 1") == "OK 0 1 none\nOK\nOK"
+    expect send("a", "TAKE disk\nTAKE disk\nPOP disk 5 42 3") == "OK 0 2 none\nOK 0 3 none\nOK"
+    writes = count_writes_containing("idle")
+    if takes_checkpoint { wait(2h, jumps: 4) }
+    expect (count_writes_containing("idle") > writes) == takes_checkpoint
+    restart(stop)
+
+    expect send("b", "USED disk 5\nUSED disk 5 2\nPOP fresh 0 1\nPOP free 0 0 3")
+      == "ERR not_owner\nERR not_owner\nERR not_owner\nERR not_owner"
+    expect send("b", "USED disk 5 3\nPOP free 0 0") == "OK\nOK"
+    expect send("b", "TAKE disk\nTAKE fresh\nTAKE idle") == "OK 0 4 42\nOK 0 5 0\nOK 0 6 none"
+  })
+}
+
 test "an operator sees every queue's size and count, by name" {
   with_server(() => {
     expect send("operator", "LIST") == "OK 0"
@@ -134,6 +199,7 @@ test "a refused request changes nothing, and the connection stays open" {
     ("USED other 1", "no_queue"),
     ("POP other 1 10", "no_queue"),
     ("RECOVER other", "no_queue"),
+    ("TAKE other", "no_queue"),
     ("POP disk 2 15", "too_far"),
     ("POP disk 1 11", "head_in_flight"),
     ("POP disk 2 10", "index_in_flight"),
@@ -180,6 +246,20 @@ test "each not_owner is logged once, and no other refused pop is" {
     expect since.log_lines() == [
       `warn: rejected a pop queue="disk" head=5 reason="not_owner" token=7`,
       `warn: rejected a completion queue="disk" head=2 reason="not_owner" token=9`,
+    ]
+  })
+}
+
+test "a takeover is logged as a recovery is, with its token" {
+  with_server(() => {
+    since = checkpoint()
+    _ = send("a", "OPEN disk 8\nPOP disk 5 0\nPOP disk 2 1\nTAKE disk\nTAKE other")
+    _ = send("a", "POP disk 5 0\nUSED disk 2")
+    expect since.log_lines() == [
+      `info: taking a queue over queue="disk" in_flight=2 heads="5 2" token=1`,
+      `warn: rejected a takeover queue="other" reason="no_queue"`,
+      `warn: rejected a pop queue="disk" head=5 reason="not_owner"`,
+      `warn: rejected a completion queue="disk" head=2 reason="not_owner"`,
     ]
   })
 }

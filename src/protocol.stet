@@ -10,7 +10,15 @@ pub type Request = change(Change, Token?) | recover(name: Name) | list
 
 pub data Summary { name: Name, size: QueueSize, in_flight: Size }
 
-pub type Reply = done | chains(List<Chain>) | queues(List<Summary>) | refused(Refusal)
+// What a new backend is told. `furthest` is none if the queue was never popped.
+pub data Handover { token: Token, furthest: u16?, chains: List<Chain> }
+
+pub type Reply =
+  | done
+  | chains(List<Chain>)
+  | taken(Handover)
+  | queues(List<Summary>)
+  | refused(Refusal)
 
 pub fn parse(line: [u8]) -> Request fails Refusal {
   text = line.utf8_lossy()  // No word allows U+FFFD, so a stray byte is blamed on its own word.
@@ -20,9 +28,10 @@ pub fn parse(line: [u8]) -> Request fails Refusal {
     ["POP", name, head, index, token] => :change(parse_pop(name, head, index), parse_token(token))
     ["USED", name, head] => :change(parse_used(name, head), none)
     ["USED", name, head, token] => :change(parse_used(name, head), parse_token(token))
+    ["TAKE", name] => :change(:takeover(parse_name(name)), none)
     ["RECOVER", name] => :recover(parse_name(name))
     ["LIST"] => :list
-    ["OPEN" | "POP" | "USED" | "RECOVER" | "LIST", ..] => fail :bad_arguments
+    ["OPEN" | "POP" | "USED" | "TAKE" | "RECOVER" | "LIST", ..] => fail :bad_arguments
     else => fail :unknown_command
   }
 }
@@ -66,10 +75,10 @@ pub fn format(reply: Reply) -> Text {
 
   match reply {
     :done => "OK\n"
-    :chains(chains) => {
-      var text = "OK {chains.size}\n"
-      for chain in chains { text.add("{chain.head} {chain.index}\n") }
-      text
+    :chains(chains) => list_chains("OK {chains.size}\n", chains)
+    :taken(Handover { token, furthest, chains }) => {
+      shown = if furthest is some(index) { "{index}" } else { "none" }
+      list_chains("OK {chains.size} {token} {shown}\n", chains)
     }
     :queues(rows) => {
       var text = "OK {rows.size}\n"
@@ -78,4 +87,10 @@ pub fn format(reply: Reply) -> Text {
     }
     :refused(refusal) => "ERR {refusal.name}\n"
   }
+}
+
+fn list_chains(heading: Str, chains: [Chain]) -> Text {
+  var text: Text = heading
+  for chain in chains { text.add("{chain.head} {chain.index}\n") }
+  text
 }

@@ -29,6 +29,7 @@ test "every request is read as it was written" (
   expect parse("POP {name} {head} {index} {token}")
     == :change(:pop(name, Chain { head, index }), token)
   expect parse("USED {name} {head} {token}") == :change(:used(name, head), token)
+  expect parse("TAKE {name}") == :change(:takeover(name), none)
   expect parse("RECOVER {name}") == :recover(name)
 }
 
@@ -42,6 +43,8 @@ test "a head or an index beyond 16 bits is refused, and never wraps" (excess: u3
 expect parse("RECOVER {each("!", "~", "Disk", "x".repeat(64))}") succeeds
 expect parse("RECOVER a\u{7f}") fails :bad_name
 expect parse(each("POP disk 3 4 5 6", "USED disk 3 4 5", "RECOVER disk 3")) fails :bad_arguments
+
+expect parse(each("TAKE", "TAKE disk 3")) fails :bad_arguments
 
 test "a token is digits, from 1 to 10^18" {
   report = each("POP disk 3 4", "USED disk 3")
@@ -70,6 +73,7 @@ test "any byte that doesn't belong in an argument is blamed on that argument" {
     ("USED d", " 1", Refusal.bad_name),
     ("USED disk 1", "", Refusal.bad_head),
     ("USED disk 1 1", "", Refusal.bad_token),
+    ("TAKE d", "", Refusal.bad_name),
     ("RECOVER d", "", Refusal.bad_name),
   )
   belongs = if refusal is :bad_name { byte is '!'..='~' } else { byte is '0'..='9' }

@@ -24,6 +24,9 @@ pub type Rule = from_furthest | from_oldest
 pub type Queue {
   pub readonly size: QueueSize,
 
+  // The token of the latest takeover, or none if the queue has never been taken.
+  pub readonly owner: Token? = none,
+
   // The chains in flight, in available-index order.
   pub readonly chains: List<Chain> = [],
 
@@ -111,6 +114,7 @@ pub spec fn Queue.pop_refusal(self, chain: Chain, rule: Rule) -> Refusal? {
 
 pub fn Queue.new(size: QueueSize) -> Queue {
   claim result.size == size and result.chains.is_empty() and not result.was_popped
+  claim result.owner is none
   claim result.is_ordered_by(Unwrapped { furthest: 0, by_head: List.filled(size, 0) })
 
   Queue { size }
@@ -120,6 +124,8 @@ pub fn Queue.new(size: QueueSize) -> Queue {
 pub fn Queue.furthest_popped(self) -> u16? {
   if @was_popped { @furthest } else { none }
 }
+
+pub fn Queue.take_over(edit self, token: Token) { @owner = token }
 
 // How far `to` is ahead of `from`, modulo 65,536.
 fn distance(from: u16, to: u16) -> Int { to -% from }
@@ -280,6 +286,7 @@ pub data Snapshot {
   furthest: u16,
   stragglers: Size = 0,
   was_popped: Bool = false,
+  owner: Token? = none,
 }
 
 // In an earlier version's snapshot, a queue that drained at index 0 looks like one never popped.
@@ -303,6 +310,7 @@ spec fn Snapshot.is_valid(self) -> Bool {
 pub proof fn restores_exactly(queue: Queue) {
   claim Queue.restore(queue.snapshot()) is some(restored)
     and restored.size == queue.size
+    and restored.owner == queue.owner
     and restored.chains == queue.chains
     and restored.furthest == queue.furthest
     and restored.was_popped == queue.was_popped
@@ -319,6 +327,7 @@ pub fn Queue.snapshot(self) -> Snapshot {
     furthest: @furthest,
     stragglers: @stragglers,
     was_popped: @was_popped,
+    owner: @owner,
   }
 }
 
@@ -330,7 +339,7 @@ pub fn Queue.restore(snapshot: Snapshot) -> Queue? {
 
   claim if snapshot.is_valid() { result is not none }
 
-  Snapshot { size, chains, furthest, stragglers, .. } = snapshot
+  Snapshot { size, chains, furthest, stragglers, owner, .. } = snapshot
   if stragglers > chains.size { return none }
   for at in stragglers..chains.size {
     max_lag = if at == stragglers {
@@ -351,5 +360,5 @@ pub fn Queue.restore(snapshot: Snapshot) -> Queue? {
   }
 
   was_popped = snapshot.shows_a_pop()
-  Queue { size, chains, furthest, was_popped, stragglers, indexes, peak: chains.size }
+  Queue { size, owner, chains, furthest, was_popped, stragglers, indexes, peak: chains.size }
 }

@@ -94,6 +94,7 @@ pub fn rebuild_from_checkpoint(state: State) -> State? {
 spec fn has_copy(state: State, name: Name, queue: Queue) -> Bool {
   state.queues.get(name) is some(found)
     and found.size == queue.size
+    and found.owner == queue.owner
     and found.chains == queue.chains
     and found.furthest == queue.furthest
     and found.was_popped == queue.was_popped

@@ -101,6 +101,7 @@ test "an earlier version's data has a furthest index wherever it shows that ther
   expect state.queue(each("idle", "zero")).furthest_popped() is none
   expect state.queue("seven").furthest_popped() == 7
   expect state.queue("busy").furthest_popped() == 0
+  expect state.token_count == 0 and state.queues.all((_, queue) => queue.owner is none)
 
   expect replay_hex(edit state, "{change}c2e30e447a65726f82aa79a1a00100")  // POP zero 1 0
   expect replay_hex(edit state, "{change}c2c804447a65726f01")              // USED zero 1

@@ -13,8 +13,15 @@ pub type Change =
   | open(name: Name, size: QueueSize)
   | pop(name: Name, chain: Chain)
   | used(name: Name, head: u16)
+  | takeover(name: Name)
 
-pub type State { pub readonly queues: Map<Name, Queue> = Map() }
+pub type State {
+  pub readonly queues: Map<Name, Queue> = Map(),
+
+  // How many tokens have been given out. A checkpoint doesn't save this, since the latest token
+  // still has its queue. If queues could be removed, it would have to.
+  pub readonly token_count: Int = 0,
+}
   claim @queues.size <= max_queues
 
 pub spec fn State.has_chain(self, name: Name, chain: Chain) -> Bool {
@@ -36,12 +43,15 @@ pub spec fn State.refusal_of(self, change: Change, rule: Rule) -> Refusal? {
       some(found) => if found.has_head(head) { none } else { :not_in_flight }
       none => :no_queue
     }
+    :takeover(name) => if @queues.has(name) { none } else { :no_queue }
   }
 }
 
 // Whether this is a report from a backend that doesn't have the queue.
 pub spec fn State.shuts_out(self, change: Change, token: Token?) -> Bool {
-  change is :pop(name, _) | :used(name, _) and @queues.has(name) and token is not none
+  change is :pop(name, _) | :used(name, _)
+    and @queues.get(name) is some(found)
+    and found.owner != token
 }
 
 // Whether this is the state that a change leaves, if it's accepted in the state `before`.
@@ -62,7 +72,7 @@ spec fn State.is_popped_minus_used(self, before: State, change: Change) -> Bool 
   every name: Name, chain: Chain {
     was_in_flight = before.has_chain(name, chain)
     @has_chain(name, chain) == match change {
-      :open(_, _) => was_in_flight
+      :open(_, _) | :takeover(_) => was_in_flight
       :pop(target, popped) => was_in_flight or (name == target and chain == popped)
       :used(target, head) => was_in_flight and not (name == target and chain.head == head)
     }
@@ -109,8 +119,10 @@ pub fn State.check_owner(self, change: Change, token: Token?) fails Refusal {
   claim if fails refusal { refusal is :not_owner }
 
   match change {
-    :pop(name, _) | :used(name, _) => if @queues.has(name) and token is not none { fail :not_owner }
-    :open(_, _) => {}
+    :pop(name, _) | :used(name, _) => if @queues.get(name) is some(found) and found.owner != token {
+      fail :not_owner
+    }
+    :open(_, _) | :takeover(_) => {}
   }
 }
 
@@ -125,7 +137,7 @@ pub fn State.check(self, change: Change) -> Bool fails Refusal {
     match change {
       :open(name, size) => @queues.get(name)?.size == size
       :pop(name, chain) => @has_chain(name, chain)
-      :used(_, _) => false
+      :used(_, _) | :takeover(_) => false
     }
   }
 
@@ -134,6 +146,10 @@ pub fn State.check(self, change: Change) -> Bool fails Refusal {
     :pop(name, chain) => @queue(name).place(chain) is not :repeat
     :used(name, head) => {
       if not @queue(name).is_in_flight(head) { fail :not_in_flight }
+      true
+    }
+    :takeover(name) => {
+      _ = @check_takeover(name)
       true
     }
   }
@@ -155,6 +171,12 @@ fn State.check_open(self, name: Name, size: QueueSize) -> Bool fails Refusal {
   true
 }
 
+// Returns the token that the takeover would get.
+fn State.check_takeover(self, name: Name) -> Token fails Refusal {
+  if not @queues.has(name) { fail :no_queue }
+  Token.of(@token_count + 1) else panic("10^18 takeovers would take thousands of years")
+}
+
 // Makes the change, or fails and changes nothing.
 pub fn State.apply(edit self, change: Change, rule: Rule = :from_furthest) fails Refusal {
   claim if succeeds { @results_from(old self, change, rule) }
@@ -174,12 +196,18 @@ pub fn State.apply(edit self, change: Change, rule: Rule = :from_furthest) fails
       edit found = @queues.get(name) else fail :no_queue
       found.complete(head)
     }
+    :takeover(name) => {
+      token = @check_takeover(name)
+      @queues[name].take_over(token)
+      @token_count = token
+    }
   }
 }
 
 // Adds a queue from a checkpoint. Returns false if its name is taken, or there's no room.
 pub fn State.restore(edit self, name: Name, take restored: Queue) -> Bool {
   if @queues.has(name) or @queues.size >= max_queues { return false }
+  if restored.owner is some(token) { @token_count = max(@token_count, token) }
   @queues[name] = restored
   true
 }
