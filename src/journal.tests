@@ -144,15 +144,18 @@ fn reboot_server() {
   run_server()
 }
 
-fn is_confirmed(request: Str) -> Bool {
+fn is_confirmed(request: Str) -> Bool { ask(request) == "OK" }
+
+// Returns the first line of the reply, or nothing if there's no reply.
+fn ask(request: Str) -> Text {
   _ = tasks.sleep(10ms * Sim.below(3))
   tasks.limit_waits(5s, () => {
     socket = net.connect("127.0.0.1", 7000)
     socket.add("{request}\n")
     var lines = streams.LineReader.new(100)
-    socket.next_line(edit lines) and lines.line() == "OK"
+    if socket.next_line(edit lines) { lines.line().utf8_lossy() } else { "" }
   }) catch _ {
-    false
+    ""
   }
 }
 
@@ -206,7 +209,7 @@ const max_disk_changes = 130
 const max_disk_calls = 280
 const max_restart_changes = 40
 
-fn run_with_checkpoints(backends: concurrent fn()) {
+fn run_with_checkpoints<T>(backends: concurrent fn() -> T) -> T {
   tasks.cancel_when(backends, () => run_server(checkpoint_size: 1) catch _ {})
 }
 
@@ -261,6 +264,62 @@ test "nothing is lost if the power fails again at any point of the restart" {
   })
 
   expect has_every_last_pop()
+}
+
+data Takeover { queue: Name, token: Int }
+
+// Two queues change hands in turn. Returns the takeovers that were confirmed.
+fn take_queues_in_turn() -> List<Takeover> {
+  _ = tasks.sleep(1s)
+  var confirmed = List<Takeover>()
+  for _ in 0..3 {
+    for queue, size in queue_sizes {
+      _ = ask("OPEN {queue} {size}")
+      ["OK", _, token, _] = ask("TAKE {queue}").words().list()[..] else continue
+      confirmed.push(Takeover { queue, token: token.to_int() else panic("it's a number") })
+    }
+  }
+
+  confirmed
+}
+
+// After a power failure, every earlier backend has to be shut out, and every token has to be new.
+fn expect_takeovers_to_last(confirmed: [Takeover], seed: Int) {
+  Disk.restart(seed)
+  later = run_with_checkpoints(() => {
+    _ = tasks.sleep(1s)
+    for taken in confirmed {
+      expect ask("POP {taken.queue} 0 0") == "ERR not_owner"
+      for token in 1..taken.token {
+        expect ask("POP {taken.queue} 0 0 {token}") == "ERR not_owner"
+      }
+    }
+
+    take_queues_in_turn()
+  })
+
+  tokens = (confirmed + later).map(taken => taken.token)
+  expect later.size == 6 and Set.of(tokens).size == tokens.size and tokens.is_sorted()
+}
+
+test "confirmed takeovers last if the power fails at any change to the disk" {
+  (changes, seed) = (each(0..=max_disk_changes), each(0..3))
+  Disk.power_loss_after = changes
+  confirmed = run_with_checkpoints(take_queues_in_turn)
+  if changes == max_disk_changes {
+    expect Disk.power_loss_after > 0 and confirmed.size == 6 and Accounts.checkpoint_count() >= 2
+  }
+
+  expect_takeovers_to_last(confirmed, seed)
+}
+
+test "confirmed takeovers last if any one call to the disk fails" {
+  calls = each(0..=max_disk_calls)
+  Disk.failing_calls = [calls]
+  confirmed = run_with_checkpoints(take_queues_in_turn)
+  expect calls < max_disk_calls or (not Disk.failing_calls.is_empty() and confirmed.size == 6)
+  Disk.failing_calls = []
+  expect_takeovers_to_last(confirmed, seed: 0)
 }
 
 fn write_log(changes: [Change]) {

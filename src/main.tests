@@ -465,12 +465,7 @@ const first_version_log: List<Text> = [
 ]
 
 test "a log that the first version wrote opens with the order that it gave" {
-  scenarios.run(main, autostart: false, settings: ["--listen", "127.0.0.1:8090"], () => {
-    var log = codec.from_hex(first_version_log.join("")) else panic("it's hex")
-    log.grow_to(69_632, 0)
-    write_file("data/journal.0", log)
-    write_file("data/journal.1", "\n{"-".repeat(62)}\n")
-    start([])
+  with_old_log(first_version_log, () => {
     expect send("a", "RECOVER big") == "OK 3\n2 32769\n0 0\n1 1"
 
     // The same index now counts as ahead, and each pop keeps its meaning from then on.
@@ -478,6 +473,33 @@ test "a log that the first version wrote opens with the order that it gave" {
     if each(false, true) { wait(2h, jumps: 4) }  // The log takes a checkpoint in this time.
     restart("kill")
     expect send("b", "RECOVER big") == "OK 4\n2 32769\n0 0\n1 1\n3 32769"
+    expect send("b", "TAKE big") == "OK 4 1 32769\n2 32769\n0 0\n1 1\n3 32769"
+  })
+}
+
+// The same, as the second version left it after `OPEN old 4`, `POP old 1 9`, `POP old 2 10` and
+// `USED old 2`.
+const second_version_log: List<Text> = [
+  "0a323138343231333439362031200a0a39323932323738393020313520c1a0bdc29717436f6c6404",
+  "0a0a3233313935323335343020313520c1a0bdc2e30e436f6c6482aa79a1a001090a0a3338353630",
+  "343339333220313520c1a0bdc2e30e436f6c6482aa79a1a002fb4a0a0a3133343738393734363420",
+  "313520c1a0bdc2c804436f6c64020a",
+]
+
+test "a log that the second version wrote opens with no queue taken" {
+  with_old_log(second_version_log, () => {
+    expect send("a", "POP old 3 8\nTAKE old") == "OK\nOK 2 1 10\n3 8\n1 9"
+  })
+}
+
+fn with_old_log(hex: [Text], scenario: fn()) {
+  scenarios.run(main, autostart: false, settings: ["--listen", "127.0.0.1:8090"], () => {
+    var log = codec.from_hex(hex.join("")) else panic("it's hex")
+    log.grow_to(69_632, 0)
+    write_file("data/journal.0", log)
+    write_file("data/journal.1", "\n{"-".repeat(62)}\n")
+    start([])
+    scenario()
   })
 }
 
@@ -577,6 +599,82 @@ test "while syncs fail, nothing is confirmed, and a retry works afterward" {
     power_loss()
     start([])
     expect send("c", "RECOVER disk") == "OK 1\n1 0"
+  })
+}
+
+test "a takeover is only confirmed, and only shows, once it's synced" {
+  with_server(() => {
+    expect send("old", "OPEN disk 8\nPOP disk 1 0") == "OK\nOK"
+    set_disk_fault(:slow(5s))
+    expect write_bytes("new", "TAKE disk\n", 2s).bytes() == ""
+    expect write_bytes("old", "USED disk 1\n", 2s).bytes() == ""
+    expect write_bytes("new", "", 10s).bytes() == "OK 1 1 0\n1 0\n"
+    expect write_bytes("old", "", 10s).bytes() == "ERR not_owner\n"
+  })
+}
+
+test "a takeover that isn't saved leaves the queue with its backend, and uses no token" {
+  with_server(() => {
+    expect send("old", "OPEN disk 8\nTAKE disk") == "OK\nOK 0 1 none"
+    set_disk_fault(:full)
+    expect send("new", "TAKE disk\nPOP disk 1 0 2") == "ERR not_saved\nERR not_owner"
+
+    set_disk_fault(:ok)
+    wait(5s)
+    expect send("old", "POP disk 1 0 1") == "OK"
+    expect send("new", "TAKE disk") == "OK 1 2 0\n1 0"
+  })
+}
+
+test "after an unconfirmed takeover, a backend takes the queue again and uses the new token" {
+  with_server(() => {
+    expect send("old", "OPEN disk 8\nPOP disk 1 0") == "OK\nOK"
+    set_disk_fault(:error)
+    expect send("new", "TAKE disk") == "ERR unconfirmed"
+    expect send("old", "USED disk 1") == "ERR unconfirmed"
+
+    set_disk_fault(:ok)
+    wait(5s)
+    expect send("new", "TAKE disk") == "OK 1 2 0\n1 0"
+    restart("power")
+    expect send("last", "USED disk 1 1\nUSED disk 1 2") == "ERR not_owner\nOK"
+  })
+}
+
+test "a report that was held back from before a takeover is refused after it" {
+  with_server(() => {
+    listing = open_many_queues()
+    name = 0.zero_pad(64)
+    expect write_bytes("old", "{"LIST\n".repeat(200)}POP {name} 1 0\n", 0s).bytes() == ""
+    wait(5s)
+    expect send("new", "TAKE {name}") == "OK 0 1 none"
+    expect write_bytes("old", "", 10s).bytes() == "{listing.repeat(200)}ERR not_owner\n"
+  })
+}
+
+test "whatever fails, a late completion comes before a takeover's listing or not at all" {
+  with_server(() => {
+    expect send("setup", "OPEN disk 8\nTAKE disk\nPOP disk 1 7 1") == "OK\nOK 0 1 none\nOK"
+    (used, taken) = simulate(() => {
+      tasks.all(() => send("old", "USED disk 1 1"), () => send("new", "TAKE disk"))
+    })
+
+    wait(5s)
+    restart("power")
+    chains = send("reader", "RECOVER disk")
+    expect chains is "OK 0" | "OK 1\n1 7"
+    was_used = chains == "OK 0"
+    was_taken = send("reader", "USED disk 0 1") == "ERR not_owner"
+    (count, rows) = if was_used { (0, "") } else { (1, "\n1 7") }
+
+    expect if used == "ERR not_owner" {
+      was_taken and not was_used
+    } else {
+      fits_reply(used, was_used)
+    }
+
+    expect fits_reply(if taken == "OK {count} 2 7{rows}" { "OK" } else { taken }, was_taken)
+    expect send("last", "TAKE disk") == "OK {count} {if was_taken { 3 } else { 2 }} 7{rows}"
   })
 }
 
