@@ -1,64 +1,17 @@
 #!/usr/bin/env python3
-"""Runs the built server at its largest sizes, with real sockets, signals and files.
-
-The test runner starts this in an empty folder, and sets PROGRAM and PORT.
-"""
+"""Runs the built server at its largest sizes, with real sockets, signals and files."""
 import os
 import random
 import resource
 import select
 import socket
 import subprocess
-import threading
 from concurrent.futures import ThreadPoolExecutor
 from contextlib import ExitStack
 
-PROGRAM, PORT = os.environ["PROGRAM"], int(os.environ["PORT"])
-MAX_SIZE, MAX_QUEUES, MAX_CONNECTIONS = 32768, 10000, 1000
-
-
-def start(data="data", **settings):
-    global server
-    server = subprocess.Popen(
-        [PROGRAM, "--listen", f"127.0.0.1:{PORT}", "--data", data],
-        env={**os.environ, **settings},
-        stdout=subprocess.PIPE,
-        text=True,
-    )
-    assert server.stdout.readline() == f"listening on 127.0.0.1:{PORT}\n"
-
-
-def kill_and_restart(*args, **settings):
-    server.kill()
-    server.wait()
-    start(*args, **settings)
-
-
-def connect():
-    return socket.create_connection(("127.0.0.1", PORT), timeout=60)
-
-
-def exchange(requests, unfinished=""):
-    """Sends all the requests, closes the sending side, and returns every line of the replies."""
-    with connect() as client:
-
-        def send():
-            client.sendall(("".join(f"{line}\n" for line in requests) + unfinished).encode())
-            client.shutdown(socket.SHUT_WR)
-
-        sender = threading.Thread(target=send)
-        sender.start()
-        lines = client.makefile().read().splitlines()
-        sender.join()
-        return lines
-
-
-def confirm(requests):
-    assert exchange(requests) == ["OK"] * len(requests)
-
-
-def listing(rows):
-    return [f"OK {len(rows)}"] + [" ".join(map(str, row)) for row in rows]
+from harness import MAX_CONNECTIONS, MAX_QUEUES, MAX_SIZE, PORT, PROGRAM
+from harness import confirm, connect, exchange, fill_memory, listing
+from harness import kill, kill_and_restart, start, stop
 
 
 def check_largest_queue():
@@ -95,8 +48,7 @@ def check_slow_chain():
     assert exchange(["RECOVER lap", "POP lap 1 65534"]) == listing(chains) + ["ERR index_in_flight"]
     assert exchange(["USED lap 0", "RECOVER lap"]) == ["OK"] + listing(chains[:2])
 
-    server.terminate()
-    assert server.wait(30) == 0
+    stop()
     start()
     assert exchange(["RECOVER lap"]) == listing(chains[:2])
     return [("lap", 4, 2)]
@@ -173,27 +125,12 @@ def check_exit_codes():
     assert second.returncode == 3, "a second server may not share the data"
 
     with connect():
-        server.terminate()
-        assert server.wait(30) == 0
+        stop()
 
     for name in ["journal.0", "journal.1"]:
         os.truncate(f"data/{name}", os.path.getsize(f"data/{name}") // 2)
     damaged = subprocess.run([PROGRAM, "--listen", f"127.0.0.1:{PORT}"], timeout=30)
     assert damaged.returncode == 4, "a log that has lost records may not be served"
-
-
-def fill_memory(prefix):
-    """Fills new queues until memory runs short. Returns the heads in flight in each."""
-    queues = {}
-    for number in range(100):
-        name = f"{prefix}{number}"
-        pops = [f"POP {name} {head} {head}" for head in range(MAX_SIZE)]
-        replies = exchange([f"OPEN {name} {MAX_SIZE}"] + pops)
-        queues[name] = [head for head, reply in enumerate(replies[1:]) if reply == "OK"]
-        if set(replies) != {"OK"}:
-            break
-    assert "ERR no_memory" in replies
-    return queues
 
 
 def check_short_memory():
@@ -277,4 +214,4 @@ try:
     check_memory_is_given_back()
     check_short_memory()
 finally:
-    server.kill()
+    kill()

@@ -1,0 +1,78 @@
+"""Starts the built server and talks to it, for the scripts in this folder.
+
+The test runner starts each script in an empty folder, and sets PROGRAM and PORT.
+"""
+import os
+import socket
+import subprocess
+import threading
+
+PROGRAM, PORT = os.environ["PROGRAM"], int(os.environ["PORT"])
+MAX_SIZE, MAX_QUEUES, MAX_CONNECTIONS = 32768, 10000, 1000
+
+
+def start(data="data", **settings):
+    global server
+    server = subprocess.Popen(
+        [PROGRAM, "--listen", f"127.0.0.1:{PORT}", "--data", data],
+        env={**os.environ, **settings},
+        stdout=subprocess.PIPE,
+        text=True,
+    )
+    assert server.stdout.readline() == f"listening on 127.0.0.1:{PORT}\n"
+
+
+def kill():
+    server.kill()
+    server.wait()
+
+
+def stop():
+    server.terminate()
+    assert server.wait(30) == 0
+
+
+def kill_and_restart(*args, **settings):
+    kill()
+    start(*args, **settings)
+
+
+def connect():
+    return socket.create_connection(("127.0.0.1", PORT), timeout=60)
+
+
+def exchange(requests, unfinished=""):
+    """Sends all the requests, closes the sending side, and returns every line of the replies."""
+    with connect() as client:
+
+        def send():
+            client.sendall(("".join(f"{line}\n" for line in requests) + unfinished).encode())
+            client.shutdown(socket.SHUT_WR)
+
+        sender = threading.Thread(target=send)
+        sender.start()
+        lines = client.makefile().read().splitlines()
+        sender.join()
+        return lines
+
+
+def confirm(requests):
+    assert exchange(requests) == ["OK"] * len(requests)
+
+
+def listing(rows):
+    return [f"OK {len(rows)}"] + [" ".join(map(str, row)) for row in rows]
+
+
+def fill_memory(prefix):
+    """Fills new queues until memory runs short. Returns the heads in flight in each."""
+    queues = {}
+    for number in range(100):
+        name = f"{prefix}{number}"
+        pops = [f"POP {name} {head} {head}" for head in range(MAX_SIZE)]
+        replies = exchange([f"OPEN {name} {MAX_SIZE}"] + pops)
+        queues[name] = [head for head, reply in enumerate(replies[1:]) if reply == "OK"]
+        if set(replies) != {"OK"}:
+            break
+    assert "ERR no_memory" in replies
+    return queues
