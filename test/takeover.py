@@ -1,0 +1,172 @@
+#!/usr/bin/env python3
+"""Hands queues over on the built server: a long story, a race, and the largest sizes."""
+import random
+from concurrent.futures import ThreadPoolExecutor
+from pathlib import Path
+
+from harness import MAX_QUEUES, MAX_SIZE
+from harness import confirm, connect, exchange, fill_memory, listing
+from harness import kill, kill_and_restart, start, stop
+
+
+def refuse(reason, requests):
+    assert exchange(requests) == [f"ERR {reason}"] * len(requests)
+
+
+def handover(token, furthest, chains):
+    return [f"OK {len(chains)} {token} {furthest}"] + listing(chains)[1:]
+
+
+def take(name):
+    return exchange([f"TAKE {name}"])
+
+
+def has_checkpoint_of(name):
+    """Looks for the start of the queue's snapshot record, whose name has under 24 bytes."""
+    record = b"\xc2\x2e\xa1" + bytes([64 + len(name)]) + name.encode()
+    return any(record in file.read_bytes() for file in Path("data").glob("journal.?"))
+
+
+def leave_slow_chains():
+    """Leaves three queues that nobody has taken, with chains that are far behind."""
+    confirm(["OPEN slow 4", "POP slow 0 0"])
+    confirm([line for i in range(1, 6) for line in [f"POP slow 1 {i}", "USED slow 1"]])
+    confirm(["POP slow 2 6", "POP slow 1 10", "POP slow 3 7", "USED slow 3", "POP slow 3 14"])
+
+    confirm(["OPEN lap 4", "POP lap 3 65534"])
+    confirm([line for i in [65535, *range(65533)] for line in [f"POP lap 1 {i}", "USED lap 1"]])
+    confirm(["POP lap 0 65534", "POP lap 2 65533"])
+    kill_and_restart()
+    confirm(["USED lap 0"])
+    stop()
+    start()
+    confirm(["OPEN big 32768", "POP big 0 0", "POP big 1 1", "POP big 2 32769"])
+
+
+def check_handovers():
+    confirm(["OPEN disk 8", "POP disk 5 40", "POP disk 2 41", "USED disk 2"])
+    assert take("disk") == ["OK 1 1 41", "5 40"]
+    confirm(["USED disk 5 1", "POP disk 5 42 1"])
+    refuse("not_owner", ["USED disk 5", "POP disk 2 41"])
+    assert exchange(["RECOVER disk"]) == ["OK 1", "5 42"]
+
+    assert take("slow") == ["OK 4 2 14", "0 0", "2 6", "1 10", "3 14"]
+    refuse("not_owner", ["USED slow 0 1", "USED slow 0 3", "POP slow 0 0", "USED lap 3 2"])
+    confirm(["POP slow 0 0 2", "USED lap 3"])
+
+    assert take("disk") == ["OK 1 3 42", "5 42"]
+    reports = ["POP disk 5 42", "USED disk 7", "POP disk 8 43", "POP disk 0 51"]
+    refuse("not_owner", [f"{report} 1" for report in reports])
+    answers = ["OK", "ERR not_in_flight", "ERR bad_head", "ERR too_far"]
+    assert exchange([f"{report} 3" for report in reports]) == answers
+    confirm(["USED disk 5 3"])
+
+    kill_and_restart()
+    refuse("not_owner", ["POP disk 0 43 1", "POP disk 0 43"])
+    assert take("disk") == ["OK 0 4 42"]
+    stop()
+    start()
+    refuse("not_owner", ["POP disk 0 43 3"])
+    confirm(["POP disk 0 43 4"])
+
+    confirm(["OPEN fresh 2"])
+    assert take("fresh") == ["OK 0 5 none"]
+    confirm(["POP fresh 0 0 5", "USED fresh 0 5", "OPEN fresh 2"])
+    refuse("not_owner", ["POP fresh 0 1"])
+    confirm(["POP disk 1 44 4", "USED disk 1 4"] * 80_000)  # This brings on a checkpoint.
+    stop()
+    assert has_checkpoint_of("fresh")
+    start()
+    assert take("fresh") == ["OK 0 6 0"]
+
+    refuse("no_queue", ["TAKE nope", "USED nope 0 4"])
+    refuse("bad_arguments", ["TAKE disk 4", "POP disk 0 43 4 4"])
+    refuse("bad_token", ["USED disk 0 0", "USED nope 0 x"])
+    assert take("lap") == ["OK 1 7 65534", "2 65533"]
+    rows = ["big 32768 3", "disk 8 1", "fresh 2 0", "lap 4 1", "slow 4 4"]
+    assert exchange(["LIST"]) == ["OK 5"] + rows
+
+
+def check_rival_backends():
+    """Each backend takes the queue, and works until it's shut out or has made 20 reports.
+
+    Its successor has to inherit just what it was told that it had left.
+    """
+    kill_and_restart("rivals")
+    confirm(["OPEN disk 8"])
+
+    def run_backend(seed):
+        choices = random.Random(seed)
+        with connect() as client, client.makefile() as replies:
+
+            def ask(request):
+                client.sendall(f"{request}\n".encode())
+                return replies.readline().split()
+
+            _, count, token, furthest = ask("TAKE disk")
+            chains = dict(replies.readline().split() for _ in range(int(count)))
+            inherited = (furthest, list(chains.items()))
+            for _ in range(20):
+                head = str(choices.randrange(8))
+                index = "0" if furthest == "none" else str(int(furthest) + 1)
+                report = f"USED disk {head}" if head in chains else f"POP disk {head} {index}"
+                reply = ask(f"{report} {token}")
+                if reply == ["ERR", "not_owner"]:
+                    break
+                assert reply == ["OK"]
+                if head in chains:
+                    del chains[head]
+                else:
+                    chains[head] = furthest = index
+            return int(token), inherited, (furthest, list(chains.items()))
+
+    with ThreadPoolExecutor(3) as pool:
+        turns = sorted(pool.map(run_backend, range(200)))
+    tokens, inherited, left = zip(*turns)
+    assert tokens == tuple(range(1, 201))
+    assert inherited == (("none", []), *left[:-1])
+
+
+def check_largest_sizes():
+    """Takes a full queue of the largest size, and then each of the most queues."""
+    kill_and_restart("large")
+    name = "q" * 64
+    heads = random.sample(range(MAX_SIZE), MAX_SIZE)
+    chains = [(head, (50000 + at) % 65536) for at, head in enumerate(heads)]
+    confirm([f"OPEN {name} {MAX_SIZE}"] + [f"POP {name} {head} {index}" for head, index in chains])
+    replies = [line for token in range(1, 21) for line in handover(token, chains[-1][1], chains)]
+    assert exchange([f"TAKE {name}"] * 20) == replies
+
+    owners = {f"{number:064}": 21 + number for number in range(MAX_QUEUES - 1)}
+    confirm([f"OPEN {other} 1" for other in owners])
+    replies = [f"OK 0 {token} none" for token in owners.values()]
+    assert exchange([f"TAKE {other}" for other in owners]) == replies
+    confirm([f"USED {name} {head} 20" for head in heads])
+
+    kill_and_restart("large")
+    confirm([f"POP {other} 0 0 {token}" for other, token in owners.items()])
+    assert take(name) == handover(20 + MAX_QUEUES, chains[-1][1], [])
+
+
+def check_short_memory():
+    """The restart has a lower limit, so that memory stays short from one request to the next."""
+    kill_and_restart("small", STET_MEMORY="32M")
+    fill_memory("q")
+    kill_and_restart("small", STET_MEMORY="28M")
+    chains = [(head, head) for head in range(MAX_SIZE)]
+    for token in range(1, 11):
+        replies = exchange(["OPEN another 8", "TAKE q0", "OPEN another 8"])
+        assert replies == ["ERR no_memory", *handover(token, MAX_SIZE - 1, chains), "ERR no_memory"]
+    confirm([f"USED q0 {head} 10" for head in range(MAX_SIZE)])
+
+
+random.seed(1)
+try:
+    start()
+    leave_slow_chains()
+    check_handovers()
+    check_rival_backends()
+    check_largest_sizes()
+    check_short_memory()
+finally:
+    kill()
