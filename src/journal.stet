@@ -33,6 +33,21 @@ pub Queues is Journal {
     claim identical(@state, old @state) or wal.write returned _
 
     claim if request is :change(change, token) { answers_change(result, old @state, change, token) }
+
+    // **Shut out for good.** A queue's token never goes back, and a report with an earlier one, or
+    // with none, never changes anything.
+    claim every name: Name {
+      (@state.owner_of(name) else 0) >= ((old @state).owner_of(name) else 0)
+    }
+
+    claim if request is :change(:pop(name, _) | :used(name, _), token) {
+      if (token else 0) < ((old @state).owner_of(name) else 0) { identical(@state, old @state) }
+    }
+
+    // **No token twice.** The count never goes back, and a new token is above all that came before.
+    claim @state.token_count >= old @state.token_count
+    claim if result is :taken(given) { old @state.token_count < given.token <= @state.token_count }
+
     claim if request is :recover(name) { answers_recovery(result, old @state, name) }
     claim if request is :list { result is :queues(rows) and lists_queues(rows, old @state) }
 
@@ -59,12 +74,20 @@ spec fn answers_change(reply: Reply, state: State, change: Change, token: Token?
     _ if state.shuts_out(change, token) => reply is :refused(:not_owner)
     (some(reason), :refused(given)) => given == reason
     (none, :done) => change is not :takeover(_)
-    (none, :taken(_)) => change is :takeover(_)
+    (none, :taken(given)) => change is :takeover(name) and hands_over(given, state, name)
     (none, :refused(:not_saved)) => wal.write failed _
     (none, :refused(:no_memory)) =>
       change is :open(_, _) | :pop(_, _) and config.has_memory_for_growth returned false
     else => false
   }
+}
+
+// A new backend gets the next token, the furthest index, and just what a recovery would list.
+spec fn hands_over(given: Handover, state: State, name: Name) -> Bool {
+  state.queues.get(name) is some(found)
+    and given.token == state.token_count + 1
+    and given.chains == found.chains
+    and if found.was_popped { given.furthest == found.furthest } else { given.furthest is none }
 }
 
 spec fn answers_recovery(reply: Reply, state: State, name: Name) -> Bool {

@@ -66,6 +66,15 @@ pub fn format(reply: Reply) -> Text {
     result == "OK {chains.size}\n" + chains.flat_map(chain => "{chain.head} {chain.index}\n".bytes)
   }
 
+  claim if reply is :taken(Handover { token, furthest, chains }) {
+    heading = match furthest {
+      some(index) => "OK {chains.size} {token} {index}\n"
+      none => "OK {chains.size} {token} none\n"
+    }
+
+    result == heading + chains.flat_map(chain => "{chain.head} {chain.index}\n".bytes)
+  }
+
   claim if reply is :queues(rows) {
     result
       == "OK {rows.size}\n" + rows.flat_map(row => "{row.name} {row.size} {row.in_flight}\n".bytes)

@@ -70,9 +70,11 @@ pub fn replay(edit state: State, encoded: [u8]) -> Bool {
 
 // A checkpoint and a restart, without the disk between them. It's only here for its claim.
 pub fn rebuild_from_checkpoint(state: State) -> State? {
-  // Every record is accepted, and together they bring back every queue, and no other.
+  // Every record is accepted, and together they bring back every queue and no other, and the
+  // count of tokens.
   claim result is some(rebuilt)
     and rebuilt.queues.size == state.queues.size
+    and rebuilt.token_count == state.token_count
     and every name, queue in state.queues { has_copy(rebuilt, name, queue) }
 
   var rebuilt = State.new(), is_accepted = true

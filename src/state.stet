@@ -24,6 +24,10 @@ pub type State {
 }
   claim @queues.size <= max_queues
 
+  // No queue's token is above the count, so the next is always new. The latest is some queue's.
+  claim every _, found in @queues { (found.owner else 0) <= @token_count }
+  claim @token_count == 0 or any _, found in @queues { found.owner == @token_count }
+
 pub spec fn State.has_chain(self, name: Name, chain: Chain) -> Bool {
   @queues.get(name) is some(found) and found.chains.has(chain)
 }
@@ -58,11 +62,14 @@ pub spec fn State.shuts_out(self, change: Change, token: Token?) -> Bool {
 pub spec fn State.results_from(self, before: State, change: Change, rule: Rule) -> Bool {
   @is_popped_minus_used(before, change)
     and @keeps_order(before, change, rule)
+    and @keeps_owners(before, change)
     and every name: Name {
       @queues.get(name)?.size == before.size_after(change, name)
         and if before.queues.has(name) {
           @queues.get(name)?.furthest == before.furthest_after(change, name, rule)
         }
+        and @was_popped(name)
+          == (before.was_popped(name) or change is :pop(target, _) and name == target)
     }
 }
 
@@ -89,6 +96,26 @@ spec fn State.keeps_order(self, before: State, change: Change, rule: Rule) -> Bo
       })
     }
   }
+}
+
+// A takeover gives its queue the next token. Nothing else uses a token, or changes who has a queue.
+spec fn State.keeps_owners(self, before: State, change: Change) -> Bool {
+  @token_count == before.token_count + (if change is :takeover(_) { 1 } else { 0 })
+    and every name: Name {
+      if change is :takeover(target) and name == target {
+        @owner_of(name) == @token_count
+      } else {
+        @owner_of(name) == before.owner_of(name)
+      }
+    }
+}
+
+pub spec fn State.owner_of(self, name: Name) -> Token? {
+  if @queues.get(name) is some(found) { found.owner } else { none }
+}
+
+spec fn State.was_popped(self, name: Name) -> Bool {
+  @queues.get(name) is some(found) and found.was_popped
 }
 
 // Only an `OPEN` adds a queue, and nothing removes or resizes one. It's none if there's no queue.
