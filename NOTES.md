@@ -37,7 +37,7 @@ None.
 - Clients that don't read share no limit on memory. They're trusted, and are disconnected after a minute.
 - Listings and refusals wait for the sync too. So while the disk can't sync, a recovery gets `ERR unconfirmed`. That includes a start after a crash that left a record unsynced, if there's no room to copy the log.
 - When memory is short, completions and takeovers are still accepted. A queue gives memory back each time it drains to a quarter of its peak.
-- After a kill or a power failure, a log whose end has been cut off looks like an unfinished write. The server starts without those records, even if they were confirmed. After a clean stop, it's refused as damaged.
+- After a kill or a power failure, a log whose end has been cut off looks like an unfinished write. The server starts without those records, even if they were confirmed, and that goes for takeovers and their tokens too. After a clean stop, it's refused as damaged.
 - At most 1,000 clients are connected at once, and others wait. One that's silent for 10 minutes, or takes none of its replies for a minute, is disconnected. That doesn't affect its queues.
 - A client that falls behind in reading has its later requests held back, and they're dropped if it disconnects.
 - A shutdown finishes the requests that it has begun, and gives clients half a second to take the replies.

@@ -1,6 +1,6 @@
 # Inflight chain journal
 
-A TCP server that remembers which descriptor chains a storage backend has in flight. A backend reports each head that it pops and each that it completes. After a crash, its own or the server's, it asks for the heads that it has to resubmit.
+A TCP server that remembers which descriptor chains a storage backend has in flight. A backend reports each head that it pops and each that it completes. After a crash, its own or the server's, it asks for the heads that it has to resubmit. A replacement can take a queue over, which shuts the old backend out.
 
     stet build
     tmp/main --listen 127.0.0.1:7000 --data data
@@ -26,9 +26,10 @@ A request is one line of words. Requests may be sent without waiting, and each g
 | Request | Reply |
 |-|-|
 | `OPEN queue size` | `OK`. The size is 1 to 32768, and the name is 1 to 64 printable ASCII characters |
-| `POP queue head index` | `OK`. The head is below the size, and the available index is 0 to 65535 |
-| `USED queue head` | `OK` |
+| `POP queue head index [token]` | `OK`. The head is below the size, and the available index is 0 to 65535 |
+| `USED queue head [token]` | `OK` |
 | `RECOVER queue` | `OK n`, and n lines of `head index`, in available-index order |
+| `TAKE queue` | `OK n token furthest`, and the n lines that `RECOVER` would give |
 | `LIST` | `OK n`, and n lines of `queue size in_flight`, by name |
 
 Each pop is measured from the furthest index popped since its queue was last empty. An index that's 1 to `size` ahead of that, modulo 65536, becomes the furthest, and one that's 0 to `size` behind is a late pop. In a queue of 32768, an index exactly 32768 away counts as ahead. An empty queue takes any index.
@@ -39,36 +40,73 @@ Any request may get `ERR reason` instead, and then it changed nothing, unless th
 
 | Reason | Meaning |
 |-|-|
+| `not_owner` | The report doesn't have the queue's latest token, or has a token though the queue was never taken. **Stop working on that queue** |
 | `not_in_flight` | That head wasn't popped, or has been used already |
 | `too_far` | The index is more than the queue's size from the furthest popped |
 | `head_in_flight`, `index_in_flight` | Another chain in flight has that head, or that index on the same lap |
 | `no_queue`, `size_differs` | The queue hasn't been opened, or was opened with another size |
-| `bad_arguments`, `bad_name`, `bad_size`, `bad_head`, `bad_index` | The number of words is wrong, or that word is |
+| `bad_arguments`, `bad_name`, `bad_size`, `bad_head`, `bad_index`, `bad_token` | The number of words is wrong, or that word is. A token is digits, from 1 to 10^18 |
 | `unknown_command`, `line_too_long` | The line isn't a command, or is over 256 bytes, counting its LF or CR LF. The connection is then closed |
 | `too_many_queues`, `no_memory` | There are 10,000 queues, or memory is short |
 | `not_saved` | The disk refused the record |
 | `unconfirmed` | The log couldn't be synced, so the request may or may not have taken effect |
 
+Malformed words are refused first, from left to right. Then comes `no_queue`, then `not_owner`, and then the other reasons, including a head that isn't below the size.
+
 After `unconfirmed` or no reply, send the request again before you report anything else about that head. Repeating an `OPEN` or a `POP` that took effect gets `OK`, and repeating such a `USED` gets `not_in_flight`. That assumes that it was the head's last report. If you had sent more without waiting, repeat them all in order, since an old `USED` completes the head's new chain.
+
+## Taking a queue over
+
+A backend that's taken for dead may only be slow, so its replacement begins with `TAKE`. In one step, that shuts out the queue's earlier backends and tells the new one what it inherits.
+
+| Backend | Request | Reply | |
+|-|-|-|-|
+| old | `OPEN ring 8` | `OK` | |
+| old | `POP ring 5 40` | `OK` | |
+| old | `POP ring 2 41` | `OK` | |
+| old | `USED ring 2` | `OK` | Then it stalls |
+| new | `TAKE ring` | `OK 1 1 41`, `5 40` | One chain is in flight, the token is 1, and the furthest index is 41 |
+| new | `USED ring 5 1` | `OK` | It has resubmitted that chain, and completed it |
+| new | `POP ring 5 42 1` | `OK` | It resumes in the ring at 41 + 1 |
+| old | `USED ring 5` | `ERR not_owner` | The new chain stays in flight, and the old backend stops |
+
+- **A backend that gets `not_owner` has to stop** popping and completing that queue's chains. It mustn't retry, or send `TAKE` to get the queue back, which would shut out its replacement.
+- Once a queue has been taken, every `POP` and `USED` has to end with its latest token. Until then, they're only accepted without one. With the right token, the other rules apply as ever, also to inherited chains.
+- Tokens count 1, 2, 3 across the whole server, and the latest `TAKE` of a queue wins. A token belongs to no connection, never expires, and survives restarts.
+- `furthest` is the furthest index, as above. For a drained queue it's the one that it had when it drained, and for a queue never popped it's `none`. `TAKE` changes no chain and no furthest index, and works when memory is short.
+- After `not_saved`, the earlier backend still has the queue. After `unconfirmed` or no reply, send `TAKE` again, and use the token that you then get.
+- `OPEN`, `RECOVER` and `LIST` need no token, and never change who has a queue.
+
+The log has a line for each takeover, each one that's refused, and each `not_owner`.
 
 ## Limits
 
-- **`RECOVER` shuts nobody out,** so stop the old backend first. Its reports are still accepted, and a `POP` that turns up late brings a finished chain back if its index is in range.
-- **`USED` names only a head.** If a duplicate turns up after that head was popped again, the new chain drops out of the next recovery.
+- **A delayed `TAKE` still wins.** If one from a dead backend or an abandoned connection turns up late, it shuts out the live backend. Nobody can then report until there's another `TAKE`.
+- **Resuming at `furthest` + 1 is only right if pops were reported in order.** Otherwise an earlier index may have been popped and never reported, and the server doesn't know of it.
+- **Old data may give `none` for a queue that was popped.** In a checkpoint from either earlier version, a queue that drained at index 0 looks like one never popped. Its `furthest` is `none` until its next pop.
+- **A token isn't a password.** It's easy to guess, and any client may send `TAKE`.
+- **`RECOVER` shuts nobody out,** so a replacement should use `TAKE`. Otherwise the old backend's reports are still accepted, and a `POP` that turns up late brings a finished chain back if its index is in range.
+- **`USED` names only a head.** If a backend's own duplicate turns up after that head was popped again, the new chain drops out of the next recovery.
 - **A queue can't be removed or resized,** and counts toward the 10,000 for good. A drained one takes any index, so a wrong index isn't noticed there.
 - **Clients that don't read share no limit on memory.** Each can hold about two replies, of up to 750 KB each, until it's disconnected after a minute. Hundreds of them can go far over the memory limit, and meanwhile every new pop and queue gets `no_memory`.
-- **A log that's cut short after a kill** or a power failure looks like an unfinished write. The server starts without the lost records, even if they were confirmed. After a clean stop, such a log is refused as damaged.
-- **While the disk can't sync,** a recovery gets `unconfirmed`. That includes a start after a crash that left a record unsynced, until there's room to copy the log.
-- **An upgrade goes one way.** Data from the first version, which measured a pop from the oldest chain in flight, opens as it was. That version refuses data that this one has changed or checkpointed.
+- **A log that's cut short after a kill** or a power failure looks like an unfinished write. The server starts without the lost records, even if they were confirmed. If one was a takeover, the earlier backend has the queue again, and the token is given out again. After a clean stop, such a log is refused as damaged.
+- **While the disk can't sync,** a recovery gets `unconfirmed`, and no takeover is confirmed. That includes a start after a crash that left a record unsynced, until there's room to copy the log.
+- **An upgrade goes one way.** Data from either earlier version opens as it was, with no queue taken. The first, which measured a pop from the oldest chain in flight, refuses data that this one has changed or checkpointed. The second, which had no `TAKE`, refuses data that has a takeover or a checkpoint from this one.
 
 ## What's proved
 
 **Reports**
 - An accepted pop adds its chain to those in flight, an accepted completion removes its head, and nothing else comes or goes in any queue. Only `OPEN` adds a queue, and none is removed or resized.
+- A report gets `not_owner` exactly when its queue exists and its token isn't that queue's latest. For a queue never taken, that's any token at all. The next three points are about the other reports.
 - A pop is allowed exactly when it repeats a chain in flight, or when its head is free and below the size, its index is in range, and no chain has that index on the same lap. An index is in range if it's 1 to `size` ahead of the furthest popped, or 0 to `size` behind. Only a new pop of the first kind moves the furthest index. An empty queue takes any index, which becomes the furthest.
 - So a pop of the next index with a free head is always allowed, however old the other chains are. A repeat changes nothing, and a queue never has more chains in flight than its size.
 - A completion is allowed exactly when its head is in flight, and an `OPEN` when the size matches, or the name is new and there are under 10,000 queues.
-- The journal answers `OK` to whatever is allowed, unless the log refused the record, or memory was short for an `OPEN` or a `POP`. Anything else gets the reason that applies. Its `OK` means that the change was made, and its other answers mean that nothing changed.
+- The journal answers `OK` to whatever is allowed, takeovers included, unless the log refused the record, or memory was short for an `OPEN` or a `POP`. Anything else gets the reason that applies. Its `OK` means that the change was made, and its other answers mean that nothing changed.
+
+**Takeovers**
+- A takeover is allowed exactly when its queue exists. It gets the next token, which is higher than every earlier one, and becomes its queue's latest. Nothing else uses a token or changes who has a queue.
+- A queue's token never goes back, and a report with an earlier one, or with none, changes nothing. That this lasts through a crash also rests on the log being replayed, which is only tested.
+- It lists just what a recovery would, with the furthest index, or `none` if no pop was ever accepted, as far as old data shows. It changes no chain, no order and no furthest index.
 
 **Listings**
 - A recovery gets exactly its queue's chains. They have no head twice, and every change keeps them in the order that their indexes would have if they never wrapped, however many laps lie between them.
@@ -76,7 +114,7 @@ After `unconfirmed` or no reply, send the request again before you report anythi
 
 **The log**
 - No change is made in memory until the log has accepted a record of that same change. Replaying the record on the same state has the same effect. A record of the first version is replayed by that version's distance rule.
-- A checkpoint is given one record for each queue. Replaying them all brings back every queue and no other, with the same size, chains, order and furthest index.
+- A checkpoint is given one record for each queue. Replaying them all brings back every queue and no other, with the same size, chains, order, furthest index (or `none`) and token, and the same count of tokens.
 
 **Replies**
 - Each line that's parsed gets one reply, in order. It's the journal's answer to the parsed request, or a refusal if the line didn't parse. The text of a reply is as in the tables above, and only an accepted change gets a plain `OK`.
@@ -91,11 +129,12 @@ The proofs stop at the log and socket libraries, and at the parsed request. They
 
 - Splitting the input into lines and parsing them, including the limit of 256 bytes, and that an unfinished line is ignored.
 - That the event loop runs each client's requests, and sends it its replies once each.
-- That checkpoints are taken and the log is replayed at a start, so that confirmed reports survive kills, power failures and a full or failing disk.
-- That bytes which the first version wrote are still read as its records and checkpoints.
+- That checkpoints are taken and the log is replayed at a start, so that confirmed reports and takeovers survive kills, power failures and a full or failing disk.
+- That bytes which the earlier versions wrote are still read as their records and checkpoints.
+- That earlier backends stay shut out and no token is confirmed twice, in a run of takeovers with a power failure at each of its changes to the disk, or an error at each of its calls.
 - Popped minus used at every step of a run with two queues. The run is repeated with a power failure at each of its changes to the disk, with an error at each of its calls to the disk, and with a second power failure at each change during the restart. Crashes, delays and network faults in that run are only sampled: about 40 of 2,000 by `stet test --thorough`. To search them, run `stet test src/journal.tests --only "at every step" --for 2m`.
-- The lines that are logged, the timeouts, slow clients, short memory, shutdown and the exit codes. A script runs the built server with a full queue of 32768, with chains that are thousands of laps old, with 10,000 queues and with 1,000 connections. It also measures that completed chains and idle connections give their memory back.
+- The lines that are logged, the timeouts, slow clients, short memory, shutdown and the exit codes. A script runs the built server with a full queue of 32768, with chains that are thousands of laps old, with 10,000 queues and with 1,000 connections. It also measures that completed chains and idle connections give their memory back. Another takes over a full queue, 10,000 queues and one whose memory is short, and has 200 backends take a queue from each other as they work.
 
 ## What's checked at run time
 
-Each record is checked against the rules again as it's replayed, and the server won't start if one breaks them.
+Each record is checked against the rules again as it's replayed, and the server won't start if one breaks them. A report's token isn't in its record, so that's only checked when the report arrives.
