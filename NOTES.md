@@ -1,7 +1,7 @@
 # Notes
 
 ## Open questions about the spec
-None.
+- Should a queue that's removed and opened again still belong to the backend that took it? The ticket for `DROP` clears its chains and its furthest index, and doesn't say. Here it does, because of rule 9: if it came back as never taken, the backend that the first `TAKE` shut out, which has no token, could report again. That has two costs. A new disk that reuses such a name has to begin with `TAKE`, and the name and its token are kept for good, in memory and in checkpoints.
 
 ## Rules that must always hold
 1. The heads in flight are exactly those that were popped and not yet used.
@@ -22,27 +22,33 @@ None.
    - A queue that has been taken accepts reports only with its latest token, and one that never has accepts them only without a token. Any other report gets `not_owner`, even a repeat of a pop that's in flight.
    - Malformed words are refused first, from left to right. Then comes `no_queue`, then `not_owner`, and then the other reasons.
    - Only `TAKE` changes who has a queue. A token belongs to no connection, and never expires.
-10. No token is ever confirmed twice. Tokens count 1, 2, 3 across the whole server, and a refused `TAKE` uses none.
+   - So a queue that's removed and opened again has the same latest token as before, or none if it was never taken.
+10. No token is ever confirmed twice. Tokens count 1, 2, 3 across the whole server, and a refused `TAKE` uses none. Removing a queue doesn't take the count back.
 11. A takeover lists exactly the heads popped and not used at that moment, in available-index order. It changes no chain and no furthest index.
-    - It also gives the furthest index, which a drained queue keeps, or `none` if the queue was never popped.
+    - It also gives the furthest index, which a drained queue keeps, or `none` if the queue hasn't been popped since it was opened.
     - Who has each queue, the count of tokens and that furthest index survive restarts, kills and checkpoints.
-    - Data from either earlier version opens with no queue taken. Where it can't tell a queue never popped from one that drained at index 0, the furthest index is `none`.
+    - Data from the first two versions opens with no queue taken. Where it can't tell a queue never popped from one that drained at index 0, the furthest index is `none`.
+12. Removing a queue never loses a chain in flight, in that queue or any other. `DROP` needs no token, and removes any queue that has none in flight. One that has any gets `not_empty`.
+13. Once a removal is confirmed, the queue stays gone until it's opened again, through restarts, kills and checkpoints.
+    - Meanwhile it isn't in `LIST` and doesn't count toward the 10,000, and any request for it but `OPEN` gets `no_queue`.
+    - It can be opened with any size, and then has no chains, and no furthest index until its next pop.
 
 ## Other rules
 - A size needn't be a power of two. It stops at 32768, as in virtio, because beyond that the order of two 16-bit indexes is ambiguous.
 - Indexes may skip, and pops may be reported out of order. The furthest index stays where it is when its chain completes.
 - `RECOVER` only reads, and shuts nobody out. Its heads stay in flight until they're used. A queue belongs to no connection, so until the next `TAKE`, reports are accepted from a backend that was wrongly taken for dead, and from an abandoned connection.
 - `USED` names only a head, so it completes whichever chain has that head when it arrives.
-- A queue can't be removed or resized. A drained one takes any index, so a ring that was reset can keep its name.
+- A queue gets another size only by being removed and opened again. A drained one takes any index, so a ring that was reset can keep its name.
 - Clients that don't read share no limit on memory. They're trusted, and are disconnected after a minute.
 - Listings and refusals wait for the sync too. So while the disk can't sync, a recovery gets `ERR unconfirmed`. That includes a start after a crash that left a record unsynced, if there's no room to copy the log.
-- When memory is short, completions and takeovers are still accepted. A queue gives memory back each time it drains to a quarter of its peak.
-- After a kill or a power failure, a log whose end has been cut off looks like an unfinished write. The server starts without those records, even if they were confirmed, and that goes for takeovers and their tokens too. After a clean stop, it's refused as damaged.
+- When memory is short, completions, takeovers and removals are still accepted. A queue gives memory back each time it drains to a quarter of its peak.
+- After a kill or a power failure, a log whose end has been cut off looks like an unfinished write. The server starts without those records, even if they were confirmed, and that goes for takeovers, their tokens and removals too. After a clean stop, it's refused as damaged.
 - At most 1,000 clients are connected at once, and others wait. One that's silent for 10 minutes, or takes none of its replies for a minute, is disconnected. That doesn't affect its queues.
 - A client that falls behind in reading has its later requests held back, and they're dropped if it disconnects.
 - A shutdown finishes the requests that it has begun, and gives clients half a second to take the replies.
 - A head over 65535 is a malformed word, so it gets `bad_head` ahead of `no_queue` and `not_owner`. A token may have leading zeros, as any number may.
-- A line that doesn't parse isn't logged, even if it's a `USED` or a `TAKE`.
+- A line that doesn't parse isn't logged, even if it's a `USED`, a `TAKE` or a `DROP`.
 - A recovery's log line has the count of its heads, and the first 128 of them. A takeover's has the token too. A refused one's has the queue and the reason.
+- A removal's log line has the queue, and a refused one's has the reason too.
 - Each `not_owner` is logged once, as a rejected pop or a rejected completion. Such a line has the queue, the head, the reason and any token sent. No other refused pop is logged.
-- A request is logged as it's run, before the sync. So if a crash undoes a takeover that wasn't confirmed, its token appears in the log again for the next one.
+- A request is logged as it's run, before the sync. So if a crash undoes a takeover that wasn't confirmed, its token appears in the log again for the next one. A removal that's undone that way has its line too.
