@@ -185,6 +185,93 @@ test "owners, the count of tokens and furthest indexes survive checkpoints and a
   })
 }
 
+test "a queue is removed only once its last chain has completed, however old that is" {
+  with_server(() => {
+    lap_a_slow_chain()
+    expect send("a", "OPEN other 4\nPOP other 3 7") == "OK\nOK"
+    expect send("operator", "DROP lap\nRECOVER lap") == "ERR not_empty\nOK 1\n3 65534"
+    expect send("a", "USED lap 3") == "OK"
+    expect send("operator", "DROP lap\nLIST") == "OK\nOK 1\nother 4 1"
+    expect send("a", "RECOVER other") == "OK 1\n3 7"
+  })
+}
+
+// The log takes a checkpoint within an hour of any write.
+fn restart_in_each_way() {
+  if each(false, true) { wait(2h, jumps: 4) }
+  restart(each("kill", "power", "term"))
+}
+
+test "a removed queue stays gone through checkpoints and any restart, even if it was the last" {
+  is_taken = each(false, true)
+  with_server(() => {
+    expect send("a", "OPEN disk 8\nPOP disk 0 7\nUSED disk 0") == "OK\nOK\nOK"
+    if is_taken { expect send("a", "TAKE disk") == "OK 0 1 7" }
+    expect send("operator", "DROP disk") == "OK"
+    restart_in_each_way()
+
+    expect send("b", "LIST") == "OK 0"
+    for request in [
+      "POP disk 0 8", "POP disk 0 8 1", "USED disk 0", "USED disk 0 2", "RECOVER disk", "TAKE disk",
+      "DROP disk",
+    ] {
+      expect send("b", request) == "ERR no_queue"
+    }
+  })
+}
+
+test "a removed queue can be opened with any size, and has no chains or furthest index" {
+  size = each(4, 8, 16)
+  with_server(() => {
+    expect send("a", "OPEN disk 8\nPOP disk 0 7\nUSED disk 0") == "OK\nOK\nOK"
+    expect send("a", "DROP disk\nOPEN disk {size}") == "OK\nOK"
+    restart_in_each_way()
+    expect send("b", "LIST\nOPEN disk 2") == "OK 1\ndisk {size} 0\nERR size_differs"
+    expect send("b", "POP disk {size} 0\nTAKE disk") == "ERR bad_head\nOK 0 1 none"
+  })
+}
+
+test "backends that were shut out stay so when their queue is removed and opened again" {
+  is_opened_first = each(false, true)
+  with_server(() => {
+    expect send("a", "OPEN disk 8\nTAKE disk\nTAKE disk") == "OK\nOK 0 1 none\nOK 0 2 none"
+    expect send("operator", "DROP disk\nOPEN disk 4\nDROP disk") == "OK\nOK\nOK"
+    if is_opened_first { expect send("operator", "OPEN disk 16") == "OK" }
+    restart_in_each_way()
+
+    expect send("old", "OPEN disk 16\nPOP disk 1 0\nPOP disk 1 0 1")
+      == "OK\nERR not_owner\nERR not_owner"
+    expect send("owner", "POP disk 1 5 2") == "OK"
+    expect send("old", "USED disk 1\nUSED disk 1 1") == "ERR not_owner\nERR not_owner"
+    expect send("new", "TAKE disk\nUSED disk 1 2") == "OK 1 3 5\n1 5\nERR not_owner"
+  })
+}
+
+test "a removed queue's token isn't given out again" {
+  with_server(() => {
+    expect send("a", "OPEN other 8\nTAKE other") == "OK\nOK 0 1 none"
+    expect send("a", "OPEN disk 8\nTAKE disk\nDROP disk") == "OK\nOK 0 2 none\nOK"
+    restart_in_each_way()
+    expect send("b", "TAKE other") == "OK 0 3 none"
+  })
+}
+
+test "when a pop and two removals come at once, just one of them succeeds" {
+  with_server(() => simulate(only: [], () => {
+    expect send("setup", "OPEN disk 8") == "OK"
+    requests = ["DROP disk", "POP disk 1 7", "DROP disk"]
+    replies = tasks.map_index(3, i => send("{i}", requests[i]))
+    (refusal, recovery) = if replies[1] == "OK" {
+      ("not_empty", "OK 1\n1 7")
+    } else {
+      ("no_queue", "ERR no_queue")
+    }
+
+    expect replies.sorted() == ["ERR {refusal}", "ERR {refusal}", "OK"]
+    expect send("reader", "RECOVER disk") == recovery
+  }))
+}
+
 test "an operator sees every queue's size and count, by name" {
   with_server(() => {
     expect send("operator", "LIST") == "OK 0"
@@ -200,6 +287,9 @@ test "a refused request changes nothing, and the connection stays open" {
     ("POP other 1 10", "no_queue"),
     ("RECOVER other", "no_queue"),
     ("TAKE other", "no_queue"),
+    ("DROP other", "no_queue"),
+    ("DROP disk", "not_empty"),
+    ("DROP other 1", "bad_arguments"),
     ("POP disk 2 15", "too_far"),
     ("POP disk 1 11", "head_in_flight"),
     ("POP disk 2 10", "index_in_flight"),

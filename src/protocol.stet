@@ -29,9 +29,10 @@ pub fn parse(line: [u8]) -> Request fails Refusal {
     ["USED", name, head] => :change(parse_used(name, head), none)
     ["USED", name, head, token] => :change(parse_used(name, head), parse_token(token))
     ["TAKE", name] => :change(:takeover(parse_name(name)), none)
+    ["DROP", name] => :change(:removal(parse_name(name)), none)
     ["RECOVER", name] => :recover(parse_name(name))
     ["LIST"] => :list
-    ["OPEN" | "POP" | "USED" | "TAKE" | "RECOVER" | "LIST", ..] => fail :bad_arguments
+    ["OPEN" | "POP" | "USED" | "TAKE" | "DROP" | "RECOVER" | "LIST", ..] => fail :bad_arguments
     else => fail :unknown_command
   }
 }

@@ -30,6 +30,7 @@ test "every request is read as it was written" (
     == :change(:pop(name, Chain { head, index }), token)
   expect parse("USED {name} {head} {token}") == :change(:used(name, head), token)
   expect parse("TAKE {name}") == :change(:takeover(name), none)
+  expect parse("DROP {name}") == :change(:removal(name), none)
   expect parse("RECOVER {name}") == :recover(name)
 }
 
@@ -45,6 +46,8 @@ expect parse("RECOVER a\u{7f}") fails :bad_name
 expect parse(each("POP disk 3 4 5 6", "USED disk 3 4 5", "RECOVER disk 3")) fails :bad_arguments
 
 expect parse(each("TAKE", "TAKE disk 3")) fails :bad_arguments
+expect parse(each("DROP", "DROP disk 3")) fails :bad_arguments
+expect parse("DROP {"x".repeat(65)}") fails :bad_name
 
 test "a token is digits, from 1 to 10^18" {
   report = each("POP disk 3 4", "USED disk 3")
@@ -74,6 +77,7 @@ test "any byte that doesn't belong in an argument is blamed on that argument" {
     ("USED disk 1", "", Refusal.bad_head),
     ("USED disk 1 1", "", Refusal.bad_token),
     ("TAKE d", "", Refusal.bad_name),
+    ("DROP d", "", Refusal.bad_name),
     ("RECOVER d", "", Refusal.bad_name),
   )
   belongs = if refusal is :bad_name { byte is '!'..='~' } else { byte is '0'..='9' }

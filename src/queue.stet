@@ -112,12 +112,12 @@ pub spec fn Queue.pop_refusal(self, chain: Chain, rule: Rule) -> Refusal? {
   none
 }
 
-pub fn Queue.new(size: QueueSize) -> Queue {
+pub fn Queue.new(size: QueueSize, owner: Token? = none) -> Queue {
   claim result.size == size and result.chains.is_empty() and not result.was_popped
-  claim result.owner is none
+  claim result.owner == owner
   claim result.is_ordered_by(Unwrapped { furthest: 0, by_head: List.filled(size, 0) })
 
-  Queue { size }
+  Queue { size, owner }
 }
 
 // The furthest index, which a drained queue keeps. It's none if the queue was never popped.

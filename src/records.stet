@@ -1,11 +1,13 @@
 // What the log holds, and how it's read back.
 import bytes { Bytes }
-import ./queue { Queue, Rule, Snapshot }
+import ./queue { Queue, Rule, Snapshot, Token }
 import ./state { Change, Name, State, max_queues }
 
-// The log begins with a checkpoint, which has a snapshot of each queue. Changes follow it.
+// The log begins with a checkpoint, which has a snapshot of each queue, and the token of each
+// removed one that had been taken. Changes follow it.
 pub type Record =
   | snapshot(name: Name, snapshot: Snapshot)
+  | kept_token(name: Name, token: Token)
   | change_v2(Change)
   | change(Change)  // Only the first version wrote these, and they're replayed by its rule.
 
@@ -27,6 +29,7 @@ pub spec fn holds_queue(encoded: [u8], name: Name, queue: Queue) -> Bool {
 // Calls `put` with each record of a checkpoint.
 pub fn dump(state: State, put: fn([u8])) {
   for name, queue in state.queues { put(encode(:snapshot(name, queue.snapshot()))) }
+  for name, token in state.kept_tokens { put(encode(:kept_token(name, token))) }
 }
 
 pub fn is_readable(encoded: [u8]) -> Bool { bytes.try_decode<Record>(encoded) is not none }
@@ -59,6 +62,7 @@ pub fn replay(edit state: State, encoded: [u8]) -> Bool {
   match record {
     :snapshot(name, snapshot) =>
       return state.restore(name, Queue.restore(snapshot) else return false)
+    :kept_token(name, token) => return state.restore_token(name, token)
     :change_v2(change) => state.apply(change)
     :change(change) => state.apply(change, :from_oldest)
   } catch _ {

@@ -54,6 +54,19 @@ test "a record that's damaged or breaks a rule isn't replayed" {
   )
 }
 
+test "a checkpoint may have a name only once, as a queue or with a kept token" {
+  records = [snapshot_record("disk", [], furthest: 0), encode(:kept_token("disk", 3))]
+  var state = State.new()
+  expect replay(edit state, records[each(0, 1)])
+  expect not replay(edit state, records[each(0, 1)])
+}
+
+test "a removal isn't replayed if it would lose a chain" {
+  var state = State.new()
+  expect replay(edit state, snapshot_record("disk", [1], furthest: 1))
+  expect not replay(edit state, encode(:change_v2(:removal(each("disk", "other")))))
+}
+
 fn replay_hex(edit state: State, hex: Str) -> Bool {
   replay(edit state, codec.from_hex(hex) else panic("it's hex"))
 }

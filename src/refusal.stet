@@ -16,6 +16,7 @@ pub type Refusal =
   | index_in_flight
   | too_far
   | not_in_flight
+  | not_empty
   | no_memory
   | not_saved
   | unconfirmed

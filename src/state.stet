@@ -14,19 +14,28 @@ pub type Change =
   | pop(name: Name, chain: Chain)
   | used(name: Name, head: u16)
   | takeover(name: Name)
+  | removal(name: Name)
 
 pub type State {
   pub readonly queues: Map<Name, Queue> = Map(),
 
+  // The latest token of each removed queue that had been taken. The queue gets it back if it's
+  // opened again, or else a backend that was shut out could report there without a token.
+  pub readonly kept_tokens: Map<Name, Token> = Map(),
+
   // How many tokens have been given out. A checkpoint doesn't save this, since the latest token
-  // still has its queue. If queues could be removed, it would have to.
+  // is always a queue's, or among those kept.
   pub readonly token_count: Int = 0,
 }
   claim @queues.size <= max_queues
+  claim every name, _ in @kept_tokens { not @queues.has(name) }
 
-  // No queue's token is above the count, so the next is always new. The latest is some queue's.
+  // No token is above the count, so the next is always new. The latest is never forgotten.
   claim every _, found in @queues { (found.owner else 0) <= @token_count }
-  claim @token_count == 0 or any _, found in @queues { found.owner == @token_count }
+  claim every _, token in @kept_tokens { token <= @token_count }
+  claim @token_count == 0
+    or any _, found in @queues { found.owner == @token_count }
+    or any _, token in @kept_tokens { token == @token_count }
 
 pub spec fn State.has_chain(self, name: Name, chain: Chain) -> Bool {
   @queues.get(name) is some(found) and found.chains.has(chain)
@@ -48,6 +57,10 @@ pub spec fn State.refusal_of(self, change: Change, rule: Rule) -> Refusal? {
       none => :no_queue
     }
     :takeover(name) => if @queues.has(name) { none } else { :no_queue }
+    :removal(name) => match @queues.get(name) {
+      some(found) => if found.chains.is_empty() { none } else { :not_empty }
+      none => :no_queue
+    }
   }
 }
 
@@ -68,8 +81,11 @@ pub spec fn State.results_from(self, before: State, change: Change, rule: Rule) 
         and if before.queues.has(name) {
           @queues.get(name)?.furthest == before.furthest_after(change, name, rule)
         }
-        and @was_popped(name)
-          == (before.was_popped(name) or change is :pop(target, _) and name == target)
+        and @was_popped(name) == match change {
+          :pop(target, _) if name == target => true
+          :removal(target) if name == target => false
+          else => before.was_popped(name)
+        }
     }
 }
 
@@ -79,21 +95,24 @@ spec fn State.is_popped_minus_used(self, before: State, change: Change) -> Bool 
   every name: Name, chain: Chain {
     was_in_flight = before.has_chain(name, chain)
     @has_chain(name, chain) == match change {
-      :open(_, _) | :takeover(_) => was_in_flight
+      :open(_, _) | :takeover(_) | :removal(_) => was_in_flight
       :pop(target, popped) => was_in_flight or (name == target and chain == popped)
       :used(target, head) => was_in_flight and not (name == target and chain.head == head)
     }
   }
 }
 
-// Every queue stays in available-index order, and only a new chain gets a new place in it.
+// Every queue that's left stays in available-index order, and only a new chain gets a new place.
 spec fn State.keeps_order(self, before: State, change: Change, rule: Rule) -> Bool {
   every name: Name, unwrapped: Unwrapped {
     if before.queues.get(name) is some(earlier) and earlier.is_ordered_by(unwrapped) {
-      @queues.get(name) is some(later) and later.is_ordered_by(match change {
-        :pop(target, chain) if name == target => earlier.after_pop(unwrapped, chain, rule)
-        else => unwrapped
-      })
+      match @queues.get(name) {
+        some(later) => later.is_ordered_by(match change {
+          :pop(target, chain) if name == target => earlier.after_pop(unwrapped, chain, rule)
+          else => unwrapped
+        })
+        none => change == :removal(name)
+      }
     }
   }
 }
@@ -110,17 +129,23 @@ spec fn State.keeps_owners(self, before: State, change: Change) -> Bool {
     }
 }
 
+// A name's latest token, even while its queue is removed.
 pub spec fn State.owner_of(self, name: Name) -> Token? {
-  if @queues.get(name) is some(found) { found.owner } else { none }
+  if @queues.get(name) is some(found) { found.owner } else { @kept_tokens.get(name) }
 }
 
 spec fn State.was_popped(self, name: Name) -> Bool {
   @queues.get(name) is some(found) and found.was_popped
 }
 
-// Only an `OPEN` adds a queue, and nothing removes or resizes one. It's none if there's no queue.
+// Only an `OPEN` adds a queue, only a `DROP` removes one, and nothing resizes one. It's none if
+// there's no queue.
 spec fn State.size_after(self, change: Change, name: Name) -> QueueSize? {
-  if change is :open(target, size) and name == target { size } else { @queues.get(name)?.size }
+  match change {
+    :open(target, size) if name == target => size
+    :removal(target) if name == target => none
+    else => @queues.get(name)?.size
+  }
 }
 
 spec fn State.furthest_after(self, change: Change, name: Name, rule: Rule) -> u16? {
@@ -129,6 +154,7 @@ spec fn State.furthest_after(self, change: Change, name: Name, rule: Rule) -> u1
     :pop(target, chain)
       if name == target and not found.chains.has(chain) and found.is_advance(chain.index, rule) =>
         chain.index
+    :removal(target) if name == target => none
     else => found.furthest
   }
 }
@@ -149,7 +175,7 @@ pub fn State.check_owner(self, change: Change, token: Token?) fails Refusal {
     :pop(name, _) | :used(name, _) => if @queues.get(name) is some(found) and found.owner != token {
       fail :not_owner
     }
-    :open(_, _) | :takeover(_) => {}
+    :open(_, _) | :takeover(_) | :removal(_) => {}
   }
 }
 
@@ -164,7 +190,7 @@ pub fn State.check(self, change: Change) -> Bool fails Refusal {
     match change {
       :open(name, size) => @queues.get(name)?.size == size
       :pop(name, chain) => @has_chain(name, chain)
-      :used(_, _) | :takeover(_) => false
+      :used(_, _) | :takeover(_) | :removal(_) => false
     }
   }
 
@@ -177,6 +203,10 @@ pub fn State.check(self, change: Change) -> Bool fails Refusal {
     }
     :takeover(name) => {
       _ = @check_takeover(name)
+      true
+    }
+    :removal(name) => {
+      @check_removal(name)
       true
     }
   }
@@ -204,6 +234,10 @@ fn State.check_takeover(self, name: Name) -> Token fails Refusal {
   Token.of(@token_count + 1) else panic("10^18 takeovers would take thousands of years")
 }
 
+fn State.check_removal(self, name: Name) fails Refusal {
+  if not @queue(name).chains.is_empty() { fail :not_empty }
+}
+
 // Makes the change, or fails and changes nothing.
 pub fn State.apply(edit self, change: Change, rule: Rule = :from_furthest) fails Refusal {
   claim if succeeds { @results_from(old self, change, rule) }
@@ -214,7 +248,10 @@ pub fn State.apply(edit self, change: Change, rule: Rule = :from_furthest) fails
   claim if rule is :from_furthest { succeeds == (old self).passes_check(change) }
 
   match change {
-    :open(name, size) => if @check_open(name, size) { @queues[name] = Queue.new(size) }
+    :open(name, size) => if @check_open(name, size) {
+      owner = @kept_tokens.swap_remove(name)
+      @queues[name] = Queue.new(size, owner)
+    }
     :pop(name, chain) => {
       edit found = @queues.get(name) else fail :no_queue
       found.pop(chain, rule)
@@ -228,13 +265,28 @@ pub fn State.apply(edit self, change: Change, rule: Rule = :from_furthest) fails
       @queues[name].take_over(token)
       @token_count = token
     }
+    :removal(name) => {
+      @check_removal(name)
+      if @queues[name].owner is some(token) { @kept_tokens[name] = token }
+      @queues.swap_remove(name)
+    }
   }
 }
 
 // Adds a queue from a checkpoint. Returns false if its name is taken, or there's no room.
 pub fn State.restore(edit self, name: Name, take restored: Queue) -> Bool {
-  if @queues.has(name) or @queues.size >= max_queues { return false }
+  if @knows(name) or @queues.size >= max_queues { return false }
   if restored.owner is some(token) { @token_count = max(@token_count, token) }
   @queues[name] = restored
   true
 }
+
+// Adds a removed queue's token from a checkpoint. Returns false if its name is taken.
+pub fn State.restore_token(edit self, name: Name, token: Token) -> Bool {
+  if @knows(name) { return false }
+  @token_count = max(@token_count, token)
+  @kept_tokens[name] = token
+  true
+}
+
+pub fn State.knows(self, name: Name) -> Bool { @queues.has(name) or @kept_tokens.has(name) }
