@@ -240,6 +240,9 @@ fn log_outcome(request: Request, reply: Reply) {
       fields.push(("token", "{token}"))
       logging.info("taking a queue over", fields)
     }
+    (:change(:removal(name), _), :refused(refusal)) =>
+      logging.warn("rejected a removal", [("queue", "{name}"), ("reason", "{refusal.name}")])
+    (:change(:removal(name), _), :done) => logging.info("removing a queue", [("queue", "{name}")])
     else => {}
   }
 }

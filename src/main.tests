@@ -354,6 +354,18 @@ test "a takeover is logged as a recovery is, with its token" {
   })
 }
 
+test "each removal is logged with its queue, and a refused one with the reason too" {
+  with_server(() => {
+    since = checkpoint()
+    _ = send("a", "OPEN disk 8\nPOP disk 5 0\nDROP disk\nUSED disk 5\nDROP disk\nDROP disk")
+    expect since.log_lines() == [
+      `warn: rejected a removal queue="disk" reason="not_empty"`,
+      `info: removing a queue queue="disk"`,
+      `warn: rejected a removal queue="disk" reason="no_queue"`,
+    ]
+  })
+}
+
 test "a large recovery's log line has its count, and its first 128 heads" {
   with_server(() => {
     heads = List.filled_by(130, number => "{32_767 - number}")
