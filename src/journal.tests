@@ -322,6 +322,69 @@ test "confirmed takeovers last if any one call to the disk fails" {
   expect_takeovers_to_last(confirmed, seed: 0)
 }
 
+// A request, the first line of its reply, and the state that it leaves, as `describe` shows that.
+data Step { request: Text, reply: Text = "OK", state: Text }
+
+const removal_steps: List<Step> = [
+  Step { request: "OPEN a 1", state: "a 1 0 0; 0" },
+  Step { request: "DROP a", state: "; 0" },
+  Step { request: "OPEN a 2", state: "a 2 0 0; 0" },
+  Step { request: "OPEN b 8", state: "a 2 0 0, b 8 0 0; 0" },
+  Step { request: "POP b 1 7", state: "a 2 0 0, b 8 1 0; 0" },
+  Step { request: "TAKE a", reply: "OK 0 1 none", state: "a 2 0 1, b 8 1 0; 1" },
+  Step { request: "DROP a", state: "b 8 1 0; 1" },
+  Step { request: "DROP b", reply: "ERR not_empty", state: "b 8 1 0; 1" },
+  Step { request: "POP b 2 8", state: "b 8 2 0; 1" },
+  Step { request: "USED b 2", state: "b 8 1 0; 1" },
+  Step { request: "OPEN a 4", state: "a 4 0 1, b 8 1 0; 1" },
+  Step { request: "DROP a", state: "b 8 1 0; 1" },
+]
+
+// Each queue's name, size, count of chains and token, and then the count of tokens.
+fn describe(state: State) -> Text {
+  rows = state.queues.map((name, queue) => {
+    "{name} {queue.size} {queue.chains.size} {queue.owner else 0}"
+  })
+
+  "{rows.sorted().join(", ")}; {state.token_count}"
+}
+
+// Stops at the first step that isn't confirmed. Returns the states that a restart may then find.
+fn run_removal_steps() -> List<Text> {
+  _ = tasks.sleep(1s)
+  var confirmed = "; 0"
+  for step in removal_steps {
+    reply = ask(step.request)
+    if reply == "ERR not_saved" { return [confirmed] }
+    if reply is "" | "ERR unconfirmed" { return [confirmed, step.state] }
+    expect reply == step.reply
+    confirmed = step.state
+  }
+
+  [confirmed]
+}
+
+test "confirmed removals last, and lose no chain, if the power fails at any change to the disk" {
+  (changes, seed) = (each(0..=max_disk_changes), each(0..3))
+  Disk.power_loss_after = changes
+  allowed = run_with_checkpoints(run_removal_steps)
+  if changes == max_disk_changes {
+    expect Disk.power_loss_after > 0 and Accounts.checkpoint_count() >= 2
+    expect allowed == ["b 8 1 0; 1"]
+  }
+
+  expect allowed.has(describe(load_after_power_failure(seed).1))
+}
+
+test "confirmed removals last, and lose no chain, if any one call to the disk fails" {
+  calls = each(0..=max_disk_calls)
+  Disk.failing_calls = [calls]
+  allowed = run_with_checkpoints(run_removal_steps)
+  expect calls < max_disk_calls or (not Disk.failing_calls.is_empty() and allowed == ["b 8 1 0; 1"])
+  Disk.failing_calls = []
+  expect allowed.has(describe(load_after_power_failure(0).1))
+}
+
 fn write_log(changes: [Change]) {
   var log = wal.open_blocking("data", "journal", _ => true)
   for change in changes { log.append(records.encode(:change_v2(change))) }

@@ -594,6 +594,24 @@ test "a log that the second version wrote opens with no queue taken" {
   })
 }
 
+// The same, as the third version left it after `OPEN old 4`, `OPEN busy 4`, `POP busy 1 9`, `TAKE
+// busy` and `TAKE old`.
+const third_version_log: List<Text> = [
+  "0a323138343231333439362031200a0a39323932323738393020313520c1a0bdc29717436f6c6404",
+  "0a0a36363032383633303820313520c1a0bdc297174462757379040a0a3130373937393139363020",
+  "313520c1a0bdc2e30e446275737982aa79a1a001090a0a3334393239343930373920313520c1a0bd",
+  "c1de2d44627573790a0a3335393735313836383020313520c1a0bdc1de2d436f6c640a",
+]
+
+test "a log that the third version wrote opens with its owners, and its queues can be removed" {
+  with_old_log(third_version_log, () => {
+    expect send("a", "LIST\nDROP busy\nDROP old") == "OK 2\nbusy 4 1\nold 4 0\nERR not_empty\nOK"
+    restart_in_each_way()
+    expect send("b", "LIST\nUSED busy 1") == "OK 1\nbusy 4 1\nERR not_owner"
+    expect send("b", "TAKE busy") == "OK 1 3 9\n1 9"
+  })
+}
+
 fn with_old_log(hex: [Text], scenario: fn()) {
   scenarios.run(main, autostart: false, settings: ["--listen", "127.0.0.1:8090"], () => {
     var log = codec.from_hex(hex.join("")) else panic("it's hex")
@@ -615,6 +633,7 @@ const giveaways: List<(Text, Text, Text)> = [
   ("USED disk 1", "USED disk 1", "ERR not_in_flight"),
   ("USED disk 1", "LIST", "OK 1\ndisk 8 0"),
   ("OPEN other 8", "OPEN other 4", "ERR size_differs"),
+  ("POP disk 2 1", "DROP disk", "ERR not_empty"),
 ]
 
 test "while a record is being synced, no reply gives it away" {
@@ -777,6 +796,65 @@ test "whatever fails, a late completion comes before a takeover's listing or not
 
     expect fits_reply(if taken == "OK {count} 2 7{rows}" { "OK" } else { taken }, was_taken)
     expect send("last", "TAKE disk") == "OK {count} {if was_taken { 3 } else { 2 }} 7{rows}"
+  })
+}
+
+test "a removal is only confirmed, and only shows, once it's synced" {
+  (witness, answer) = each(("DROP disk", "ERR no_queue"), ("LIST", "OK 0"), ("OPEN disk 4", "OK"))
+  with_server(() => {
+    expect send("backend", "OPEN disk 8") == "OK"
+    set_disk_fault(:slow(5s))
+    expect write_bytes("operator", "DROP disk\n", 2s).bytes() == ""
+    expect write_bytes("witness", "{witness}\n", 2s).bytes() == ""
+    expect write_bytes("operator", "", 10s).bytes() == "OK\n"
+    expect write_bytes("witness", "", 10s).bytes() == "{answer}\n"
+  })
+}
+
+test "a removal that isn't saved leaves the queue as it was" {
+  with_server(() => {
+    expect send("backend", "OPEN disk 8\nPOP disk 1 7\nUSED disk 1") == "OK\nOK\nOK"
+    set_disk_fault(:full)
+    expect send("operator", "DROP disk\nLIST") == "ERR not_saved\nOK 1\ndisk 8 0"
+
+    set_disk_fault(:ok)
+    wait(5s)
+    restart("power")
+    expect send("new", "TAKE disk\nDROP disk") == "OK 0 1 7\nOK"
+  })
+}
+
+test "after an unconfirmed removal, no_queue means that the queue is gone for good" {
+  with_server(() => {
+    expect send("backend", "OPEN disk 8") == "OK"
+    set_disk_fault(:error)
+    expect send("operator", "DROP disk") == "ERR unconfirmed"
+    expect send("operator", "DROP disk") == "ERR unconfirmed"
+
+    set_disk_fault(:ok)
+    wait(5s)
+    expect send("operator", "DROP disk") == "ERR no_queue"
+    restart("power")
+    expect send("last", "LIST") == "OK 0"
+  })
+}
+
+test "whatever fails, a removal that races a pop never loses its chain" {
+  with_server(() => {
+    expect send("setup", "OPEN disk 8\nOPEN other 8\nPOP other 2 9") == "OK\nOK\nOK"
+    (dropped, popped) = simulate(() => {
+      tasks.all(() => send("operator", "DROP disk"), () => send("backend", "POP disk 1 7"))
+    })
+
+    wait(5s)
+    restart("power")
+    chains = send("reader", "RECOVER disk")
+    expect chains is "ERR no_queue" | "OK 0" | "OK 1\n1 7"
+    (was_dropped, was_popped) = (chains == "ERR no_queue", chains == "OK 1\n1 7")
+
+    expect if dropped == "ERR not_empty" { was_popped } else { fits_reply(dropped, was_dropped) }
+    expect if popped == "ERR no_queue" { was_dropped } else { fits_reply(popped, was_popped) }
+    expect send("reader", "RECOVER other") == "OK 1\n2 9"
   })
 }
 

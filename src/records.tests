@@ -120,3 +120,15 @@ test "an earlier version's data has a furthest index wherever it shows that ther
   expect replay_hex(edit state, "{change}c2c804447a65726f01")              // USED zero 1
   expect state.queue("zero").furthest_popped() == 0
 }
+
+test "a checkpoint that the third version wrote gives the same owners and count of tokens" {
+  var state = State.new()
+  expect replay_hex(edit state, "c22ea1436f6c64863a43e27d83b0b3b982e3fcfa006000020004")
+  expect replay_hex(
+    edit state,
+    "c22ea14462757379863a43e27d83b0b3b982e3fcfa0aa102aa79a1a0010901010004",
+  )
+  expect state.queue("old").owner == 2 and state.queue("old").furthest_popped() is none
+  expect state.queue("busy").owner == 1 and state.queue("busy").furthest_popped() == 10
+  expect rows_of(state.queue("busy")) == ["1 9"] and state.token_count == 2
+}
