@@ -160,13 +160,15 @@ def check_short_memory():
     confirm([f"USED q0 {head} 10" for head in range(MAX_SIZE)])
 
 
-random.seed(1)
-try:
-    start()
-    leave_slow_chains()
-    check_handovers()
-    check_rival_backends()
-    check_largest_sizes()
-    check_short_memory()
-finally:
-    kill()
+# removal.py imports the story, and goes on from its end.
+if __name__ == "__main__":
+    random.seed(1)
+    try:
+        start()
+        leave_slow_chains()
+        check_handovers()
+        check_rival_backends()
+        check_largest_sizes()
+        check_short_memory()
+    finally:
+        kill()

@@ -1,0 +1,132 @@
+#!/usr/bin/env python3
+"""Removes queues on the built server: the rest of takeover.py's story, a race, and large sizes."""
+from concurrent.futures import ThreadPoolExecutor
+
+from harness import MAX_QUEUES, MAX_SIZE
+from harness import confirm, connect, exchange, fill_memory, listing
+from harness import kill, kill_and_restart, start, stop
+from takeover import check_handovers, has_checkpoint_of, leave_slow_chains, refuse, take
+
+
+def check_removals():
+    refuse("not_empty", ["DROP big"])
+    assert exchange(["RECOVER big"]) == ["OK 3", "0 0", "1 1", "2 32769"]
+    confirm(["USED big 1", "USED big 2"])
+    refuse("not_empty", ["DROP big"])
+    confirm(["USED big 0", "DROP big"])
+    assert exchange(["LIST"]) == ["OK 4", "disk 8 1", "fresh 2 0", "lap 4 1", "slow 4 4"]
+
+    kill_and_restart()
+    refuse("no_queue", ["DROP big", "POP big 0 0", "USED big 0", "RECOVER big", "TAKE big"])
+
+    confirm(["OPEN big 4", "POP big 3 500"])
+    refuse("bad_head", ["POP big 4 501"])
+    refuse("too_far", ["POP big 0 505"])
+    refuse("size_differs", ["OPEN big 32768"])
+    kill_and_restart()
+    assert exchange(["RECOVER big"]) == ["OK 1", "3 500"]
+
+    refuse("bad_arguments", ["DROP", "DROP fresh 2"])
+    refuse("bad_name", [f"DROP {'x' * 65}"])
+    refuse("not_empty", ["DROP slow"])
+    confirm(["DROP fresh"])
+    confirm(["POP disk 1 44 4", "USED disk 1 4"] * 80_000)  # This brings on a checkpoint.
+    stop()
+    assert has_checkpoint_of("big") and not has_checkpoint_of("fresh")
+    start()
+    assert exchange(["LIST"]) == ["OK 4", "big 4 1", "disk 8 1", "lap 4 1", "slow 4 4"]
+
+    confirm(["USED big 3", "DROP big", "OPEN big 4"])
+    assert take("big") == ["OK 0 8 none"]
+
+    confirm([f"OPEN q{number} 1" for number in range(1, 9997)])
+    refuse("too_many_queues", ["OPEN extra 1"])
+    confirm(["DROP q1", "OPEN extra 1"])
+    stop()
+    start()
+    refuse("too_many_queues", ["OPEN q1 1"])
+    confirm(["DROP extra"] + [f"DROP q{number}" for number in range(2, 9997)])
+    assert exchange(["LIST"]) == ["OK 4", "big 4 0", "disk 8 1", "lap 4 1", "slow 4 4"]
+
+
+def check_rival_operators():
+    """Each client drops the queue that the others work on, and none may lose its own chain."""
+    kill_and_restart("rivals")
+
+    def run_client(head):
+        with connect() as client, client.makefile() as replies:
+
+            def ask(request):
+                client.sendall(f"{request}\n".encode())
+                return replies.readline().strip()
+
+            for _ in range(200):
+                assert ask("OPEN disk 8") == "OK"
+                popped = ask(f"POP disk {head} {head}")
+                if popped != "ERR no_queue":
+                    assert popped == "OK"
+                    assert ask("DROP disk") == "ERR not_empty"
+                    assert ask(f"USED disk {head}") == "OK"
+                assert ask("DROP disk") in ["OK", "ERR not_empty", "ERR no_queue"]
+
+    with ThreadPoolExecutor(3) as pool:
+        list(pool.map(run_client, range(3)))
+    assert exchange(["LIST"]) == ["OK 0"]
+
+
+def take_and_drop(names, first_token):
+    confirm([f"OPEN {name} {MAX_SIZE}" for name in names])
+    replies = [f"OK 0 {first_token + at} none" for at in range(len(names))]
+    assert exchange([f"TAKE {name}" for name in names]) == replies
+    confirm([f"DROP {name}" for name in names])
+
+
+def check_largest_sizes():
+    """Takes and removes the most queues five times over, beside a full one of the largest size."""
+    kill_and_restart("large")
+    chains = [(head, head) for head in range(MAX_SIZE)]
+    confirm([f"OPEN full {MAX_SIZE}"] + [f"POP full {head} {index}" for head, index in chains])
+    room = MAX_QUEUES - 1
+    names = [f"{number:064}" for number in range(5 * room)]
+    for at in range(0, len(names), room):
+        take_and_drop(names[at : at + room], at + 1)
+
+    # The first restart makes a checkpoint of them all, and the second reads it.
+    for _ in range(2):
+        kill_and_restart("large")
+        replies = exchange(["DROP full", "LIST", "RECOVER full"])
+        assert replies == ["ERR not_empty", "OK 1", f"full {MAX_SIZE} {MAX_SIZE}"] + listing(chains)
+
+    owners = {name: at + 1 for at, name in enumerate(names) if at % 5 == 0}
+    confirm([f"OPEN {name} 1" for name in owners])
+    refuse("not_owner", [f"POP {name} 0 0" for name in owners])
+    confirm([f"POP {name} 0 0 {token}" for name, token in owners.items()])
+    assert take("full")[0] == f"OK {MAX_SIZE} {len(names) + 1} {MAX_SIZE - 1}"
+    confirm([f"USED full {head} {len(names) + 1}" for head in range(MAX_SIZE)] + ["DROP full"])
+
+
+def check_short_memory():
+    """Each of these removals has a token to keep. The restart's lower limit keeps memory short."""
+    kill_and_restart("small", STET_MEMORY="32M")
+    names = [f"{number:064}" for number in range(MAX_QUEUES - 100)]
+    confirm([f"OPEN {name} 1" for name in names])
+    assert exchange([f"TAKE {name}" for name in names])[-1] == f"OK 0 {len(names)} none"
+    queues = fill_memory("q")
+    kill_and_restart("small", STET_MEMORY="28M")
+    refuse("no_memory", ["OPEN another 8"])
+    confirm([f"DROP {name}" for name in names])
+    refuse("no_memory", ["OPEN another 8"])
+    rows = [(name, MAX_SIZE, len(heads)) for name, heads in queues.items()]
+    assert exchange(["LIST"]) == listing(sorted(rows))
+
+
+try:
+    start()
+    leave_slow_chains()
+    check_handovers()
+    check_removals()
+    check_rival_operators()
+    check_largest_sizes()
+    check_short_memory()
+finally:
+    kill()
