@@ -34,8 +34,8 @@ pub Queues is Journal {
 
     claim if request is :change(change, token) { answers_change(result, old @state, change, token) }
 
-    // **Shut out for good.** A queue's token never goes back, and a report with an earlier one, or
-    // with none, never changes anything.
+    // **Shut out for good.** A queue's token never goes back, even if it's removed and opened
+    // again, and a report with an earlier one, or with none, never changes anything.
     claim every name: Name {
       (@state.owner_of(name) else 0) >= ((old @state).owner_of(name) else 0)
     }
@@ -48,6 +48,27 @@ pub Queues is Journal {
     claim @state.token_count >= old @state.token_count
     claim if result is :taken(given) { old @state.token_count < given.token <= @state.token_count }
 
+    // **No chain is lost.** Whatever is asked, only its own completion takes a chain out of flight.
+    claim every name: Name, chain: Chain {
+      if (old @state).has_chain(name, chain) and not @state.has_chain(name, chain) {
+        request is :change(:used(target, head), _) and target == name and head == chain.head
+      }
+    }
+
+    // **Gone until it's opened.** Then it has no chains, and no furthest index.
+    claim if request is :change(:removal(name), _) and result is :done {
+      not @state.queues.has(name)
+    }
+
+    claim every name, found in @state.queues {
+      if not (old @state).queues.has(name) {
+        request is :change(:open(target, _), _)
+          and target == name
+          and found.chains.is_empty()
+          and not found.was_popped
+      }
+    }
+
     claim if request is :recover(name) { answers_recovery(result, old @state, name) }
     claim if request is :list { result is :queues(rows) and lists_queues(rows, old @state) }
 
@@ -58,9 +79,13 @@ pub Queues is Journal {
 
   // This has to be one call. A change that came partway through would be replayed twice.
   fn dump(self, checkpoint: wal.Checkpoint) {
-    claim wal.Checkpoint.put.calls.size == @state.queues.size
+    claim wal.Checkpoint.put.calls.size == @state.queues.size + @state.kept_tokens.size
     claim every name, queue in @state.queues {
       any wal.Checkpoint.put(_, record) returned _ { records.holds_queue(record, name, queue) }
+    }
+
+    claim every name, token in @state.kept_tokens {
+      any wal.Checkpoint.put(_, record) returned _ { records.holds_token(record, name, token) }
     }
 
     records.dump(@state, record => checkpoint.put(record))

@@ -26,6 +26,10 @@ pub spec fn holds_queue(encoded: [u8], name: Name, queue: Queue) -> Bool {
   bytes.spells(encoded, Record.snapshot(name, queue.snapshot()))
 }
 
+pub spec fn holds_token(encoded: [u8], name: Name, token: Token) -> Bool {
+  bytes.spells(encoded, Record.kept_token(name, token))
+}
+
 // Calls `put` with each record of a checkpoint.
 pub fn dump(state: State, put: fn([u8])) {
   for name, queue in state.queues { put(encode(:snapshot(name, queue.snapshot()))) }
@@ -47,12 +51,28 @@ pub fn replay(edit state: State, encoded: [u8]) -> Bool {
   // A queue comes back as it was, and the others are left alone.
   claim every name: Name, queue: Queue {
     if holds_queue(encoded, name, queue) {
-      result == (not (old state).queues.has(name) and (old state).queues.size < max_queues)
+      result == (not (old state).knows(name) and (old state).queues.size < max_queues)
         and if result {
           has_copy(state, name, queue)
+            and identical(state.kept_tokens, (old state).kept_tokens)
             and state.queues.size == (old state).queues.size + 1
             and every other: Name {
               other == name or identical(state.queues.get(other), (old state).queues.get(other))
+            }
+        }
+    }
+  }
+
+  // So does a removed queue's token, and that brings no queue back.
+  claim every name: Name, token: Token {
+    if holds_token(encoded, name, token) {
+      result == not (old state).knows(name)
+        and if result {
+          state.kept_tokens.get(name) == token
+            and identical(state.queues, (old state).queues)
+            and state.kept_tokens.size == (old state).kept_tokens.size + 1
+            and every other: Name {
+              other == name or state.kept_tokens.get(other) == (old state).kept_tokens.get(other)
             }
         }
     }
@@ -74,22 +94,46 @@ pub fn replay(edit state: State, encoded: [u8]) -> Bool {
 
 // A checkpoint and a restart, without the disk between them. It's only here for its claim.
 pub fn rebuild_from_checkpoint(state: State) -> State? {
-  // Every record is accepted, and together they bring back every queue and no other, and the
-  // count of tokens.
+  // Every record is accepted, and together they bring back every queue and no other, the same
+  // kept tokens, and the count of tokens.
   claim result is some(rebuilt)
     and rebuilt.queues.size == state.queues.size
+    and rebuilt.kept_tokens.size == state.kept_tokens.size
+    and every name, token in state.kept_tokens { rebuilt.kept_tokens.get(name) == token }
     and rebuilt.token_count == state.token_count
     and every name, queue in state.queues { has_copy(rebuilt, name, queue) }
 
   var rebuilt = State.new(), is_accepted = true
   spec var done = 0
   spec entries = state.queues.entry_list()
+  spec tokens = state.kept_tokens.entry_list()
   dump(state, record => {
-    invariant is_accepted and rebuilt.queues.size == done and done <= entries.size
-    invariant every i in 0..done { has_copy(rebuilt, entries[i].key, entries[i].value) }
-    invariant every i in done..entries.size { not rebuilt.queues.has(entries[i].key) }
+    invariant is_accepted and done <= entries.size + tokens.size
+    invariant rebuilt.queues.size == min(done, entries.size)
+    invariant rebuilt.kept_tokens.size == done - rebuilt.queues.size
+    invariant rebuilt.token_count <= state.token_count
+    invariant every i, entry in entries {
+      if i < done {
+        has_copy(rebuilt, entry.key, entry.value)
+      } else {
+        not rebuilt.knows(entry.key)
+      }
+    }
 
-    prove holds_queue(record, entries[done].key, entries[done].value)
+    invariant every i, entry in tokens {
+      if entries.size + i < done {
+        rebuilt.kept_tokens.get(entry.key) == entry.value
+      } else {
+        not rebuilt.knows(entry.key)
+      }
+    }
+
+    prove if done < entries.size {
+      holds_queue(record, entries[done].key, entries[done].value)
+    } else {
+      holds_token(record, tokens[done - entries.size].key, tokens[done - entries.size].value)
+    }
+
     if not replay(edit rebuilt, record) { is_accepted = false }
     spec done += 1
   })
