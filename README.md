@@ -1,6 +1,6 @@
 # Inflight chain journal
 
-A TCP server that remembers which descriptor chains a storage backend has in flight. A backend reports each head that it pops and each that it completes. After a crash, its own or the server's, it asks for the heads that it has to resubmit. A replacement can take a queue over, which shuts the old backend out.
+A TCP server that remembers which descriptor chains a storage backend has in flight. A backend reports each head that it pops and each that it completes. After a crash, its own or the server's, it asks for the heads that it has to resubmit. A replacement can take a queue over, which shuts the old backend out. An operator can remove a queue that has drained.
 
     stet build
     tmp/main --listen 127.0.0.1:7000 --data data
@@ -30,6 +30,7 @@ A request is one line of words. Requests may be sent without waiting, and each g
 | `USED queue head [token]` | `OK` |
 | `RECOVER queue` | `OK n`, and n lines of `head index`, in available-index order |
 | `TAKE queue` | `OK n token furthest`, and the n lines that `RECOVER` would give |
+| `DROP queue` | `OK`, if the queue has no chain in flight. It's then removed |
 | `LIST` | `OK n`, and n lines of `queue size in_flight`, by name |
 
 Each pop is measured from the furthest index popped since its queue was last empty. An index that's 1 to `size` ahead of that, modulo 65536, becomes the furthest, and one that's 0 to `size` behind is a late pop. In a queue of 32768, an index exactly 32768 away counts as ahead. An empty queue takes any index.
@@ -42,9 +43,10 @@ Any request may get `ERR reason` instead, and then it changed nothing, unless th
 |-|-|
 | `not_owner` | The report doesn't have the queue's latest token, or has a token though the queue was never taken. **Stop working on that queue** |
 | `not_in_flight` | That head wasn't popped, or has been used already |
+| `not_empty` | The queue has a chain in flight, so it can't be removed |
 | `too_far` | The index is more than the queue's size from the furthest popped |
 | `head_in_flight`, `index_in_flight` | Another chain in flight has that head, or that index on the same lap |
-| `no_queue`, `size_differs` | The queue hasn't been opened, or was opened with another size |
+| `no_queue`, `size_differs` | The queue hasn't been opened or has been removed, or it was opened with another size |
 | `bad_arguments`, `bad_name`, `bad_size`, `bad_head`, `bad_index`, `bad_token` | The number of words is wrong, or that word is. A token is digits, from 1 to 10^18 |
 | `unknown_command`, `line_too_long` | The line isn't a command, or is over 256 bytes, counting its LF or CR LF. The connection is then closed |
 | `too_many_queues`, `no_memory` | There are 10,000 queues, or memory is short |
@@ -73,40 +75,67 @@ A backend that's taken for dead may only be slow, so its replacement begins with
 - **A backend that gets `not_owner` has to stop** popping and completing that queue's chains. It mustn't retry, or send `TAKE` to get the queue back, which would shut out its replacement.
 - Once a queue has been taken, every `POP` and `USED` has to end with its latest token. Until then, they're only accepted without one. With the right token, the other rules apply as ever, also to inherited chains.
 - Tokens count 1, 2, 3 across the whole server, and the latest `TAKE` of a queue wins. A token belongs to no connection, never expires, and survives restarts.
-- `furthest` is the furthest index, as above. For a drained queue it's the one that it had when it drained, and for a queue never popped it's `none`. `TAKE` changes no chain and no furthest index, and works when memory is short.
+- `furthest` is the furthest index, as above. For a drained queue it's the one that it had when it drained, and for a queue not popped since it was opened it's `none`. `TAKE` changes no chain and no furthest index, and works when memory is short.
 - After `not_saved`, the earlier backend still has the queue. After `unconfirmed` or no reply, send `TAKE` again, and use the token that you then get.
-- `OPEN`, `RECOVER` and `LIST` need no token, and never change who has a queue.
+- `OPEN`, `RECOVER`, `DROP` and `LIST` need no token, and never change who has a queue.
 
 The log has a line for each takeover, each one that's refused, and each `not_owner`.
+
+## Removing a queue, or giving it another size
+
+Any client may send `DROP`. A removed queue isn't in `LIST`, doesn't count toward the 10,000, and gets `no_queue` until it's opened again. To give a queue another size, let it drain, remove it and open it again.
+
+| Request | Reply | |
+|-|-|-|
+| `OPEN vda 8` | `OK` | |
+| `POP vda 5 40` | `OK` | |
+| `OPEN vda 256` | `ERR size_differs` | The disk has come back with a larger ring |
+| `DROP vda` | `ERR not_empty` | `RECOVER` shows what's still in flight |
+| `USED vda 5` | `OK` | The backend completes it |
+| `DROP vda` | `OK` | |
+| `OPEN vda 256` | `OK` | It has no chains, and no furthest index until its next pop |
+
+- **A queue that had been taken comes back with the same token,** so the backends that were shut out stay shut out. A new backend for that name begins with `OPEN` and then `TAKE`, as any replacement does. A queue that was never taken comes back that way.
+- After `not_saved`, the queue is still there. After `unconfirmed` or no reply, send `DROP` again, and `no_queue` then means that it's gone.
+- `DROP` works when memory is short.
+
+The log has a line for each removal, and each one that's refused.
 
 ## Limits
 
 - **A delayed `TAKE` still wins.** If one from a dead backend or an abandoned connection turns up late, it shuts out the live backend. Nobody can then report until there's another `TAKE`.
 - **Resuming at `furthest` + 1 is only right if pops were reported in order.** Otherwise an earlier index may have been popped and never reported, and the server doesn't know of it.
-- **Old data may give `none` for a queue that was popped.** In a checkpoint from either earlier version, a queue that drained at index 0 looks like one never popped. Its `furthest` is `none` until its next pop.
+- **Old data may give `none` for a queue that was popped.** In a checkpoint from the first two versions, a queue that drained at index 0 looks like one never popped. Its `furthest` is `none` until its next pop.
 - **A token isn't a password.** It's easy to guess, and any client may send `TAKE`.
 - **`RECOVER` shuts nobody out,** so a replacement should use `TAKE`. Otherwise the old backend's reports are still accepted, and a `POP` that turns up late brings a finished chain back if its index is in range.
 - **`USED` names only a head.** If a backend's own duplicate turns up after that head was popped again, the new chain drops out of the next recovery.
-- **A queue can't be removed or resized,** and counts toward the 10,000 for good. A drained one takes any index, so a wrong index isn't noticed there.
+- **The server can't tell an idle queue from an abandoned one,** so a mistaken or delayed `DROP` removes a drained queue that's still in use. Its backend then gets `no_queue`.
+- **`DROP` shuts nobody out.** Once the name is opened again, the backend that last had the queue can report there, until there's a `TAKE`.
+- **A removed queue that had been taken leaves its name and token behind** until it's opened again, in memory and in checkpoints. That's about 120 bytes of memory for the longest name, and only the memory limit bounds how many there are.
+- **A drained queue takes any index,** so a wrong index isn't noticed there.
 - **Clients that don't read share no limit on memory.** Each can hold about two replies, of up to 750 KB each, until it's disconnected after a minute. Hundreds of them can go far over the memory limit, and meanwhile every new pop and queue gets `no_memory`.
-- **A log that's cut short after a kill** or a power failure looks like an unfinished write. The server starts without the lost records, even if they were confirmed. If one was a takeover, the earlier backend has the queue again, and the token is given out again. After a clean stop, such a log is refused as damaged.
-- **While the disk can't sync,** a recovery gets `unconfirmed`, and no takeover is confirmed. That includes a start after a crash that left a record unsynced, until there's room to copy the log.
-- **An upgrade goes one way.** Data from either earlier version opens as it was, with no queue taken. The first, which measured a pop from the oldest chain in flight, refuses data that this one has changed or checkpointed. The second, which had no `TAKE`, refuses data that has a takeover or a checkpoint from this one.
+- **A log that's cut short after a kill** or a power failure looks like an unfinished write. The server starts without the lost records, even if they were confirmed. If one was a takeover, the earlier backend has the queue again, and the token is given out again. If one was a removal, the queue is back. After a clean stop, such a log is refused as damaged.
+- **While the disk can't sync,** a recovery gets `unconfirmed`, and no takeover or removal is confirmed. That includes a start after a crash that left a record unsynced, until there's room to copy the log.
+- **An upgrade goes one way.** Data from every earlier version opens as it was, and in that of the first two no queue is taken. The first, which measured a pop from the oldest chain in flight, refuses data that this one has changed or checkpointed. The second, which had no `TAKE`, refuses data that has a takeover or a checkpoint from this one. The third, which had no `DROP`, refuses data that has a removal or a removed queue's token.
 
 ## What's proved
 
 **Reports**
-- An accepted pop adds its chain to those in flight, an accepted completion removes its head, and nothing else comes or goes in any queue. Only `OPEN` adds a queue, and none is removed or resized.
+- An accepted pop adds its chain to those in flight, an accepted completion removes its head, and nothing else comes or goes in any queue. Only `OPEN` adds a queue, only `DROP` removes one, and nothing else changes a size.
 - A report gets `not_owner` exactly when its queue exists and its token isn't that queue's latest. For a queue never taken, that's any token at all. The next three points are about the other reports.
 - A pop is allowed exactly when it repeats a chain in flight, or when its head is free and below the size, its index is in range, and no chain has that index on the same lap. An index is in range if it's 1 to `size` ahead of the furthest popped, or 0 to `size` behind. Only a new pop of the first kind moves the furthest index. An empty queue takes any index, which becomes the furthest.
 - So a pop of the next index with a free head is always allowed, however old the other chains are. A repeat changes nothing, and a queue never has more chains in flight than its size.
 - A completion is allowed exactly when its head is in flight, and an `OPEN` when the size matches, or the name is new and there are under 10,000 queues.
-- The journal answers `OK` to whatever is allowed, takeovers included, unless the log refused the record, or memory was short for an `OPEN` or a `POP`. Anything else gets the reason that applies. Its `OK` means that the change was made, and its other answers mean that nothing changed.
+- The journal answers `OK` to whatever is allowed, takeovers and removals included, unless the log refused the record, or memory was short for an `OPEN` or a `POP`. Anything else gets the reason that applies. Its `OK` means that the change was made, and its other answers mean that nothing changed.
 
 **Takeovers**
 - A takeover is allowed exactly when its queue exists. It gets the next token, which is higher than every earlier one, and becomes its queue's latest. Nothing else uses a token or changes who has a queue.
-- A queue's token never goes back, and a report with an earlier one, or with none, changes nothing. That this lasts through a crash also rests on the log being replayed, which is only tested.
-- It lists just what a recovery would, with the furthest index, or `none` if no pop was ever accepted, as far as old data shows. It changes no chain, no order and no furthest index.
+- A queue's token never goes back, even if the queue is removed and opened again, and a report with an earlier one, or with none, changes nothing. That this lasts through a crash also rests on the log being replayed, which is only tested.
+- It lists just what a recovery would, with the furthest index, or `none` if no pop has been accepted since the queue was opened, as far as old data shows. It changes no chain, no order and no furthest index.
+
+**Removals**
+- A removal is allowed exactly when its queue exists and has no chain in flight. It loses no chain in any queue: whatever the request, only a chain's own completion takes it out of flight.
+- After `OK` the queue is gone, and only an `OPEN` of its name brings it back. It then has the size asked for, no chains, no furthest index and the token that it had, if any. That it stays gone through a crash also rests on the log being replayed, which is only tested.
 
 **Listings**
 - A recovery gets exactly its queue's chains. They have no head twice, and every change keeps them in the order that their indexes would have if they never wrapped, however many laps lie between them.
@@ -114,7 +143,7 @@ The log has a line for each takeover, each one that's refused, and each `not_own
 
 **The log**
 - No change is made in memory until the log has accepted a record of that same change. Replaying the record on the same state has the same effect. A record of the first version is replayed by that version's distance rule.
-- A checkpoint is given one record for each queue. Replaying them all brings back every queue and no other, with the same size, chains, order, furthest index (or `none`) and token, and the same count of tokens.
+- A checkpoint is given one record for each queue, and one for each token that a removed queue left. Replaying them all brings back every queue and no other, with the same size, chains, order, furthest index (or `none`) and token. It also brings back the removed queues' tokens, and the count of tokens.
 
 **Replies**
 - Each line that's parsed gets one reply, in order. It's the journal's answer to the parsed request, or a refusal if the line didn't parse. The text of a reply is as in the tables above, and only an accepted change gets a plain `OK`.
@@ -129,11 +158,12 @@ The proofs stop at the log and socket libraries, and at the parsed request. They
 
 - Splitting the input into lines and parsing them, including the limit of 256 bytes, and that an unfinished line is ignored.
 - That the event loop runs each client's requests, and sends it its replies once each.
-- That checkpoints are taken and the log is replayed at a start, so that confirmed reports and takeovers survive kills, power failures and a full or failing disk.
+- That checkpoints are taken and the log is replayed at a start, so that confirmed reports, takeovers and removals survive kills, power failures and a full or failing disk.
 - That bytes which the earlier versions wrote are still read as their records and checkpoints.
 - That earlier backends stay shut out and no token is confirmed twice, in a run of takeovers with a power failure at each of its changes to the disk, or an error at each of its calls.
+- That a removed queue stays gone and no chain is lost, in a run of removals with those same faults.
 - Popped minus used at every step of a run with two queues. The run is repeated with a power failure at each of its changes to the disk, with an error at each of its calls to the disk, and with a second power failure at each change during the restart. Crashes, delays and network faults in that run are only sampled: about 40 of 2,000 by `stet test --thorough`. To search them, run `stet test src/journal.tests --only "at every step" --for 2m`.
-- The lines that are logged, the timeouts, slow clients, short memory, shutdown and the exit codes. A script runs the built server with a full queue of 32768, with chains that are thousands of laps old, with 10,000 queues and with 1,000 connections. It also measures that completed chains and idle connections give their memory back. Another takes over a full queue, 10,000 queues and one whose memory is short, and has 200 backends take a queue from each other as they work.
+- The lines that are logged, the timeouts, slow clients, short memory, shutdown and the exit codes. A script runs the built server with a full queue of 32768, with chains that are thousands of laps old, with 10,000 queues and with 1,000 connections. It also measures that completed chains and idle connections give their memory back. Another takes over a full queue, 10,000 queues and one whose memory is short, and has 200 backends take a queue from each other as they work. A third removes about 50,000 taken queues, and 9,900 while memory is short, and has three clients remove a queue as they work on it.
 
 ## What's checked at run time
 
