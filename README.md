@@ -120,39 +120,54 @@ The log has a line for each removal, and each one that's refused.
 
 ## What's proved
 
-**Reports**
-- An accepted pop adds its chain to those in flight, an accepted completion removes its head, and nothing else comes or goes in any queue. Only `OPEN` adds a queue, only `DROP` removes one, and nothing else changes a size.
-- A report gets `not_owner` exactly when its queue exists and its token isn't that queue's latest. For a queue never taken, that's any token at all. The next three points are about the other reports.
-- A pop is allowed exactly when it repeats a chain in flight, or when its head is free and below the size, its index is in range, and no chain has that index on the same lap. An index is in range if it's 1 to `size` ahead of the furthest popped, or 0 to `size` behind. Only a new pop of the first kind moves the furthest index. An empty queue takes any index, which becomes the furthest.
-- So a pop of the next index with a free head is always allowed, however old the other chains are. A repeat changes nothing, and a queue never has more chains in flight than its size.
-- A completion is allowed exactly when its head is in flight, and an `OPEN` when the size matches, or the name is new and there are under 10,000 queues.
-- The journal answers `OK` to whatever is allowed, takeovers and removals included, unless the log refused the record, or memory was short for an `OPEN` or a `POP`. Anything else gets the reason that applies. Its `OK` means that the change was made, and its other answers mean that nothing changed.
+These rules are proved for the running server, one parsed request at a time. They share four gaps:
 
-**Takeovers**
-- A takeover is allowed exactly when its queue exists. It gets the next token, which is higher than every earlier one, and becomes its queue's latest. Nothing else uses a token or changes who has a queue.
-- A queue's token never goes back, even if the queue is removed and opened again, and a report with an earlier one, or with none, changes nothing. That this lasts through a crash also rests on the log being replayed, which is only tested.
-- It lists just what a recovery would, with the furthest index, or `none` if no pop has been accepted since the queue was opened, as far as old data shows. It changes no chain, no order and no furthest index.
+- **That they last through a restart or a crash is only tested.** That goes for chains, tokens and removals alike.
+- Reading a request from its line, and getting each reply to its client just once, are only tested.
+- The server can't tell a resent `USED` from a new one. So nothing here proves that it's safe to resend several reports, and REVIEWS.md has a case that loses a chain.
+- The proofs trust the log and socket libraries. They don't say that a sync ever succeeds, that every request gets its turn, or that the server never crashes.
 
-**Removals**
-- A removal is allowed exactly when its queue exists and has no chain in flight. It loses no chain in any queue: whatever the request, only a chain's own completion takes it out of flight.
-- After `OK` the queue is gone, and only an `OPEN` of its name brings it back. It then has the size asked for, no chains, no furthest index and the token that it had, if any. That it stays gone through a crash also rests on the log being replayed, which is only tested.
+**Queues and chains**
+- An accepted `POP` puts its chain in flight, and an accepted `USED` takes out the chain that has its head. Nothing else adds or removes a chain, in any queue.
+- A queue never has more chains in flight than its size.
+- Only `OPEN` adds a queue, and only `DROP` removes one. A queue keeps its size in between.
 
-**Listings**
-- A recovery gets exactly its queue's chains. They have no head twice, and every change keeps them in the order that their indexes would have if they never wrapped, however many laps lie between them.
+**What's allowed**
+- `OPEN` is allowed exactly when the queue has that size already, or the name isn't in use and there are under 10,000 queues.
+- `POP` and `USED` get `not_owner` exactly when the queue exists and they lack its latest token, or have a token though it was never taken. The rules below for those two apply after that check.
+- A new `POP` is allowed exactly when its head is free and below the size, its index is in range, and no chain has that index on the same lap. An index is in range if it's within `size` of the furthest, ahead or behind, or if the queue is empty.
+- So the index after the furthest is always allowed with a free head, however old the other chains are.
+- Repeating the `POP` of a chain that's still in flight is allowed, and changes nothing.
+- `USED` is allowed exactly when its head is in flight.
+- `TAKE` is allowed exactly when its queue exists, and `DROP` exactly when it exists and has no chain in flight.
+
+**Order and listings**
+- `RECOVER` lists exactly its queue's chains, with no head twice. They're in the order that their indexes would have if they never wrapped, however many laps lie between them.
+- The furthest index moves only to a new pop that's ahead of it, or to any pop in an empty queue.
 - `LIST` has each queue once, by name, with its size and its count of chains in flight.
 
-**The log**
-- No change is made in memory until the log has accepted a record of that same change. Replaying the record on the same state has the same effect. A record of the first version is replayed by that version's distance rule.
-- A checkpoint is given one record for each queue, and one for each token that a removed queue left. Replaying them all brings back every queue and no other, with the same size, chains, order, furthest index (or `none`) and token. It also brings back the removed queues' tokens, and the count of tokens.
+**Takeovers**
+- `TAKE` gets the next token, which is higher than every earlier one, and becomes its queue's latest. Nothing else uses up a token or changes who has a queue.
+- From then on, a report with an earlier token, or with none, changes nothing. That holds even if the queue is removed and opened again.
+- `TAKE` lists just what `RECOVER` would. It gives the furthest index, or `none` if the queue hasn't been popped since it was opened. Limits has an exception for old data.
+- It changes no chain, no order and no furthest index.
+
+**Removals**
+- `DROP` loses no chain, in any queue.
+- After its `OK` the queue is gone, and only an `OPEN` of its name brings it back. It then has the size asked for, no chains, no furthest index, and the token that it had, if any.
 
 **Replies**
-- Each line that's parsed gets one reply, in order. It's the journal's answer to the parsed request, or a refusal if the line didn't parse. The text of a reply is as in the tables above, and only an accepted change gets a plain `OK`.
-- A reply is only handed to a socket after a successful sync that followed its request. If that sync fails, every reply that waited for it becomes `ERR unconfirmed`.
-- The server closes a connection only after handing its ready replies to the socket, or finding that the client has gone. The socket library's timeouts and the end of a shutdown can still cut it off.
+- Each parsed line is given one reply, in order, in the form that the tables above show.
+- A change that's allowed gets `OK`, unless the disk refused its record (`not_saved`), memory was short for an `OPEN` or a `POP` (`no_memory`), or the sync failed (`unconfirmed`). One that isn't allowed gets the reason that applies.
+- `OK` means that the change was made. `ERR` means that nothing changed, unless it's `unconfirmed`.
+- Every reply waits for a sync that began after its request. If that sync fails, the reply becomes `ERR unconfirmed`.
+- The server hands a client's ready replies to the socket before it closes the connection, unless the client has gone. A timeout or the end of a shutdown can still cut them off.
+
+**What's saved**
+- A change is written to the log before it's made in memory. Replaying its record on the same state has the same effect. The first version's records are replayed by that version's distance rule.
+- Replaying a checkpoint's records brings back every queue and no other, with the same size, chains, order, furthest index and token. It also brings back the removed queues' tokens, and the count of tokens.
 
 The compiler also checks that no other code calls the functions that apply a change, write a record, release the held replies, or write to or close a socket. New code could still go around them: a journal operation that edits the queues itself, or a function in src/session.stet that isn't a method and fills a session's outbox.
-
-The proofs stop at the log and socket libraries, and at the parsed request. They don't say that a sync ever succeeds, or that the event loop gets to every request.
 
 ## What's only tested
 
