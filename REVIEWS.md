@@ -50,3 +50,45 @@ README.md or NOTES.md names each of these gaps. I tried them, and each could hur
 - Speed with 10,000 queues, and with a full queue popped in reverse. Nothing took a second.
 
 I didn't try a power failure or a failing sync on the built server.
+
+## 2027-01-07, at c9d1ef8
+
+A second look at the same code, where the first didn't go: slow and failing disks, power failures, the largest state, and many backends arriving at once. One new bug, seen on the built server. The bug and the eight gaps above are still open.
+
+### Bug: a busy server takes minutes to answer backends that reconnect, and some never get in
+
+**Input.** Open `q0` to `q999` with the size 256, kill the server and start it again. Then 1,000 backends connect at once, and each sends `TAKE` for its own queue. Once a backend has its reply, it gets to work: it sends 256 `POP`s and their 256 `USED`s, waits for the replies, and repeats. The disk is healthy, and no fault is injected.
+
+**Right answer.** Every `TAKE` is answered within a few seconds. Recovering after a crash is what the server is for, and NOTES.md only has clients wait when 1,000 are connected already. The server isn't too busy to answer: with all 1,000 at work, each gets its 512 replies in 0.9 s.
+
+**What the program did.** Half of the backends waited over 37 s, and the last waited 189 s. If the same backends are connected beforehand, every `TAKE` is answered in 0.2 s. It doesn't need that much load:
+
+| Backends | Chains in a batch | Last `TAKE` answered after | A batch takes, with all at work |
+|-|-|-|-|
+| 1,000 | 256 | 189 s | 0.9 s |
+| 1,000 | 32 | 26 s | 0.1 s |
+| 500 | 128 | 29 s | 0.3 s |
+| 300 | 128 | 10 s | 0.2 s |
+| 1,000, with 10 ms added to each sync | 1 | 14 s | 0.04 s |
+
+With 200 ms added to each sync, just one busy client kept the last of 990 newcomers waiting for 200 s.
+
+**With a timeout, it doesn't clear.** I ran the 500 again, and had each backend hang up after about 10 s without a reply and send `TAKE` on a new connection, as README.md allows. 351 got in during the first 12 s. None of the other 149 got a reply in the rest of the three minutes, while those inside had each batch answered in 0.2 s.
+
+### For the owner to decide
+
+These go on from the list above. Each lies just outside a limit that README.md gives.
+
+9. **Resuming at `furthest` + 1 can skip a chain even if pops were reported in order.** After `POP q 0 10`, I had one write to the disk fail, and `POP q 1 11` and `POP q 2 12` got `not_saved`. A second later, `POP q 3 13` got `OK`. `TAKE q` then gave `OK 2 1 13`, `0 10`, `3 13`. If the backend dies before it repeats those two, its replacement resumes at 14 and never runs them. `no_memory` leaves such a hole too. README.md doesn't tell a backend to hold its later pops after a refusal, and one that sends without waiting can't.
+10. **If every sync fails, the server doesn't start,** even after a clean stop. It exits with 1 and "it can't be saved now". README.md only says that a recovery gets `unconfirmed` while the disk can't sync. Nothing was lost.
+
+### What else I tried, and found right
+
+Disk errors and delays were put into the built server's system calls with strace.
+
+- 600 runs with failing writes, syncs and truncations, each with four faulty starts and a healthy one, against a separate model. Of 45,000 replies, 4,200 were `not_saved` or `unconfirmed`. Nothing confirmed was lost, and nothing refused took effect.
+- 60 runs with syncs or truncations failing around a checkpoint, and a kill or a stop after it.
+- 2,760 data folders such as a power failure could leave, rebuilt from traces of the server's writes and syncs, with unsynced writes dropped, cut short or torn by sector. They cover checkpoints, stops and restarts. Each opened, with everything that had been confirmed. No real power was cut.
+- A sync that hangs for 100 s, a write that hangs for 70 s, a disk that fails and then heals, and a start on a full disk.
+- The largest state: 10,000 full queues of 32768, which is 328 million chains in 8 GB. The counts were right after two kills and a stop. A start took 13 to 25 s, and no queue took over 5 s to fill, checkpoints included.
+- Odd values of `--data` and `--listen`, SIGINT, and quotes and backslashes in logged names.
