@@ -71,7 +71,8 @@ def fill_memory(prefix):
         name = f"{prefix}{number}"
         pops = [f"POP {name} {head} {head}" for head in range(MAX_SIZE)]
         replies = exchange([f"OPEN {name} {MAX_SIZE}"] + pops)
-        queues[name] = [head for head, reply in enumerate(replies[1:]) if reply == "OK"]
+        if replies[0] == "OK":
+            queues[name] = [head for head, reply in enumerate(replies[1:]) if reply == "OK"]
         if set(replies) != {"OK"}:
             break
     assert "ERR no_memory" in replies
