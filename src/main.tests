@@ -6,6 +6,7 @@ import server/scenarios {
   checkpoint, close, count_writes_containing, day, kill, power_loss, send_sigterm, set_disk_fault,
   start, wait, write_bytes, write_file,
 }
+import ./backend { Backend }
 
 with scenarios
 
@@ -927,4 +928,36 @@ fn fits_reply(reply: Str, was_kept: Bool) -> Bool {
     "ERR not_saved" => not was_kept
     else => reply is "" | "ERR unconfirmed"
   }
+}
+
+// Sends a backend's lines without waiting, and returns their replies.
+fn send_reports(lines: [Text]) -> List<Text> {
+  if lines.is_empty() { return [] }
+  send("backend", lines.join("\n")).lines().map(reply => "{reply}")
+}
+
+fn catch_up(edit backend: Backend) {
+  while not backend.is_up_to_date() {
+    batch = backend.batch()
+    replies = send_reports(batch)
+    expect replies.size == batch.size
+    backend.take_replies(replies)
+  }
+}
+
+test "a backend that reuses its heads, and repeats its unanswered reports, loses no chain" {
+  with_server(() => {
+    expect send("backend", "OPEN ring 2") == "OK"
+    var backend = Backend.new(first_index: 0)
+    backend.work_on(0)
+    catch_up(edit backend)
+
+    for head in [0, 0, 1, 1, 1, 1, 1] { backend.work_on(u16(head)) }
+    _ = send_reports(backend.batch())
+    restart("kill")
+    close("backend")
+
+    catch_up(edit backend)
+    expect send("reader", "RECOVER ring") == "OK 2\n0 1\n1 4"
+  })
 }
