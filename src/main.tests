@@ -1,5 +1,6 @@
 // These tests run the real main on a simulated network, disk and clock.
 import codec
+import random
 import sim
 import tasks
 import server/scenarios {
@@ -959,5 +960,40 @@ test "a backend that reuses its heads, and repeats its unanswered reports, loses
 
     catch_up(edit backend)
     expect send("reader", "RECOVER ring") == "OK 2\n0 1\n1 4"
+  })
+}
+
+// Pops or completes some heads of a small ring. Half of the time, its pops skip indexes.
+fn Backend.work_at_random(edit self, size: Int, edit rng: random.Rng) {
+  max_stride = if rng.below(2) == 0 { 1 } else { size }
+  for _ in 0..=rng.below(12) {
+    @work_on(u16(rng.below(size)), stride: u16(1 + rng.below(max_stride)))
+  }
+}
+
+// The server runs some or all of a batch, and crashes before some or all of the replies arrive.
+fn Backend.report_into_a_crash(edit self, edit rng: random.Rng) {
+  batch = @batch()
+  if batch.is_empty() { return }
+  replies = send_reports(batch.first_items(1 + rng.below(2 * batch.size)))
+  @take_replies(replies.first_items(rng.below(2) * rng.below(replies.size)))
+  restart("kill")
+  close("backend")
+}
+
+test "a backend that repeats its reports ends with just its own chains, whichever took effect" (
+  seed: u32,
+) {
+  var rng = random.new(seed)
+  size = 1 + rng.below(4)
+  with_server(() => {
+    expect send("setup", "OPEN ring {size}") == "OK"
+    var backend = Backend.new(first_index: 65_530)
+    for _ in 0..4 {
+      backend.work_at_random(size, edit rng)
+      for _ in 0..=rng.below(2) { backend.report_into_a_crash(edit rng) }
+      catch_up(edit backend)
+      expect send("backend", "RECOVER ring") == backend.recovery()
+    }
   })
 }
