@@ -2,6 +2,7 @@
 
 ## Open questions about the spec
 - Should a queue that's removed and opened again still belong to the backend that took it? The ticket for `DROP` clears its chains and its furthest index, and doesn't say. Here it does, because of rule 9: if it came back as never taken, the backend that the first `TAKE` shut out, which has no token, could report again. That has two costs. A new disk that reuses such a name has to begin with `TAKE`, and the name and its token are kept for good, in memory and in checkpoints.
+- Is it enough to tell two more kinds of backend to start again with `TAKE`? The ticket on recoveries gives one rule for repeating reports, and keeps the server's answers. That rule alone can still lose a chain if the first copies are waiting on an abandoned connection, or if skipped indexes spread the unconfirmed pops over more than half a lap. In a queue of 20000, say, a repeated pop at 0 looks ahead of 50000. The server can't tell either from a new report, so README.md gives both as limits.
 
 ## Rules that must always hold
 1. The heads in flight are exactly those that were popped and not yet used.
@@ -32,6 +33,7 @@
 13. Once a removal is confirmed, the queue stays gone until it's opened again, through restarts, kills and checkpoints.
     - Meanwhile it isn't in `LIST` and doesn't count toward the 10,000, and any request for it but `OPEN` gets `no_queue`.
     - It can be opened with any size, and then has no chains, and no furthest index until its next pop.
+14. A backend that repeats its reports as README.md says ends with exactly the chains that it popped and hasn't completed, whichever reports had taken effect.
 
 ## Other rules
 - A size needn't be a power of two. It stops at 32768, as in virtio, because beyond that the order of two 16-bit indexes is ambiguous.

@@ -55,7 +55,20 @@ Any request may get `ERR reason` instead, and then it changed nothing, unless th
 
 Malformed words are refused first, from left to right. Then comes `no_queue`, then `not_owner`, and then the other reasons, including a head that isn't below the size.
 
-After `unconfirmed` or no reply, send the request again before you report anything else about that head. Repeating an `OPEN` or a `POP` that took effect gets `OK`, and repeating such a `USED` gets `not_in_flight`. That assumes that it was the head's last report. If you had sent more without waiting, repeat them all in order, since an old `USED` completes the head's new chain.
+## Repeating reports
+
+**Don't report a head's next pop until its `USED` is confirmed.** The server can't tell a resent `USED` from a new one, so it would complete the new chain. Any other report may be sent without waiting.
+
+This is for a backend that reports a queue's pops in order, on one connection at a time, once its `OPEN` or `TAKE` has been answered. Repeating an `OPEN` is always safe.
+
+- A report has *failed* if it got `unconfirmed` or no reply. It's *confirmed* once it has any other reply, and so has each earlier report on that queue.
+- When one fails, ignore the replies to those after it. **Repeat it and all those after it, in order,** before any new report. The queue then has exactly the chains that you popped and haven't completed, whichever reports had taken effect.
+- A repeated `USED` that had taken effect gets `not_in_flight`, which confirms it. A repeated `POP` gets `OK`. If you skip indexes, one whose chain has completed may get `too_far` instead, which does no harm.
+
+**A backend that has sent more than the rule allows mustn't repeat its reports,** since that can lose a chain. It drops them and starts again with `TAKE`, as a replacement does. So does a backend in either of these cases:
+
+- It has given up on a connection that the server hasn't closed. What it sent there may still run, after the repeats.
+- It skips so many indexes that its unconfirmed pops span more than 32767. An old one could then be taken for the next lap's.
 
 ## Taking a queue over
 
@@ -124,7 +137,7 @@ These rules are proved for the running server, one parsed request at a time. The
 
 - **That they last through a restart or a crash is only tested.** That goes for chains, tokens and removals alike.
 - Reading a request from its line, and getting each reply to its client just once, are only tested.
-- The server can't tell a resent `USED` from a new one. So nothing here proves that it's safe to resend several reports, and REVIEWS.md has a case that loses a chain.
+- The server can't tell a resent `USED` from a new one. That it's safe to repeat reports as this page says is only tested.
 - The proofs trust the log and socket libraries. They don't say that a sync ever succeeds, that every request gets its turn, or that the server never crashes.
 
 **Queues and chains**
@@ -174,6 +187,7 @@ The compiler also checks that no other code calls the functions that apply a cha
 - Splitting the input into lines and parsing them, including the limit of 256 bytes, and that an unfinished line is ignored.
 - That the event loop runs each client's requests, and sends it its replies once each.
 - That checkpoints are taken and the log is replayed at a start, so that confirmed reports, takeovers and removals survive kills, power failures and a full or failing disk.
+- That a backend which repeats its reports as this page says ends with exactly its own chains. That's tried for every short run of work in rings of 1 to 3, with a crash after each report, and for longer random runs.
 - That bytes which the earlier versions wrote are still read as their records and checkpoints.
 - That earlier backends stay shut out and no token is confirmed twice, in a run of takeovers with a power failure at each of its changes to the disk, or an error at each of its calls.
 - That a removed queue stays gone and no chain is lost, in a run of removals with those same faults.

@@ -30,12 +30,22 @@ pub fn Backend.work_on(edit self, head: u16, stride: u16 = 1) {
 
 pub fn Backend.is_up_to_date(self) -> Bool { @pending.is_empty() }
 
-// The lines that it sends, or repeats, without waiting.
+// The lines that it sends, or repeats, without waiting. A head's next pop has to wait until its
+// `USED` is confirmed, and the later reports wait behind that.
 pub fn Backend.batch(self) -> List<Text> {
-  @pending.map(report => match report {
-    :pop(chain) => "POP ring {chain.head} {chain.index}"
-    :used(head) => "USED ring {head}"
-  })
+  var lines = List<Text>(), used_heads = Set<u16>()
+  for report in @pending {
+    match report {
+      :pop(chain) if used_heads.has(chain.head) => break
+      :pop(chain) => lines.push("POP ring {chain.head} {chain.index}")
+      :used(head) => {
+        lines.push("USED ring {head}")
+        used_heads.add(head)
+      }
+    }
+  }
+
+  lines
 }
 
 // Takes the replies that it got to a batch, which may be only the first few.

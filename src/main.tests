@@ -997,3 +997,27 @@ test "a backend that repeats its reports ends with just its own chains, whicheve
     }
   })
 }
+
+test "repeated completions that had taken effect get not_in_flight, and the chains end the same" {
+  ran = each(0..=5)
+  reports: List<Text> = ["USED rep 0", "POP rep 2 2", "POP rep 3 3", "USED rep 2", "USED rep 1"]
+  with_server(() => {
+    expect send("setup", "OPEN rep 4\nPOP rep 0 0\nPOP rep 1 1") == "OK\nOK\nOK"
+    expect send_reports(reports[..ran]).count(reply => reply == "OK") == ran
+    restart("kill")
+
+    first = if ran >= 1 { "ERR not_in_flight" } else { "OK" }
+    last = if ran == 5 { "ERR not_in_flight" } else { "OK" }
+    expect send("again", reports.join("\n")) == "{first}\nOK\nOK\nOK\n{last}"
+    expect send("again", "RECOVER rep") == "OK 1\n3 3"
+  })
+}
+
+test "a backend that has sent too much to repeat gets its chains from a takeover" {
+  with_server(() => {
+    expect send("a", "OPEN q 2\nPOP q 0 0") == "OK\nOK"
+    _ = send("a", "USED q 0\nPOP q 0 1\nPOP q 1 2\nUSED q 1\nPOP q 1 3\nUSED q 1\nPOP q 1 4")
+    restart("kill")
+    expect send("b", "TAKE q") == "OK 2 1 4\n0 1\n1 4"
+  })
+}

@@ -58,3 +58,17 @@ test "in a small ring, repeating reports is safe for any work, whichever of them
   state.catch_up(edit backend)
   expect_safe_repeats(state, backend, stride, moves)
 }
+
+test "unconfirmed pops may span 32,767 indexes, even in the largest ring" {
+  (size, ran) = (each(16_384, 32_767, 32_768), each(0..=5))
+  var state = State {}, backend = Backend.new(first_index: 60_000)
+  state.apply(:open("ring", size))
+  for (head, stride) in [(0, 1), (0, 1), (1, 16_384), (2, 16_382), (3, 1)] {
+    backend.work_on(u16(head), u16(stride))
+  }
+
+  _ = state.answer(backend.batch()[..ran])
+  state.catch_up(edit backend)
+  expect state.queues["ring"].chains == backend.in_flight
+  expect state.queues["ring"].furthest == 27_231
+}
