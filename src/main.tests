@@ -1021,3 +1021,18 @@ test "a backend that has sent too much to repeat gets its chains from a takeover
     expect send("b", "TAKE q") == "OK 2 1 4\n0 1\n1 4"
   })
 }
+
+test "backends that connect to a busy server don't wait for one sync each" {
+  with_server(() => {
+    expect send("worker", "OPEN disk 8") == "OK"
+    set_disk_fault(:slow(1s))
+    (_, replies) = tasks.all(
+      () => send("worker", "POP disk 0 0\nUSED disk 0"),
+      () => {
+        wait(500ms)
+        tasks.map_index(40, i => write_bytes("{i}", "TAKE disk\n", 5s).bytes().utf8_lossy())
+      },
+    )
+    expect replies.count(reply => reply.starts_with("OK 0 ")) == 40
+  })
+}
