@@ -5,7 +5,7 @@ import sim
 import tasks
 import server/scenarios {
   checkpoint, close, count_writes_containing, day, kill, power_loss, send_sigterm, set_disk_fault,
-  start, wait, write_bytes, write_file,
+  start, wait, write_bytes, write_bytes_until, write_file,
 }
 import ./backend { Backend }
 
@@ -1034,5 +1034,49 @@ test "backends that connect to a busy server don't wait for one sync each" {
       },
     )
     expect replies.count(reply => reply.starts_with("OK 0 ")) == 40
+  })
+}
+
+const sync_time = 1s
+
+// A request may just miss one sync, and then has to wait for that and for its own.
+fn expect_prompt_reply(connection: Str, request: Str) {
+  reply = write_bytes(connection, "{request}\n", sync_time * 2 + 400ms)
+  expect reply.bytes().starts_with("OK")
+}
+
+type Workers = Int where 1 <= it <= 3
+type Newcomers = Int where 1 <= it <= 40
+type GapMs = Int where 0 <= it <= 150
+
+test "on a busy server, no request waits over two syncs, on an old connection or a new one" (
+  workers: Workers,
+  has_backlog: Bool,
+  newcomers: Newcomers,
+  gap_ms: GapMs,
+  they_leave: Bool,
+) {
+  with_server(() => {
+    listing = open_many_queues()
+    queue = 0.zero_pad(64)
+    for i in 0..workers { expect send("worker{i}", "OPEN {queue} 8") == "OK" }
+    set_disk_fault(:slow(sync_time))
+    tasks.all(
+      () => tasks.map_index(workers, i => {
+        for _ in 0..4 { expect_prompt_reply("worker{i}", "TAKE {queue}") }
+      }),
+
+      // This client's replies take several rounds, in which the server never waits for a socket.
+      () => if has_backlog {
+        _ = write_bytes_until("setup", "TAKE {queue}\nLIST\n".repeat(100), 60s, reply => {
+          reply.bytes().size > 100 * listing.size
+        })
+      },
+      () => tasks.map_index(newcomers, i => {
+        wait(500ms + Duration.from_ms(gap_ms * i))
+        expect_prompt_reply("new{i}", "TAKE {queue}")
+        if they_leave { close("new{i}") }
+      }),
+    )
   })
 }
