@@ -34,6 +34,7 @@
     - Meanwhile it isn't in `LIST` and doesn't count toward the 10,000, and any request for it but `OPEN` gets `no_queue`.
     - It can be opened with any size, and then has no chains, and no furthest index until its next pop.
 14. A backend that repeats its reports as README.md says ends with exactly the chains that it popped and hasn't completed, whichever reports had taken effect.
+15. Below 1,000 connections, other clients' work never keeps a new one out. A new connection waits about as long as a request on an old one, and a stream of new ones doesn't stall those that are in.
 
 ## Other rules
 - A size needn't be a power of two. It stops at 32768, as in virtio, because beyond that the order of two 16-bit indexes is ambiguous.
@@ -45,7 +46,7 @@
 - Listings and refusals wait for the sync too. So while the disk can't sync, a recovery gets `ERR unconfirmed`. That includes a start after a crash that left a record unsynced, if there's no room to copy the log.
 - When memory is short, completions, takeovers and removals are still accepted. A queue gives memory back each time it drains to a quarter of its peak.
 - After a kill or a power failure, a log whose end has been cut off looks like an unfinished write. The server starts without those records, even if they were confirmed, and that goes for takeovers, their tokens and removals too. After a clean stop, it's refused as damaged.
-- At most 1,000 clients are connected at once, and others wait. One that's silent for 10 minutes, or takes none of its replies for a minute, is disconnected. That doesn't affect its queues.
+- At most 1,000 clients are connected at once, and others wait. One that the server has hung up on counts until it closes too, for up to 2 s. One that's silent for 10 minutes, or takes none of its replies for a minute, is disconnected. That doesn't affect its queues.
 - A client that falls behind in reading has its later requests held back, and they're dropped if it disconnects.
 - A shutdown finishes the requests that it has begun, and gives clients half a second to take the replies.
 - A head over 65535 is a malformed word, so it gets `bad_head` ahead of `no_queue` and `not_owner`. A token may have leading zeros, as any number may.

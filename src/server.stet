@@ -20,6 +20,8 @@ type SessionId = distinct Int
 
 unique type Server {
   sockets: Conns<SessionId>,
+  socket_count: Int = 0,       // This includes those that are still closing, as the limit does.
+  entrance: Conns<SessionId>,  // This only accepts connections, and never keeps one.
   sessions: Map<SessionId, Session> = Map(),
   due: Set<SessionId> = Set(),  // The sessions that have something to do in the next round.
   accepted_count: Int = 0,
@@ -27,8 +29,9 @@ unique type Server {
 
 // Serves until SIGTERM or SIGINT.
 pub fn serve(listener: net.Conn) {
-  var server = Server { sockets: Conns.new(limits) }
+  var server = Server { sockets: Conns.new(limits), entrance: Conns.new(limits) }
   loop {
+    server.admit_waiting_clients(listener)
     (_, signal) = tasks.race(() => server.wait_for_events(listener), () => Signal.wait_for_term())
     if signal is :stop or tasks.is_canceled() { break }
 
@@ -37,6 +40,16 @@ pub fn serve(listener: net.Conn) {
   }
 
   server.close_all()
+}
+
+// Lets in every client that's waiting, while there's room, so that this round answers them all.
+// A wait accepts just one, and repeating the wait on `sockets` would read more from each client
+// every time. Nobody leaves during this loop, so a stream of newcomers can't keep it going.
+fn Server.admit_waiting_clients(edit self, listener: net.Conn) {
+  while @socket_count < limits.max_connections {
+    tasks.limit_waits(0s, () => @entrance.wait_and_accept([listener.id()]))
+    @handle_event(@entrance.next() else return)
+  }
 }
 
 // If a session has work left from the last round, this only checks the sockets once.
@@ -50,7 +63,9 @@ fn Server.handle_event(edit self, take event: conns.Event<SessionId>) {
     :accepted(socket, _) => {
       @accepted_count += 1
       id = SessionId(@accepted_count)
-      if @sockets.add(id, take socket) { @sessions[id] = Session.new() }
+      if not @sockets.add(id, take socket) { return }
+      @socket_count += 1
+      @sessions[id] = Session.new()
     }
     :data(id, bytes) => {
       edit session = @sessions.get(id) else return  // It has ended, and its socket is closing.
@@ -63,7 +78,10 @@ fn Server.handle_event(edit self, take event: conns.Event<SessionId>) {
       @due.add(id)
     }
     :writable(id) => if @sessions.has(id) { @due.add(id) }
-    :closed(id, _) => @end_session(id)
+    :closed(id, _) => {
+      @socket_count -= 1
+      @end_session(id)
+    }
   }
 }
 
