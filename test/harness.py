@@ -3,6 +3,7 @@
 The test runner starts each script in an empty folder, and sets PROGRAM and PORT.
 """
 import os
+import resource
 import socket
 import subprocess
 import threading
@@ -35,6 +36,12 @@ def stop():
 def kill_and_restart(*args, **settings):
     kill()
     start(*args, **settings)
+
+
+def allow_most_connections():
+    """The usual limit of 1,024 open files leaves too little room for that many."""
+    _, most_files = resource.getrlimit(resource.RLIMIT_NOFILE)
+    resource.setrlimit(resource.RLIMIT_NOFILE, (2 * MAX_CONNECTIONS, most_files))
 
 
 def connect():

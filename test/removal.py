@@ -120,13 +120,15 @@ def check_short_memory():
     assert exchange(["LIST"]) == listing(sorted(rows))
 
 
-try:
-    start()
-    leave_slow_chains()
-    check_handovers()
-    check_removals()
-    check_rival_operators()
-    check_largest_sizes()
-    check_short_memory()
-finally:
-    kill()
+# recovery.py imports the story, and goes on from its end.
+if __name__ == "__main__":
+    try:
+        start()
+        leave_slow_chains()
+        check_handovers()
+        check_removals()
+        check_rival_operators()
+        check_largest_sizes()
+        check_short_memory()
+    finally:
+        kill()

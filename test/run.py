@@ -2,7 +2,6 @@
 """Runs the built server at its largest sizes, with real sockets, signals and files."""
 import os
 import random
-import resource
 import select
 import socket
 import subprocess
@@ -10,7 +9,7 @@ from concurrent.futures import ThreadPoolExecutor
 from contextlib import ExitStack
 
 from harness import MAX_CONNECTIONS, MAX_QUEUES, MAX_SIZE, PORT, PROGRAM
-from harness import confirm, connect, exchange, fill_memory, listing
+from harness import allow_most_connections, confirm, connect, exchange, fill_memory, listing
 from harness import kill, kill_and_restart, start, stop
 
 
@@ -200,10 +199,7 @@ def check_memory_is_given_back():
     assert not cramped, f"room for {at_first} chains at first, but then {cramped}"
 
 
-# The usual limit of 1,024 open files leaves too little room for that many connections.
-_, most_files = resource.getrlimit(resource.RLIMIT_NOFILE)
-resource.setrlimit(resource.RLIMIT_NOFILE, (2 * MAX_CONNECTIONS, most_files))
-
+allow_most_connections()
 random.seed(1)
 try:
     start()
