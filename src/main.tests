@@ -1080,3 +1080,21 @@ test "on a busy server, no request waits over two syncs, on an old connection or
     )
   })
 }
+
+// Sends lines while the disk refuses records, and returns their replies once it has healed.
+fn send_to_full_disk(connection: Str, lines: Str) -> Text {
+  set_disk_fault(:full)
+  replies = send(connection, lines)
+  set_disk_fault(:ok)
+  wait(5s)
+  replies
+}
+
+test "a replacement doesn't skip the chains whose pops the disk refused" {
+  with_server(() => {
+    expect send("old", "OPEN q 8\nPOP q 0 10") == "OK\nOK"
+    expect send_to_full_disk("old", "POP q 1 11\nPOP q 2 12") == "ERR not_saved\nERR not_saved"
+    _ = send("old", "POP q 3 13")
+    expect send("new", "TAKE q") == "OK 1 1 10\n0 10"
+  })
+}
