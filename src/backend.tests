@@ -48,8 +48,13 @@ pub fn Backend.batch(self) -> List<Text> {
   lines
 }
 
-// Takes the replies that it got to a batch, which may be only the first few.
-pub fn Backend.take_replies(edit self, replies: [Text]) { @pending.remove_range(0, replies.size) }
+// Takes the replies that it got to a batch, which may be only the first few. From the first report
+// that failed, they're ignored.
+pub fn Backend.take_replies(edit self, replies: [Text]) {
+  failed =
+    replies.find_where(reply => reply is "ERR unconfirmed" | "ERR not_saved" | "ERR no_memory")
+  @pending.remove_range(0, failed else replies.size)
+}
 
 // What `RECOVER` has to give once it's up to date.
 pub fn Backend.recovery(self) -> Text {

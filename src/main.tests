@@ -991,7 +991,7 @@ test "a backend that repeats its reports ends with just its own chains, whicheve
     var backend = Backend.new(first_index: 65_530)
     for _ in 0..4 {
       backend.work_at_random(size, edit rng)
-      for _ in 0..=rng.below(2) { backend.report_into_a_crash(edit rng) }
+      for _ in 0..=rng.below(2) { backend.report_into_trouble(edit rng) }
       catch_up(edit backend)
       expect send("backend", "RECOVER ring") == backend.recovery()
     }
@@ -1096,5 +1096,54 @@ test "a replacement doesn't skip the chains whose pops the disk refused" {
     expect send_to_full_disk("old", "POP q 1 11\nPOP q 2 12") == "ERR not_saved\nERR not_saved"
     _ = send("old", "POP q 3 13")
     expect send("new", "TAKE q") == "OK 1 1 10\n0 10"
+  })
+}
+
+// The disk refuses records, or can't sync them, for some stretch of a batch.
+fn Backend.report_into_a_disk_fault(edit self, edit rng: random.Rng) {
+  batch = @batch()
+  if batch.is_empty() { return }
+  from = rng.below(batch.size)
+  to = from + 1 + rng.below(batch.size - from)
+
+  var replies = send_reports(batch[..from])
+  set_disk_fault(if rng.below(3) == 0 { :error } else { :full }, optional: true)
+  replies.append(send_reports(batch[from..to]))
+  set_disk_fault(:ok)
+  wait(5s)
+  replies.append(send_reports(batch[to..]))
+  expect replies.size == batch.size
+  @take_replies(replies)
+}
+
+fn Backend.report_into_trouble(edit self, edit rng: random.Rng) {
+  if rng.below(2) == 0 {
+    @report_into_a_crash(edit rng)
+  } else {
+    @report_into_a_disk_fault(edit rng)
+  }
+}
+
+test "whatever the disk refuses, a replacement is told of each chain or has yet to pop it" (
+  seed: u32,
+) {
+  var rng = random.new(seed)
+  (size, first_index) = (2 + rng.below(7), u16(65_530))
+  with_server(() => {
+    expect send("setup", "OPEN ring {size}") == "OK"
+    var backend = Backend.new(first_index)
+    for _ in 0..=rng.below(4) {
+      if rng.below(2) == 0 { catch_up(edit backend) }
+      backend.work_at_random(size, edit rng)
+      backend.report_into_trouble(edit rng)
+    }
+
+    lines = send("replacement", "TAKE ring").lines().map(line => "{line}")
+    ["OK", _, _, furthest] = lines[0].words().list()[..] else panic("it's a takeover's reply")
+    resumes_at = if furthest.to_int() is some(index) { u16(index) +% 1 } else { first_index }
+    for chain in backend.in_flight {
+      expect lines.has("{chain.head} {chain.index}")
+        or chain.index -% first_index >= resumes_at -% first_index
+    }
   })
 }
