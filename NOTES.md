@@ -35,10 +35,15 @@
     - It can be opened with any size, and then has no chains, and no furthest index until its next pop.
 14. A backend that repeats its reports as README.md says ends with exactly the chains that it popped and hasn't completed, whichever reports had taken effect.
 15. Below 1,000 connections, other clients' work never keeps a new one out. A new connection waits about as long as a request on an old one, and a stream of new ones doesn't stall those that are in.
+16. If a backend reports its pops in order on one connection, as README.md says, a replacement that resumes after the furthest index skips no chain, whatever the disk or memory refused.
+    - Once a `POP` gets `not_saved` or `no_memory`, each later pop on that connection that would add a chain to that queue gets the same reply, and changes nothing. Every other reason for refusing a pop comes first.
+    - That lasts until the first refused pop comes again on that connection, with the same head and index, or the queue is taken or removed. If that pop again gets either reply, it goes on.
+    - Other requests, queues and connections aren't affected.
 
 ## Other rules
 - A size needn't be a power of two. It stops at 32768, as in virtio, because beyond that the order of two 16-bit indexes is ambiguous.
 - Indexes may skip, and pops may be reported out of order. The furthest index stays where it is when its chain completes.
+- When a refused pop comes again, any reply but `not_saved` or `no_memory` lets later pops in, even `not_owner`. If it gets the other of those two, later pops get the newer one. A `TAKE` or a `DROP` that's refused lets none in.
 - `RECOVER` only reads, and shuts nobody out. Its heads stay in flight until they're used. A queue belongs to no connection, so until the next `TAKE`, reports are accepted from a backend that was wrongly taken for dead, and from an abandoned connection.
 - `USED` names only a head, so it completes whichever chain has that head when it arrives.
 - A queue gets another size only by being removed and opened again. A drained one takes any index, so a ring that was reset can keep its name.

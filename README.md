@@ -49,8 +49,8 @@ Any request may get `ERR reason` instead, and then it changed nothing, unless th
 | `no_queue`, `size_differs` | The queue hasn't been opened or has been removed, or it was opened with another size |
 | `bad_arguments`, `bad_name`, `bad_size`, `bad_head`, `bad_index`, `bad_token` | The number of words is wrong, or that word is. A token is digits, from 1 to 10^18 |
 | `unknown_command`, `line_too_long` | The line isn't a command, or is over 256 bytes, counting its LF or CR LF. The connection is then closed |
-| `too_many_queues`, `no_memory` | There are 10,000 queues, or memory is short |
-| `not_saved` | The disk refused the record |
+| `too_many_queues`, `no_memory` | There are 10,000 queues, or memory is short, or was for an earlier pop that has to be repeated first |
+| `not_saved` | The disk refused the record, or that of an earlier pop that has to be repeated first |
 | `unconfirmed` | The log couldn't be synced, so the request may or may not have taken effect |
 
 Malformed words are refused first, from left to right. Then comes `no_queue`, then `not_owner`, and then the other reasons, including a head that isn't below the size.
@@ -61,9 +61,17 @@ Malformed words are refused first, from left to right. Then comes `no_queue`, th
 
 This is for a backend that reports a queue's pops in order, on one connection at a time, once its `OPEN` or `TAKE` has been answered. Repeating an `OPEN` is always safe.
 
-- A report has *failed* if it got `unconfirmed` or no reply. It's *confirmed* once it has any other reply, and so has each earlier report on that queue.
+- A report has *failed* if it got `not_saved`, `no_memory`, `unconfirmed` or no reply. It's *confirmed* once it has any other reply, and so has each earlier report on that queue.
 - When one fails, ignore the replies to those after it. **Repeat it and all those after it, in order,** before any new report. The queue then has exactly the chains that you popped and haven't completed, whichever reports had taken effect.
 - A repeated `USED` that had taken effect gets `not_in_flight`, which confirms it. A repeated `POP` gets `OK`. If you skip indexes, one whose chain has completed may get `too_far` instead, which does no harm.
+
+**After `not_saved` or `no_memory`,** that means repeating the refused report, and then every later one, completions included: a `USED` whose pop was refused got `not_in_flight`, which doesn't confirm it. Pause between tries while the shortage lasts.
+
+Until then, the server keeps the furthest index from passing a refused pop. Once a `POP` gets either reply, each later pop on that connection that would add a chain to that queue gets the same reply, and changes nothing.
+
+- That lasts until the first refused pop comes again on that connection, with the same head and index, or the queue is taken or removed. If that pop again gets either reply, it goes on.
+- It also happens if a failed sync turned the refusal into `unconfirmed`.
+- Every other reason for refusing a pop comes first. Other requests, queues and connections aren't affected, and indexes may still skip.
 
 **A backend that has sent more than the rule allows mustn't repeat its reports,** since that can lose a chain. It drops them and starts again with `TAKE`, as a replacement does. So does a backend in either of these cases:
 
@@ -117,7 +125,7 @@ The log has a line for each removal, and each one that's refused.
 ## Limits
 
 - **A delayed `TAKE` still wins.** If one from a dead backend or an abandoned connection turns up late, it shuts out the live backend. Nobody can then report until there's another `TAKE`.
-- **Resuming at `furthest` + 1 is only right if pops were reported in order.** Otherwise an earlier index may have been popped and never reported, and the server doesn't know of it.
+- **Resuming at `furthest` + 1 is only right if pops were reported in order,** on one connection at a time, and as Repeating reports says. Otherwise an earlier index may have been popped and never reported, and the server doesn't know of it.
 - **Old data may give `none` for a queue that was popped.** In a checkpoint from the first two versions, a queue that drained at index 0 looks like one never popped. Its `furthest` is `none` until its next pop.
 - **A token isn't a password.** It's easy to guess, and any client may send `TAKE`.
 - **`RECOVER` shuts nobody out,** so a replacement should use `TAKE`. Otherwise the old backend's reports are still accepted, and a `POP` that turns up late brings a finished chain back if its index is in range.

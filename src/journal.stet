@@ -3,10 +3,11 @@ import logging
 import tasks
 import server/config
 import server/wal
-import ./protocol { Handover, Reply, Request, Summary }
+import ./protocol { Handover, Reply, Request, SessionId, Summary }
 import ./queue { Chain, Token }
 import ./records
 import ./refusal { Refusal }
+import ./refused_pops { RefusedPops, Shortage }
 import ./state { Change, Name, State }
 
 // The logger cuts a field off at 1,000 bytes, and this many heads always fit.
@@ -14,14 +15,15 @@ const max_logged_heads = 128
 
 pub port Journal {
   // The reply may depend on records that aren't on disk yet, so hold it until `sync` returns true.
-  execute(request: Request) -> Reply
+  execute(session: SessionId, request: Request) -> Reply
+  end_session(session: SessionId)
   dump(checkpoint: wal.Checkpoint)
 }
 
-pub shared type Queues { pub state: State }
+pub shared type Queues { pub state: State, pub refused_pops: RefusedPops = RefusedPops.new() }
 
 pub Queues is Journal {
-  fn execute(edit self, request: Request) -> Reply {
+  fn execute(edit self, session: SessionId, request: Request) -> Reply {
     // `OK` means that the change was made, and any other reply means that nothing changed.
     claim match request {
       :change(change, _) if result is :done | :taken(_) =>
@@ -32,7 +34,9 @@ pub Queues is Journal {
     // Whatever changed is in the log.
     claim identical(@state, old @state) or wal.write returned _
 
-    claim if request is :change(change, token) { answers_change(result, old @state, change, token) }
+    claim if request is :change(change, token) {
+      answers_change(result, old @state, change, token, (old @refused_pops), session)
+    }
 
     // **Shut out for good.** A queue's token never goes back, even if it's removed and opened
     // again, and a report with an earlier one, or with none, never changes anything.
@@ -72,10 +76,13 @@ pub Queues is Journal {
     claim if request is :recover(name) { answers_recovery(result, old @state, name) }
     claim if request is :list { result is :queues(rows) and lists_queues(rows, old @state) }
 
-    reply = respond(edit @state, request)
+    reply = respond(edit @state, request, @refused_pops.blocks(session, request))
+    @refused_pops.update(session, request, reply)
     log_outcome(request, reply)
     reply
   }
+
+  fn end_session(edit self, session: SessionId) { @refused_pops.forget(session) }
 
   // This has to be one call. A change that came partway through would be replayed twice.
   fn dump(self, checkpoint: wal.Checkpoint) {
@@ -92,12 +99,25 @@ pub Queues is Journal {
   }
 }
 
-// A change that breaks a rule is told which, and `not_owner` comes first. Any other is accepted,
+// A change that breaks a rule is told which, and `not_owner` comes first. Next, a new pop gets the
+// reply of an earlier one that its connection has yet to repeat. Any other change is accepted,
 // unless the log refused its record, or it needed memory and that was short.
-spec fn answers_change(reply: Reply, state: State, change: Change, token: Token?) -> Bool {
+spec fn answers_change(
+  reply: Reply,
+  state: State,
+  change: Change,
+  token: Token?,
+  refused: RefusedPops,
+  session: SessionId,
+) -> Bool {
   match (state.refusal_of(change, :from_furthest), reply) {
     _ if state.shuts_out(change, token) => reply is :refused(:not_owner)
     (some(reason), :refused(given)) => given == reason
+    (none, _)
+      if change is :pop(name, chain)
+        and not state.has_chain(name, chain)
+        and refused.get(session, name) is some(first)
+        and first.chain != chain => reply is :refused(given) and given == first.reason
     (none, :done) => change is not :takeover(_)
     (none, :taken(given)) => change is :takeover(name) and hands_over(given, state, name)
     (none, :refused(:not_saved)) => wal.write failed _
@@ -176,9 +196,9 @@ pub fn sync() -> Bool {
   wal.wait_synced(wal.last_seq())
 }
 
-fn respond(edit state: State, request: Request) -> Reply {
+fn respond(edit state: State, request: Request, blocked: Shortage?) -> Reply {
   match request {
-    :change(change, token) => commit(edit state, change, token)
+    :change(change, token) => commit(edit state, change, token, blocked)
     :recover(name) => recover(state, name)
     :list => list(state)
   } catch refusal {
@@ -186,7 +206,7 @@ fn respond(edit state: State, request: Request) -> Reply {
   }
 }
 
-fn commit(edit state: State, change: Change, token: Token?) -> Reply {
+fn commit(edit state: State, change: Change, token: Token?, blocked: Shortage?) -> Reply {
   // Memory never gets ahead of the log, and a refused change reaches neither.
   claim before State.apply(_, _, _) { wal.write returned _ }
   claim if fails { identical(state, old state) and wal.write never returned _ }
@@ -211,6 +231,7 @@ fn commit(edit state: State, change: Change, token: Token?) -> Reply {
   state.check_owner(change, token)
   is_new = state.check(change)
   if not is_new { return :done }
+  if blocked is some(reason) { fail reason }
   if change is :open(_, _) | :pop(_, _) and not config.has_memory_for_growth() {
     fail Refusal.no_memory
   }

@@ -12,11 +12,13 @@ import ./queue { Chain }
 shared type WatchedQueues { real: Queues }
 
 WatchedQueues is Journal {
-  fn execute(edit self, request: Request) -> Reply {
-    reply = @real.execute(request)
+  fn execute(edit self, session: SessionId, request: Request) -> Reply {
+    reply = @real.execute(session, request)
     Accounts.observe(chains_of(@real.state), request, reply)
     reply
   }
+
+  fn end_session(edit self, session: SessionId) { @real.end_session(session) }
 
   fn dump(self, checkpoint: wal.Checkpoint) {
     @real.dump(checkpoint)

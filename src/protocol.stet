@@ -5,6 +5,9 @@ import ./state { Change, Name }
 
 pub const max_line_size = 256
 
+// The connection that a request came on. No two ever have the same id.
+pub type SessionId = distinct Int
+
 // Only a pop or a completion is ever sent with a token.
 pub type Request = change(Change, Token?) | recover(name: Name) | list
 

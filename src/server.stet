@@ -4,6 +4,7 @@ import net
 import system
 import tasks
 import ./journal { Journal }
+import ./protocol { SessionId }
 import ./session { Session }
 
 const limits = conns.Limits {
@@ -15,8 +16,6 @@ const limits = conns.Limits {
 
 // How long a shutdown gives clients to take their last replies.
 const drain_timeout = 500ms
-
-type SessionId = distinct Int
 
 unique type Server {
   sockets: Conns<SessionId>,
@@ -65,7 +64,7 @@ fn Server.handle_event(edit self, take event: conns.Event<SessionId>) {
       id = SessionId(@accepted_count)
       if not @sockets.add(id, take socket) { return }
       @socket_count += 1
-      @sessions[id] = Session.new()
+      @sessions[id] = Session.new(id)
     }
     :data(id, bytes) => {
       edit session = @sessions.get(id) else return  // It has ended, and its socket is closing.
@@ -86,7 +85,7 @@ fn Server.handle_event(edit self, take event: conns.Event<SessionId>) {
 }
 
 fn Server.end_session(edit self, id: SessionId) {
-  _ = @sessions.swap_remove(id)
+  if @sessions.swap_remove(id) is not none { Journal.end_session(id) }
   @due.swap_remove(id)
 }
 
@@ -94,7 +93,7 @@ fn Server.answer_due_sessions(edit self) {
   // **Sync first.** Replies count as synced only if a sync began after every request, and worked.
   claim before Session.release_replies(_, is_synced) {
     if is_synced {
-      after Journal.execute(_) returned _ { journal.sync returned true }
+      after Journal.execute(_, _) returned _ { journal.sync returned true }
     }
   }
 

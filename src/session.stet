@@ -1,12 +1,13 @@
 // One connection's requests and replies. It never touches the socket.
 import ./journal { Journal }
-import ./protocol { Reply }
+import ./protocol { Reply, SessionId }
 
 // A session stops running requests once its unsent replies reach this size. A short request can
 // have a long reply, so otherwise a client that doesn't read could fill the server's memory.
 const max_unsent_bytes = 64 << 10
 
 pub unique type Session {
+  id: SessionId,
   input: List<u8> = [],
   consumed: Size = 0,  // Where the next line begins in `input`.
   has_input_ended: Bool = false,
@@ -18,10 +19,10 @@ pub unique type Session {
   // Nothing gets into the outbox except by `release_replies`.
   claim every method except [release_replies] { @outbox == old @outbox or @outbox.is_empty() }
 
-pub fn Session.new() -> Session {
+pub fn Session.new(id: SessionId) -> Session {
   claim result.outbox.is_empty() and result.held.is_empty()
 
-  Session {}
+  Session { id }
 }
 
 pub fn Session.receive(edit self, bytes: [u8]) { @input.extend(bytes) }
@@ -92,12 +93,12 @@ pub fn Session.release_replies(edit self, is_synced: Bool) {
 // Returns none if no whole line has arrived.
 fn Session.run_next_request(edit self) -> Reply? {
   // The journal is given just what was parsed from a line, and its reply is passed on as it is.
-  claim after protocol.parse(_) returned request { Journal.execute(request) called }
-  claim before Journal.execute(request) {
-    last protocol.parse returned request and Journal.execute never called
+  claim after protocol.parse(_) returned request { Journal.execute(_, request) called }
+  claim before Journal.execute(session, request) {
+    session == old @id and last protocol.parse returned request and Journal.execute never called
   }
 
-  claim every Journal.execute(_) returned reply { result == reply }
+  claim every Journal.execute(_, _) returned reply { result == reply }
   claim if Journal.execute never called { result is none | some(:refused(_)) }
   claim if protocol.parse called { result is not none }
 
@@ -115,5 +116,5 @@ fn Session.run_next_request(edit self) -> Reply? {
 
   @consumed += end + 1
   request = protocol.parse(rest[..end]) catch refusal { return :refused(refusal) }
-  Journal.execute(request)
+  Journal.execute(@id, request)
 }

@@ -1,0 +1,51 @@
+// The pops that the disk or memory refused, until they're sent again. Meanwhile their connections
+// add no chain to those queues, or the furthest index would pass a chain that a replacement was
+// never told of. None of this is saved, since no connection outlasts the server.
+must only panic explicitly
+
+import ./protocol { Reply, Request, SessionId }
+import ./queue { Chain }
+import ./refusal { Refusal }
+import ./state { Name }
+
+pub type Shortage = Refusal where it is :not_saved | :no_memory
+pub data RefusedPop { chain: Chain, reason: Shortage }
+
+// A connection has at most one for each queue, which is the first that was refused.
+pub type RefusedPops { by_queue: Map<Name, Map<SessionId, RefusedPop>> = Map() }
+
+pub fn RefusedPops.new() -> RefusedPops { RefusedPops {} }
+
+pub fn RefusedPops.get(self, session: SessionId, name: Name) -> RefusedPop? {
+  (try @by_queue.get(name)).get(session)
+}
+
+// The reply for a pop that has to wait for an earlier one, if no other reason applies.
+pub fn RefusedPops.blocks(self, session: SessionId, request: Request) -> Shortage? {
+  :change(:pop(name, chain), _) = request else return none
+  first = try @get(session, name)
+  if first.chain == chain { none } else { first.reason }
+}
+
+// Takes note of a request that has been answered.
+pub fn RefusedPops.update(edit self, session: SessionId, request: Request, reply: Reply) {
+  match (request, reply) {
+    _ if @blocks(session, request) is not none => {}
+    (:change(:pop(name, chain), _), :refused(reason)) if reason is :not_saved | :no_memory => {
+      edit waiting = @by_queue.get_or_insert(name, Map())
+      waiting[session] = RefusedPop { chain, reason }
+    }
+    (:change(:pop(name, _), _), _) => {
+      edit waiting = @by_queue.get(name) else return
+      waiting.swap_remove(session)
+      if waiting.is_empty() { @by_queue.swap_remove(name) }
+    }
+    (:change(:takeover(name) | :removal(name), _), :taken(_) | :done) => @by_queue.swap_remove(name)
+    else => {}
+  }
+}
+
+pub fn RefusedPops.forget(edit self, session: SessionId) {
+  for _, edit waiting in @by_queue { waiting.swap_remove(session) }
+  @by_queue.retain((_, waiting) => not waiting.is_empty())
+}
