@@ -7,6 +7,8 @@ import resource
 import socket
 import subprocess
 import threading
+import time
+from contextlib import ExitStack, contextmanager
 
 PROGRAM, PORT = os.environ["PROGRAM"], int(os.environ["PORT"])
 MAX_SIZE, MAX_QUEUES, MAX_CONNECTIONS = 32768, 10000, 1000
@@ -36,6 +38,21 @@ def stop():
 def kill_and_restart(*args, **settings):
     kill()
     start(*args, **settings)
+
+
+@contextmanager
+def refusing_disk():
+    """The server can't write to any file meanwhile."""
+    limits = resource.prlimit(server.pid, resource.RLIMIT_FSIZE)
+    resource.prlimit(server.pid, resource.RLIMIT_FSIZE, (1, limits[1]))
+    yield
+    resource.prlimit(server.pid, resource.RLIMIT_FSIZE, limits)
+
+    # The log goes on refusing records for a moment.
+    deadline = time.monotonic() + 30
+    while exchange(["OPEN probe 1"]) == ["ERR not_saved"] and time.monotonic() < deadline:
+        time.sleep(0.1)
+    confirm(["OPEN probe 1", "DROP probe"])
 
 
 def allow_most_connections():
@@ -84,3 +101,21 @@ def fill_memory(prefix):
             break
     assert "ERR no_memory" in replies
     return queues
+
+
+@contextmanager
+def short_memory():
+    """Full queues take most of the memory, and clients that don't read take more than the rest.
+
+    The queues alone would leave room again as soon as the requests that filled them were freed.
+    """
+    queues = fill_memory("filler")
+    with ExitStack() as connections:
+        for _ in range(20):
+            client = connections.enter_context(connect())
+            client.sendall(b"RECOVER filler0\n" * 100)
+        for _ in range(50):  # By then, their sockets are full.
+            confirm([f"OPEN filler0 {MAX_SIZE}"])
+        yield
+    for name, heads in queues.items():
+        confirm([f"USED {name} {head}" for head in heads] + [f"DROP {name}"])

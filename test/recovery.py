@@ -8,7 +8,7 @@ import time
 from contextlib import ExitStack
 
 from harness import MAX_CONNECTIONS, PORT
-from harness import allow_most_connections, confirm, connect, exchange
+from harness import allow_most_connections, confirm, connect, exchange, refusing_disk, short_memory
 from harness import kill, kill_and_restart, start
 from removal import check_removals
 from takeover import check_handovers, leave_slow_chains, take
@@ -28,6 +28,42 @@ def check_repeats():
     confirm(["POP q 1 3", "USED q 1", "POP q 1 4"])
     kill_and_restart()
     assert take("q") == ["OK 2 9 4", "0 1", "1 4"]
+
+
+def check_refused_pops():
+    kill_and_restart(STET_MEMORY="32M")
+    with connect() as client, client.makefile() as replies:
+
+        def ask(*requests):
+            client.sendall("".join(f"{request}\n" for request in requests).encode())
+            return [replies.readline().strip() for _ in requests]
+
+        assert ask("OPEN gap 8", "POP gap 0 10") == ["OK", "OK"]
+        with refusing_disk():
+            assert ask("POP gap 1 11", "POP gap 2 12") == ["ERR not_saved"] * 2
+        assert ask("POP gap 3 13", "POP gap 3 19") == ["ERR not_saved", "ERR too_far"]
+        assert ask("POP gap 0 10", "POP big 0 0 8") == ["OK", "OK"]
+        assert take("gap") == ["OK 1 10 10", "0 10"]
+        assert ask("POP gap 3 13") == ["ERR not_owner"]
+
+        with refusing_disk():
+            assert ask("POP gap 1 11 10") == ["ERR not_saved"]
+        assert ask("USED gap 0 10", "POP gap 2 12 10") == ["OK", "ERR not_saved"]
+        assert ask("POP gap 1 11 10", "POP gap 2 12 10", "POP gap 3 13 10") == ["OK"] * 3
+        assert exchange(["RECOVER gap"]) == ["OK 3", "1 11", "2 12", "3 13"]
+
+        with short_memory():
+            assert ask("POP gap 4 14 10") == ["ERR no_memory"]
+        assert ask("POP gap 5 15 10") == ["ERR no_memory"]
+        confirm(["POP gap 5 15 10"])
+        assert exchange(["RECOVER gap"]) == ["OK 4", "1 11", "2 12", "3 13", "5 15"]
+
+        assert ask("OPEN spare 2") == ["OK"]
+        with refusing_disk():
+            assert ask("POP spare 0 5") == ["ERR not_saved"]
+        confirm(["DROP spare", "OPEN spare 4"])
+        assert ask("POP spare 1 0") == ["OK"]
+        assert exchange(["RECOVER spare"]) == ["OK 1", "1 0"]
 
 
 async def reconnect(early, late, batch):
@@ -67,11 +103,11 @@ async def reconnect(early, late, batch):
     return tokens, waits
 
 
-def check_busy_server(first_token):
+def check_busy_server():
     confirm([f"OPEN b{number} 256" for number in range(500)])
     kill_and_restart()
     tokens, waits = asyncio.run(reconnect(early=100, late=400, batch=128))
-    assert sorted(tokens) == list(range(first_token, first_token + 500))
+    assert sorted(tokens) == list(range(11, 511))
     assert max(waits) < MAX_WAIT, f"a TAKE waited {max(waits):.1f} s"
 
 
@@ -128,7 +164,8 @@ try:
     check_handovers()
     check_removals()
     check_repeats()
-    check_busy_server(first_token=10)
+    check_refused_pops()
+    check_busy_server()
     check_stream_of_newcomers()
     check_crowd_over_the_limit()
 finally:

@@ -9,7 +9,7 @@ from concurrent.futures import ThreadPoolExecutor
 from contextlib import ExitStack
 
 from harness import MAX_CONNECTIONS, MAX_QUEUES, MAX_SIZE, PORT, PROGRAM
-from harness import allow_most_connections, confirm, connect, exchange, fill_memory, listing
+from harness import allow_most_connections, confirm, connect, exchange, fill_memory, listing, short_memory
 from harness import kill, kill_and_restart, start, stop
 
 
@@ -181,6 +181,15 @@ def stay_after(request, unfinished=""):
     return history
 
 
+def leave_after_refused_pops(_):
+    """A history in which many clients have a pop refused in each of many queues, and then leave."""
+    names = [f"idle{number}" for number in range(1000)]
+    confirm([f"OPEN {name} 1" for name in names])
+    with short_memory():
+        for _ in range(300):
+            assert exchange([f"POP {name} 0 0" for name in names]) == ["ERR no_memory"] * len(names)
+
+
 def check_memory_is_given_back():
     """Work that's over may not keep memory from later pops, whatever it was."""
     histories = {
@@ -190,6 +199,7 @@ def check_memory_is_given_back():
         "bursts of pops": stay_after("POP old 0 0"),
         "bursts of listings": stay_after("LIST"),
         "bursts that end within a line": stay_after("POP old 9 9", unfinished="POP ol"),
+        "pops that were refused": leave_after_refused_pops,
     }
     at_first = room_after(lambda _: None, "room")
     rooms = {name: room_after(history, name) for name, history in histories.items()}
