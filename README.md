@@ -167,6 +167,11 @@ These rules are proved for the running server, one parsed request at a time. The
 - The furthest index moves only to a new pop that's ahead of it, or to any pop in an empty queue.
 - `LIST` has each queue once, by name, with its size and its count of chains in flight.
 
+**Refused pops**
+- Once the disk or memory has refused a connection's `POP`, no other pop from that connection changes that queue. One that would have added a chain gets the same reason.
+- That ends exactly when that pop comes again there and gets neither reason, when the queue is taken or removed, or when the connection ends. Nothing else begins or ends it, for any connection or queue.
+- That each connection has an id of its own, and that a replacement therefore skips no chain, are only tested.
+
 **Takeovers**
 - `TAKE` gets the next token, which is higher than every earlier one, and becomes its queue's latest. Nothing else uses up a token or changes who has a queue.
 - From then on, a report with an earlier token, or with none, changes nothing. That holds even if the queue is removed and opened again.
@@ -179,7 +184,7 @@ These rules are proved for the running server, one parsed request at a time. The
 
 **Replies**
 - Each parsed line is given one reply, in order, in the form that the tables above show.
-- A change that's allowed gets `OK`, unless the disk refused its record (`not_saved`), memory was short for an `OPEN` or a `POP` (`no_memory`), or the sync failed (`unconfirmed`). One that isn't allowed gets the reason that applies.
+- A change that's allowed gets `OK`, unless the disk refused its record (`not_saved`), memory was short for an `OPEN` or a `POP` (`no_memory`), it's a pop behind one that was refused in those ways, or the sync failed (`unconfirmed`). One that isn't allowed gets the reason that applies.
 - `OK` means that the change was made. `ERR` means that nothing changed, unless it's `unconfirmed`.
 - Every reply waits for a sync that began after its request. If that sync fails, the reply becomes `ERR unconfirmed`.
 - The server hands a client's ready replies to the socket before it closes the connection, unless the client has gone. A timeout or the end of a shutdown can still cut them off.
@@ -195,7 +200,8 @@ The compiler also checks that no other code calls the functions that apply a cha
 - Splitting the input into lines and parsing them, including the limit of 256 bytes, and that an unfinished line is ignored.
 - That the event loop runs each client's requests, and sends it its replies once each.
 - That checkpoints are taken and the log is replayed at a start, so that confirmed reports, takeovers and removals survive kills, power failures and a full or failing disk.
-- That a backend which repeats its reports as this page says ends with exactly its own chains. That's tried for every short run of work in rings of 1 to 3, with a crash after each report, and for longer random runs.
+- That a backend which repeats its reports as this page says ends with exactly its own chains. That's tried for every short run of work in rings of 1 to 3, with a crash after each report, and for longer random runs with crashes and a full or failing disk.
+- That after such a run, a replacement is told of each chain in flight or has yet to pop it. Short memory is only tried in one example, on the built server.
 - That bytes which the earlier versions wrote are still read as their records and checkpoints.
 - That earlier backends stay shut out and no token is confirmed twice, in a run of takeovers with a power failure at each of its changes to the disk, or an error at each of its calls.
 - That a removed queue stays gone and no chain is lost, in a run of removals with those same faults.

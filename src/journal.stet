@@ -73,6 +73,20 @@ pub Queues is Journal {
       }
     }
 
+    // **No pop gets past a refused one.** A connection whose pop was refused for the disk or memory
+    // has one to repeat, and until it does, none of its other pops on that queue changes anything.
+    claim if request is :change(:pop(name, _), _) and result is :refused(:not_saved | :no_memory) {
+      @refused_pops.get(session, name) is not none
+    }
+
+    claim if request is :change(:pop(name, chain), _) {
+      if (old @refused_pops).get(session, name) is some(first) and first.chain != chain {
+        identical(@state, old @state)
+      }
+    }
+
+    claim @refused_pops.results_from(old @refused_pops, session, request, result)
+
     claim if request is :recover(name) { answers_recovery(result, old @state, name) }
     claim if request is :list { result is :queues(rows) and lists_queues(rows, old @state) }
 
@@ -82,7 +96,15 @@ pub Queues is Journal {
     reply
   }
 
-  fn end_session(edit self, session: SessionId) { @refused_pops.forget(session) }
+  fn end_session(edit self, session: SessionId) {
+    claim identical(@state, old @state)
+    claim every other: SessionId, name: Name {
+      @refused_pops.get(other, name)
+        == if other == session { none } else { (old @refused_pops).get(other, name) }
+    }
+
+    @refused_pops.forget(session)
+  }
 
   // This has to be one call. A change that came partway through would be replayed twice.
   fn dump(self, checkpoint: wal.Checkpoint) {

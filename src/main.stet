@@ -27,6 +27,7 @@ claim never uses records.replay except [journal.load]
 claim never uses wal.write except [journal.commit]
 claim never uses journal.commit except [Journal.execute]
 claim never uses Journal.execute except [session.Session.run_requests]
+claim never uses Journal.end_session except [server.Server.end_session]
 claim never uses session.Session.release_replies except [server.Server.answer_due_sessions]
 claim never uses conns.Conns.send except [server.Server.send_replies]
 claim never uses conns.Conns.close except [server.Server.send_replies]

@@ -14,6 +14,33 @@ pub data RefusedPop { chain: Chain, reason: Shortage }
 // A connection has at most one for each queue, which is the first that was refused.
 pub type RefusedPops { by_queue: Map<Name, Map<SessionId, RefusedPop>> = Map() }
 
+// Whether these are the refused pops that a request and its reply leave, if there were `before`.
+pub spec fn RefusedPops.results_from(
+  self,
+  before: RefusedPops,
+  sender: SessionId,
+  request: Request,
+  reply: Reply,
+) -> Bool {
+  every session: SessionId, name: Name {
+    (earlier, later) = (before.get(session, name), @get(session, name))
+    match request {
+      :change(:pop(target, chain), _)
+        if target == name
+          and session == sender
+          and (earlier is none or earlier?.chain == chain) => if reply
+              is :refused(:not_saved | :no_memory) {
+                later is some(first) and first.chain == chain and reply == :refused(first.reason)
+              } else {
+                later is none
+              }
+      :change(:takeover(target) | :removal(target), _)
+        if target == name and reply is not :refused(_) => later is none
+      else => later == earlier
+    }
+  }
+}
+
 pub fn RefusedPops.new() -> RefusedPops { RefusedPops {} }
 
 pub fn RefusedPops.get(self, session: SessionId, name: Name) -> RefusedPop? {

@@ -18,6 +18,7 @@ pub unique type Session {
 } where consumed <= input.size
   // Nothing gets into the outbox except by `release_replies`.
   claim every method except [release_replies] { @outbox == old @outbox or @outbox.is_empty() }
+  claim every method { @id == old @id }
 
 pub fn Session.new(id: SessionId) -> Session {
   claim result.outbox.is_empty() and result.held.is_empty()
