@@ -1,7 +1,6 @@
 # Notes
 
 ## Open questions about the spec
-- Should a queue that's removed and opened again still belong to the backend that took it? The ticket for `DROP` clears its chains and its furthest index, and doesn't say. Here it does, because of rule 9: if it came back as never taken, the backend that the first `TAKE` shut out, which has no token, could report again. That has two costs. A new disk that reuses such a name has to begin with `TAKE`, and the name and its token are kept for good, in memory and in checkpoints.
 - Is it enough to tell two more kinds of backend to start again with `TAKE`? The ticket on recoveries gives one rule for repeating reports, and keeps the server's answers. That rule alone can still lose a chain if the first copies are waiting on an abandoned connection, or if skipped indexes spread the unconfirmed pops over more than half a lap. In a queue of 20000, say, a repeated pop at 0 looks ahead of 50000. The server can't tell either from a new report, so README.md gives both as limits.
 
 ## Rules that must always hold

@@ -126,6 +126,7 @@ The log has a line for each removal, and each one that's refused.
 
 - **A delayed `TAKE` still wins.** If one from a dead backend or an abandoned connection turns up late, it shuts out the live backend. Nobody can then report until there's another `TAKE`.
 - **Resuming at `furthest` + 1 is only right if pops were reported in order,** on one connection at a time, and as Repeating reports says. Otherwise an earlier index may have been popped and never reported, and the server doesn't know of it.
+- **A late pop on a drained queue moves the furthest index back,** so a replacement may run a finished chain again. After `POP d 0 11`, `USED d 0` and `POP d 1 10`, `furthest` is 10. A repeated pop can do that too, until those after it have been repeated.
 - **Old data may give `none` for a queue that was popped.** In a checkpoint from the first two versions, a queue that drained at index 0 looks like one never popped. Its `furthest` is `none` until its next pop.
 - **A token isn't a password.** It's easy to guess, and any client may send `TAKE`.
 - **`RECOVER` shuts nobody out,** so a replacement should use `TAKE`. Otherwise the old backend's reports are still accepted, and a `POP` that turns up late brings a finished chain back if its index is in range.
@@ -135,8 +136,10 @@ The log has a line for each removal, and each one that's refused.
 - **A removed queue that had been taken leaves its name and token behind** until it's opened again, in memory and in checkpoints. That's about 120 bytes of memory for the longest name, and only the memory limit bounds how many there are.
 - **A drained queue takes any index,** so a wrong index isn't noticed there.
 - **Clients that don't read share no limit on memory.** Each can hold about two replies, of up to 750 KB each, until it's disconnected after a minute. Hundreds of them can go far over the memory limit, and meanwhile every new pop and queue gets `no_memory`.
+- **A refused pop takes memory even when that's short,** until it's repeated or its connection ends. A connection has at most one for each queue. If all 1,000 have one for each of 10,000 queues, that's about 400 MB.
 - **A log that's cut short after a kill** or a power failure looks like an unfinished write. The server starts without the lost records, even if they were confirmed. If one was a takeover, the earlier backend has the queue again, and the token is given out again. If one was a removal, the queue is back. After a clean stop, such a log is refused as damaged.
 - **While the disk can't sync,** a recovery gets `unconfirmed`, and no takeover or removal is confirmed. That includes a start after a crash that left a record unsynced, until there's room to copy the log.
+- **If every sync fails, the server exits with 1 at its start,** even after a clean stop. Nothing is lost.
 - **An upgrade goes one way.** Data from every earlier version opens as it was, and in that of the first two no queue is taken. The first, which measured a pop from the oldest chain in flight, refuses data that this one has changed or checkpointed. The second, which had no `TAKE`, refuses data that has a takeover or a checkpoint from this one. The third, which had no `DROP`, refuses data that has a removal or a removed queue's token.
 
 ## What's proved

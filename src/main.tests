@@ -21,13 +21,16 @@ fn send(connection: Str, lines: Str) -> Text {
   write_bytes(connection, "{lines}\n", 10s).bytes().utf8_lossy().trim_end()
 }
 
-fn restart(stop: Str) {
+fn stop_server(stop: Str) {
   match stop {
     "kill" => kill()
     "power" => power_loss()
     else => send_sigterm()
   }
+}
 
+fn restart(stop: Str) {
+  stop_server(stop)
   start([])
 }
 
@@ -1256,4 +1259,28 @@ test "when several connections have pops refused at once, each waits only for it
     close("1")
     expect send("1", "POP gap 4 4\nRECOVER gap") == "OK\nOK 4\n0 0\n2 2\n3 3\n4 4"
   }))
+}
+
+test "a late pop on a drained queue moves the furthest index back" {
+  with_server(() => {
+    expect send("a", "OPEN d 8\nPOP d 0 11\nUSED d 0\nPOP d 1 10") == "OK\nOK\nOK\nOK"
+    expect send("b", "TAKE d") == "OK 1 1 10\n1 10"
+  })
+}
+
+test "if every sync fails, the server exits with 1 at its start, and loses nothing" {
+  stop = each("kill", "power", "term")
+  with_server(() => {
+    expect send("a", "OPEN disk 8\nPOP disk 1 0") == "OK\nOK"
+    stop_server(stop)
+
+    since = checkpoint()
+    set_disk_fault(:error)
+    start([])
+    expect since.exit_codes() == [1]
+
+    set_disk_fault(:ok)
+    start([])
+    expect send("b", "RECOVER disk") == "OK 1\n1 0"
+  })
 }
