@@ -49,17 +49,17 @@ Any request may get `ERR reason` instead, and then it changed nothing, unless th
 | `no_queue`, `size_differs` | The queue hasn't been opened or has been removed, or it was opened with another size |
 | `bad_arguments`, `bad_name`, `bad_size`, `bad_head`, `bad_index`, `bad_token` | The number of words is wrong, or that word is. A token is digits, from 1 to 10^18 |
 | `unknown_command`, `line_too_long` | The line isn't a command, or is over 256 bytes, counting its LF or CR LF. The connection is then closed |
-| `too_many_queues`, `no_memory` | There are 10,000 queues, or memory is short, or was for an earlier pop that has to be repeated first |
-| `not_saved` | The disk refused the record, or that of an earlier pop that has to be repeated first |
+| `too_many_queues`, `no_memory` | There are 10,000 queues, or memory is short. For a `POP`, it may be an earlier one that was refused: see Repeating reports |
+| `not_saved` | The disk refused the record. For a `POP`, that too may be an earlier one |
 | `unconfirmed` | The log couldn't be synced, so the request may or may not have taken effect |
 
 Malformed words are refused first, from left to right. Then comes `no_queue`, then `not_owner`, and then the other reasons, including a head that isn't below the size.
 
 ## Repeating reports
 
-**Don't report a head's next pop until its `USED` is confirmed.** The server can't tell a resent `USED` from a new one, so it would complete the new chain. Any other report may be sent without waiting.
+**Don't report a head's next pop until its `USED` is confirmed.** The server can't tell a resent `USED` from a new one, so it would complete the new chain. Later pops wait behind that one, to stay in order. Otherwise reports may be sent without waiting.
 
-This is for a backend that reports a queue's pops in order, on one connection at a time, once its `OPEN` or `TAKE` has been answered. Repeating an `OPEN` is always safe.
+This is for a backend that reports a queue's pops in order, on one connection at a time, once its `OPEN` or `TAKE` has got `OK`. If an `OPEN` fails, send it again: one that had taken effect gets `OK`.
 
 - A report has *failed* if it got `not_saved`, `no_memory`, `unconfirmed` or no reply. It's *confirmed* once it has any other reply, and so has each earlier report on that queue.
 - When one fails, ignore the replies to those after it. **Repeat it and all those after it, in order,** before any new report. The queue then has exactly the chains that you popped and haven't completed, whichever reports had taken effect.
@@ -125,7 +125,7 @@ The log has a line for each removal, and each one that's refused.
 ## Limits
 
 - **A delayed `TAKE` still wins.** If one from a dead backend or an abandoned connection turns up late, it shuts out the live backend. Nobody can then report until there's another `TAKE`.
-- **Resuming at `furthest` + 1 is only right if pops were reported in order,** on one connection at a time, and as Repeating reports says. Otherwise an earlier index may have been popped and never reported, and the server doesn't know of it.
+- **Resuming at `furthest` + 1 is only right if pops were reported in order,** on one connection at a time, and by the rules under Repeating reports. Otherwise an earlier index may have been popped and never reported, and the server doesn't know of it.
 - **A late pop on a drained queue moves the furthest index back,** so a replacement may run a finished chain again. After `POP d 0 11`, `USED d 0` and `POP d 1 10`, `furthest` is 10. A repeated pop can do that too, until those after it have been repeated.
 - **Old data may give `none` for a queue that was popped.** In a checkpoint from the first two versions, a queue that drained at index 0 looks like one never popped. Its `furthest` is `none` until its next pop.
 - **A token isn't a password.** It's easy to guess, and any client may send `TAKE`.
@@ -173,7 +173,7 @@ These rules are proved for the running server, one parsed request at a time. The
 **Refused pops**
 - Once the disk or memory has refused a connection's `POP`, no other pop from that connection changes that queue. One that would have added a chain gets the same reason.
 - That ends exactly when that pop comes again there and gets neither reason, when the queue is taken or removed, or when the connection ends. Nothing else begins or ends it, for any connection or queue.
-- That each connection has an id of its own, and that a replacement therefore skips no chain, are only tested.
+- That the event loop tells connections apart and notices when one ends is only tested. So is what follows from all this, that a replacement skips no chain.
 
 **Takeovers**
 - `TAKE` gets the next token, which is higher than every earlier one, and becomes its queue's latest. Nothing else uses up a token or changes who has a queue.

@@ -35,7 +35,7 @@ pub Queues is Journal {
     claim identical(@state, old @state) or wal.write returned _
 
     claim if request is :change(change, token) {
-      answers_change(result, old @state, change, token, (old @refused_pops), session)
+      answers_change(result, old @state, change, token, old @refused_pops, session)
     }
 
     // **Shut out for good.** A queue's token never goes back, even if it's removed and opened
@@ -228,6 +228,7 @@ fn respond(edit state: State, request: Request, blocked: Shortage?) -> Reply {
   }
 }
 
+// `blocked` is the reply for a new pop, if its connection has an earlier one to repeat first.
 fn commit(edit state: State, change: Change, token: Token?, blocked: Shortage?) -> Reply {
   // Memory never gets ahead of the log, and a refused change reaches neither.
   claim before State.apply(_, _, _) { wal.write returned _ }

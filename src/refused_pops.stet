@@ -25,17 +25,18 @@ pub spec fn RefusedPops.results_from(
   every session: SessionId, name: Name {
     (earlier, later) = (before.get(session, name), @get(session, name))
     match request {
-      :change(:pop(target, chain), _)
-        if target == name
-          and session == sender
-          and (earlier is none or earlier?.chain == chain) => if reply
-              is :refused(:not_saved | :no_memory) {
-                later is some(first) and first.chain == chain and reply == :refused(first.reason)
-              } else {
-                later is none
-              }
-      :change(:takeover(target) | :removal(target), _)
-        if target == name and reply is not :refused(_) => later is none
+      :change(:pop(target, chain), _) if target == name and session == sender => {
+        if earlier is some(first) and first.chain != chain {
+          later == earlier
+        } else if reply is :refused(:not_saved | :no_memory) {
+          later is some(pop) and pop.chain == chain and reply == :refused(pop.reason)
+        } else {
+          later is none
+        }
+      }
+      :change(:takeover(target) | :removal(target), _) if target == name => {
+        if reply is :refused(_) { later == earlier } else { later is none }
+      }
       else => later == earlier
     }
   }
