@@ -208,7 +208,7 @@ The compiler also checks that no other code calls the functions that apply a cha
 - That bytes which the earlier versions wrote are still read as their records and checkpoints.
 - That earlier backends stay shut out and no token is confirmed twice, in a run of takeovers with a power failure at each of its changes to the disk, or an error at each of its calls.
 - That a removed queue stays gone and no chain is lost, in a run of removals with those same faults.
-- Popped minus used at every step of a run with two queues. The run is repeated with a power failure at each of its changes to the disk, with an error at each of its calls to the disk, and with a second power failure at each change during the restart. Crashes, delays and network faults in that run are only sampled: about 40 of 2,000 by `stet test --thorough`. To search them, run `stet test src/journal.tests --only "at every step" --for 2m`.
+- Popped minus used at every step of a run with two queues. The run is repeated with a power failure at each of its changes to the disk, with an error at each of its calls to the disk, and with a second power failure at each change during the restart. Crashes, delays and network faults in that run are only sampled: about 30 of 2,900 by `stet test --thorough`. To search them, run `stet test src/journal.tests --only "at every step" --for 2m`.
 - That other clients' work doesn't keep a new connection out, and that new ones don't stall the rest. On a simulated slow disk, no request waits for more than two syncs. A script has 400 backends connect at once while 100 work, and also tries a stream of short connections, and a crowd that goes over the limit.
 - The lines that are logged, the timeouts, slow clients, short memory, shutdown and the exit codes. A script runs the built server with a full queue of 32768, with chains that are thousands of laps old, with 10,000 queues and with 1,000 connections. It also measures that completed chains and idle connections give their memory back. Another takes over a full queue, 10,000 queues and one whose memory is short, and has 200 backends take a queue from each other as they work. A third removes about 50,000 taken queues, and 9,900 while memory is short, and has three clients remove a queue as they work on it.
 
