@@ -617,6 +617,24 @@ test "a log that the third version wrote opens with its owners, and its queues c
   })
 }
 
+// The same, as the fourth version left it after `OPEN fresh 2`, `TAKE fresh`, `DROP fresh`, `OPEN
+// gone 1`, `TAKE gone` and `DROP gone`.
+const fourth_version_log: List<Text> = [
+  "0a323138343231333439362031200a0a3138353539383832303620313520c1a0bdc2971745667265",
+  "7368020a0a38323930333037323020313520c1a0bdc1de2d4566726573680a0a3632393438313031",
+  "20313520c1a0bdc109cf4566726573680a0a3431313937333838363420313520c1a0bdc297174467",
+  "6f6e65010a0a3335343239363736363720313520c1a0bdc1de2d44676f6e650a0a32343336373931",
+  "34353720313520c1a0bdc109cf44676f6e650a",
+]
+
+test "a log that the fourth version wrote opens with its removed queues' tokens" {
+  with_old_log(fourth_version_log, () => {
+    expect send("a", "RECOVER gone\nOPEN gone 2\nOPEN fresh 2") == "ERR no_queue\nOK\nOK"
+    expect send("a", "POP gone 0 0\nPOP fresh 0 0") == "ERR not_owner\nERR not_owner"
+    expect send("a", "POP gone 0 0 2\nPOP fresh 0 0 1") == "OK\nOK"
+  })
+}
+
 fn with_old_log(hex: [Text], scenario: fn()) {
   scenarios.run(main, autostart: false, settings: ["--listen", "127.0.0.1:8090"], () => {
     var log = codec.from_hex(hex.join("")) else panic("it's hex")

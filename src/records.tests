@@ -132,3 +132,40 @@ test "a checkpoint that the third version wrote gives the same owners and count 
   expect state.queue("busy").owner == 1 and state.queue("busy").furthest_popped() == 10
   expect rows_of(state.queue("busy")) == ["1 9"] and state.token_count == 2
 }
+
+// These two tests pin the bytes on disk, so that renaming a case or a field can't change them.
+test "a change is written as the same bytes as ever" {
+  (change, hex) = each(
+    (Change.open("disk", 8), "c1a0bdc29717446469736b08"),
+    (Change.pop("disk", Chain { head: 1, index: 9 }), "c1a0bdc2e30e446469736b82aa79a1a00109"),
+    (Change.used("disk", 1), "c1a0bdc2c804446469736b01"),
+    (Change.takeover("disk"), "c1a0bdc1de2d446469736b"),
+    (Change.removal("disk"), "c1a0bdc109cf446469736b"),
+  )
+  expect codec.hex(encode(:change_v2(change))) == hex
+}
+
+test "a checkpoint is written as the same bytes as ever" {
+  var state = State.new(), written = List<Text>()
+  for name in ["idle", "zero", "slow", "gone"] { state.apply(:open(name, 2)) }
+  changes: List<Change> = [
+    :pop("zero", Chain { head: 0, index: 0 }),
+    :used("zero", 0),
+    :pop("slow", Chain { head: 0, index: 7 }),
+    :pop("slow", Chain { head: 1, index: 9 }),
+    :used("slow", 1),
+    :pop("slow", Chain { head: 1, index: 11 }),
+    :takeover("slow"),
+    :takeover("gone"),
+    :removal("gone"),
+  ]
+  for change in changes { state.apply(change) }
+
+  dump(state, record => written.push(codec.hex(record)))
+  expect written == [
+    "c22ea14469646c65863a43e27d83b0b3b982e3fcfa006000e00002",
+    "c22ea1447a65726f863a43e27d83b0b3b982e3fcfa006001e00002",
+    "c22ea144736c6f77863a43e27d83b0b3b982e3fcfa0ba202aa79a1a00007010b01010102",
+    "c2780c44676f6e6502",
+  ]
+}
