@@ -37,7 +37,7 @@ claim never uses Net.write except [conns.Conns.add, conns.Conns.wait, conns.Conn
 
 // The exit code is 2 for a bad option, 3 if the data is in use, 4 if it's damaged, and 1 for any
 // other failure.
-fn main() {
+pub fn main() {
   system.private_file_modes()
   Options { listen: address, data } = cli.read<Options>("chain-journal")
   config.reserve_port(address.host, address.port)  // Clients wait while the log is replayed.

@@ -8,31 +8,13 @@ import server/scenarios {
   start, wait, write_bytes, write_bytes_until, write_file,
 }
 import ./backend { Backend }
+import ./scenes/helpers {
+  Stop, fits_reply, heal_disk, heal_time, heal_time_with_copy, lap_a_slow_chain, long_name,
+  open_many_queues, restart, restart_in_each_way, send, send_to_full_disk, send_without_reading,
+  stop_server, wait_for_checkpoint, with_server,
+}
 
 with scenarios
-
-fn with_server(scenario: fn()) {
-  scenarios.run(main, settings: ["--listen", "127.0.0.1:8090"], scenario)
-}
-
-// Sends lines on the named connection, which stays open. Returns the replies without their last
-// newline, so it's empty if there were none.
-fn send(connection: Str, lines: Str) -> Text {
-  write_bytes(connection, "{lines}\n", 10s).bytes().utf8_lossy().trim_end()
-}
-
-fn stop_server(stop: Str) {
-  match stop {
-    "kill" => kill()
-    "power" => power_loss()
-    else => send_sigterm()
-  }
-}
-
-fn restart(stop: Str) {
-  stop_server(stop)
-  start([])
-}
 
 test "a queue can be opened again, but only with the same size" {
   with_server(() => {
@@ -83,25 +65,15 @@ test "a slow chain doesn't stop its queue" {
   })
 }
 
-// Leaves head 3 in flight at 65534, and takes the furthest index round to 65532 in long strides.
-fn lap_a_slow_chain() {
-  expect send("a", "OPEN lap 20000\nPOP lap 3 65534") == "OK\nOK"
-  for index in [15_000, 30_000, 46_000, 65_532] {
-    expect send("a", "POP lap 1 {index}\nUSED lap 1") == "OK\nOK"
-  }
-}
-
 test "a chain from an earlier lap stays first, through checkpoints and any kind of restart" {
-  (stop, takes_checkpoint) = (each("kill", "power", "term"), each(false, true))
   with_server(() => {
     lap_a_slow_chain()
     expect send("a", "POP lap 0 65534\nPOP lap 2 65533") == "OK\nOK"
-    if takes_checkpoint { wait(2h, jumps: 4) }
-    restart(stop)
+    restart_in_each_way()
 
     expect send("b", "RECOVER lap") == "OK 3\n3 65534\n2 65533\n0 65534"
     expect send("b", "POP lap 1 65534\nUSED lap 0") == "ERR index_in_flight\nOK"
-    restart(stop)
+    restart_in_each_way()
     expect send("c", "RECOVER lap") == "OK 2\n3 65534\n2 65533"
     expect send("c", "POP lap 1 65534\nRECOVER lap") == "OK\nOK 3\n3 65534\n2 65533\n1 65534"
   })
@@ -120,7 +92,7 @@ test "in the largest queue, the index opposite the furthest is ahead, and stays 
     expect send("a", "OPEN big 32768\nPOP big 0 0\nPOP big 1 1\nPOP big 2 32769")
       == "OK\nOK\nOK\nOK"
     expect send("a", "RECOVER big") == "OK 3\n0 0\n1 1\n2 32769"
-    restart("kill")
+    restart(:kill)
     expect send("b", "RECOVER big") == "OK 3\n0 0\n1 1\n2 32769"
   })
 }
@@ -173,15 +145,11 @@ test "when several backends take a queue at once, each gets its own token and th
 }
 
 test "owners, the count of tokens and furthest indexes survive checkpoints and any restart" {
-  (stop, takes_checkpoint) = (each("kill", "power", "term"), each(false, true))
   with_server(() => {
     expect send("a", "OPEN disk 8\nOPEN idle 2\nOPEN fresh 2\nOPEN free 2") == "OK\nOK\nOK\nOK"
     expect send("a", "TAKE fresh\nPOP fresh 0 0 1\nUSED fresh 0 1") == "OK 0 1 none\nOK\nOK"
     expect send("a", "TAKE disk\nTAKE disk\nPOP disk 5 42 3") == "OK 0 2 none\nOK 0 3 none\nOK"
-    writes = count_writes_containing("idle")
-    if takes_checkpoint { wait(2h, jumps: 4) }
-    expect (count_writes_containing("idle") > writes) == takes_checkpoint
-    restart(stop)
+    restart_in_each_way()
 
     expect send("b", "USED disk 5\nUSED disk 5 2\nPOP fresh 0 1\nPOP free 0 0 3")
       == "ERR not_owner\nERR not_owner\nERR not_owner\nERR not_owner"
@@ -199,12 +167,6 @@ test "a queue is removed only once its last chain has completed, however old tha
     expect send("operator", "DROP lap\nLIST") == "OK\nOK 1\nother 4 1"
     expect send("a", "RECOVER other") == "OK 1\n3 7"
   })
-}
-
-// The log takes a checkpoint within an hour of any write.
-fn restart_in_each_way() {
-  if each(false, true) { wait(2h, jumps: 4) }
-  restart(each("kill", "power", "term"))
 }
 
 test "a removed queue stays gone through checkpoints and any restart, even if it was the last" {
@@ -446,17 +408,10 @@ test "a line may have 256 bytes with its ending and no more, however it's split"
   })
 }
 
-// Returns the reply that `LIST` then gets, which is about 3.5 KB.
-fn open_many_queues() -> Text {
-  names = List.filled_by(50, number => number.zero_pad(64))
-  _ = send("setup", names.map(name => "OPEN {name} 8").join("\n"))
-  "OK 50\n{names.map(name => "{name} 8 0\n").join("")}"
-}
-
 test "a client that doesn't read is held back, delays nobody, and later gets every reply" {
   with_server(() => {
     listing = open_many_queues()
-    expect write_bytes("slow", "{"LIST\n".repeat(200)}OPEN last 8\n", 0s).bytes() == ""
+    send_without_reading("slow", "{"LIST\n".repeat(200)}OPEN last 8\n")
     wait(5s)
     expect send("other", "RECOVER last") == "ERR no_queue"
 
@@ -468,7 +423,7 @@ test "a client that doesn't read is held back, delays nobody, and later gets eve
 test "a client that disconnects while it's held back has its backlog dropped" {
   with_server(() => {
     _ = open_many_queues()
-    expect write_bytes("slow", "{"LIST\n".repeat(500)}OPEN last 8\n", 0s).bytes() == ""
+    send_without_reading("slow", "{"LIST\n".repeat(500)}OPEN last 8\n")
     wait(5s)
     close("slow")
     wait(5s)
@@ -482,7 +437,7 @@ test "a client that takes none of its replies is disconnected after a minute, an
   (delay, is_disconnected) = each((55s, false), (65s, true))
   with_server(() => {
     listing = open_many_queues()
-    expect write_bytes("slow", "LIST\n".repeat(requests), 0s).bytes() == ""
+    send_without_reading("slow", "LIST\n".repeat(requests))
     wait(delay, jumps: 10)
 
     reply = write_bytes("slow", "", 1s)
@@ -518,7 +473,7 @@ test "a shutdown gives a client half a second to take its replies" {
   (delay, gets_all) = each((400ms, true), (600ms, false))
   with_server(() => {
     listing = open_many_queues()
-    expect write_bytes("slow", "LIST\n".repeat(30), 0s).bytes() == ""
+    send_without_reading("slow", "LIST\n".repeat(30))
     wait(1s)
     expect (read_during_shutdown("slow", delay) == listing.repeat(30)) == gets_all
   })
@@ -541,7 +496,7 @@ test "a shutdown confirms every pop that it has kept, even to a client that's he
     _ = open_many_queues()
     expect send("slow", "OPEN disk 128") == "OK"
     requests = List.filled_by(100, head => "POP disk {head} {head}\nLIST\n").join("")
-    expect write_bytes("slow", requests, 0s).bytes() == ""
+    send_without_reading("slow", requests)
     wait(1s)
     confirmed = read_during_shutdown("slow", 100ms).lines().count(line => line == "OK")
     expect 0 < confirmed < 100
@@ -551,12 +506,21 @@ test "a shutdown confirms every pop that it has kept, even to a client that's he
   })
 }
 
+// Otherwise `restart_in_each_way` wouldn't try both a checkpoint and the records that it replaces.
+test "a checkpoint is written while a scene waits for one, and not before" {
+  with_server(() => {
+    expect send("a", "OPEN idle 2\nOPEN disk 8\nTAKE disk") == "OK\nOK\nOK 0 1 none"
+    expect count_writes_containing("idle") == 1
+    wait_for_checkpoint()
+    expect count_writes_containing("idle") > 1
+  })
+}
+
 test "what was confirmed survives a kill, a power failure and a shutdown" {
-  stop = each("kill", "power", "term")
   with_server(() => {
     expect send("old", "OPEN disk 8\nPOP disk 5 65535\nPOP disk 7 1\nPOP disk 2 0\nUSED disk 7")
       == "OK\nOK\nOK\nOK\nOK"
-    restart(stop)
+    restart_in_each_way()
     expect send("new", "RECOVER disk") == "OK 2\n5 65535\n2 0"
     expect send("new", "USED disk 7\nPOP disk 2 0\nLIST") == "ERR not_in_flight\nOK\nOK 1\ndisk 8 2"
   })
@@ -577,8 +541,7 @@ test "a log that the first version wrote opens with the order that it gave" {
 
     // The same index now counts as ahead, and each pop keeps its meaning from then on.
     expect send("a", "POP big 3 32769") == "OK"
-    if each(false, true) { wait(2h, jumps: 4) }  // The log takes a checkpoint in this time.
-    restart("kill")
+    restart_in_each_way()
     expect send("b", "RECOVER big") == "OK 4\n2 32769\n0 0\n1 1\n3 32769"
     expect send("b", "TAKE big") == "OK 4 1 32769\n2 32769\n0 0\n1 1\n3 32769"
   })
@@ -636,7 +599,7 @@ test "a log that the fourth version wrote opens with its removed queues' tokens"
 }
 
 fn with_old_log(hex: [Text], scenario: fn()) {
-  scenarios.run(main, autostart: false, settings: ["--listen", "127.0.0.1:8090"], () => {
+  with_server(autostart: false, () => {
     var log = codec.from_hex(hex.join("")) else panic("it's hex")
     log.grow_to(69_632, 0)
     write_file("data/journal.0", log)
@@ -679,11 +642,9 @@ test "after a record's sync has failed, no reply gives it away until one succeed
     expect send("backend", report) == "ERR unconfirmed"
     expect send("witness", witness) == "ERR unconfirmed"
 
-    set_disk_fault(:ok)
-    wait(5s)
+    heal_disk()
     expect send("witness", witness) == answer
-    power_loss()
-    start([])
+    restart(:power_loss)
     expect send("last", witness) == answer
   })
 }
@@ -695,8 +656,7 @@ test "on a full disk, changes are refused and recovery still works" {
     expect send("a", each("POP disk 2 1", "USED disk 1", "OPEN other 8")) == "ERR not_saved"
     expect send("a", "OPEN disk 8\nPOP disk 1 0\nRECOVER disk") == "OK\nOK\nOK 1\n1 0"
 
-    set_disk_fault(:ok)
-    wait(5s)
+    heal_disk()
     expect send("a", "POP disk 2 1\nLIST") == "OK\nOK 1\ndisk 8 2"
   })
 }
@@ -721,11 +681,9 @@ test "after a crash during a sync, nothing is confirmed until there's room to co
     start([])
     expect send("new", "RECOVER disk\nPOP disk 1 0") == "ERR unconfirmed\nERR unconfirmed"
 
-    set_disk_fault(:ok)
-    wait(1m)
+    heal_disk(heal_time_with_copy)
     expect send("new", "RECOVER disk") == "OK 1\n1 0"
-    power_loss()
-    start([])
+    restart(:power_loss)
     expect send("last", "RECOVER disk") == "OK 1\n1 0"
   })
 }
@@ -737,11 +695,9 @@ test "while syncs fail, nothing is confirmed, and a retry works afterward" {
     expect send("a", "POP disk 1 0\nRECOVER disk") == "ERR unconfirmed\nERR unconfirmed"
     expect send("b", "POP disk 1 0") == "ERR unconfirmed"
 
-    set_disk_fault(:ok)
-    wait(5s)
+    heal_disk()
     expect send("a", "POP disk 1 0") == "OK"
-    power_loss()
-    start([])
+    restart(:power_loss)
     expect send("c", "RECOVER disk") == "OK 1\n1 0"
   })
 }
@@ -760,11 +716,7 @@ test "a takeover is only confirmed, and only shows, once it's synced" {
 test "a takeover that isn't saved leaves the queue with its backend, and uses no token" {
   with_server(() => {
     expect send("old", "OPEN disk 8\nTAKE disk") == "OK\nOK 0 1 none"
-    set_disk_fault(:full)
-    expect send("new", "TAKE disk\nPOP disk 1 0 2") == "ERR not_saved\nERR not_owner"
-
-    set_disk_fault(:ok)
-    wait(5s)
+    expect send_to_full_disk("new", "TAKE disk\nPOP disk 1 0 2") == "ERR not_saved\nERR not_owner"
     expect send("old", "POP disk 1 0 1") == "OK"
     expect send("new", "TAKE disk") == "OK 1 2 0\n1 0"
   })
@@ -777,10 +729,9 @@ test "after an unconfirmed takeover, a backend takes the queue again and uses th
     expect send("new", "TAKE disk") == "ERR unconfirmed"
     expect send("old", "USED disk 1") == "ERR unconfirmed"
 
-    set_disk_fault(:ok)
-    wait(5s)
+    heal_disk()
     expect send("new", "TAKE disk") == "OK 1 2 0\n1 0"
-    restart("power")
+    restart(:power_loss)
     expect send("last", "USED disk 1 1\nUSED disk 1 2") == "ERR not_owner\nOK"
   })
 }
@@ -788,8 +739,8 @@ test "after an unconfirmed takeover, a backend takes the queue again and uses th
 test "a report that was held back from before a takeover is refused after it" {
   with_server(() => {
     listing = open_many_queues()
-    name = 0.zero_pad(64)
-    expect write_bytes("old", "{"LIST\n".repeat(200)}POP {name} 1 0\n", 0s).bytes() == ""
+    name = long_name(0)
+    send_without_reading("old", "{"LIST\n".repeat(200)}POP {name} 1 0\n")
     wait(5s)
     expect send("new", "TAKE {name}") == "OK 0 1 none"
     expect write_bytes("old", "", 10s).bytes() == "{listing.repeat(200)}ERR not_owner\n"
@@ -803,8 +754,8 @@ test "whatever fails, a late completion comes before a takeover's listing or not
       tasks.all(() => send("old", "USED disk 1 1"), () => send("new", "TAKE disk"))
     })
 
-    wait(5s)
-    restart("power")
+    wait(heal_time)
+    restart(:power_loss)
     chains = send("reader", "RECOVER disk")
     expect chains is "OK 0" | "OK 1\n1 7"
     was_used = chains == "OK 0"
@@ -837,12 +788,8 @@ test "a removal is only confirmed, and only shows, once it's synced" {
 test "a removal that isn't saved leaves the queue as it was" {
   with_server(() => {
     expect send("backend", "OPEN disk 8\nPOP disk 1 7\nUSED disk 1") == "OK\nOK\nOK"
-    set_disk_fault(:full)
-    expect send("operator", "DROP disk\nLIST") == "ERR not_saved\nOK 1\ndisk 8 0"
-
-    set_disk_fault(:ok)
-    wait(5s)
-    restart("power")
+    expect send_to_full_disk("operator", "DROP disk\nLIST") == "ERR not_saved\nOK 1\ndisk 8 0"
+    restart(:power_loss)
     expect send("new", "TAKE disk\nDROP disk") == "OK 0 1 7\nOK"
   })
 }
@@ -854,10 +801,9 @@ test "after an unconfirmed removal, no_queue means that the queue is gone for go
     expect send("operator", "DROP disk") == "ERR unconfirmed"
     expect send("operator", "DROP disk") == "ERR unconfirmed"
 
-    set_disk_fault(:ok)
-    wait(5s)
+    heal_disk()
     expect send("operator", "DROP disk") == "ERR no_queue"
-    restart("power")
+    restart(:power_loss)
     expect send("last", "LIST") == "OK 0"
   })
 }
@@ -869,8 +815,8 @@ test "whatever fails, a removal that races a pop never loses its chain" {
       tasks.all(() => send("operator", "DROP disk"), () => send("backend", "POP disk 1 7"))
     })
 
-    wait(5s)
-    restart("power")
+    wait(heal_time)
+    restart(:power_loss)
     chains = send("reader", "RECOVER disk")
     expect chains is "ERR no_queue" | "OK 0" | "OK 1\n1 7"
     (was_dropped, was_popped) = (chains == "ERR no_queue", chains == "OK 1\n1 7")
@@ -904,7 +850,7 @@ test "whatever fails, a confirmed report is kept and a refused one isn't" {
       tasks.all(() => send("popper", "POP disk 2 65535"), () => send("user", "USED disk 1"))
     })
 
-    wait(5s)
+    wait(heal_time)
     report = send("reader", "RECOVER disk")
     has_1 = report.lines().has("1 65534")
     has_2 = report.lines().has("2 65535")
@@ -919,8 +865,7 @@ test "whatever fails, a confirmed report is kept and a refused one isn't" {
 
     // What a recovering backend was told also has to last, even after a sync has failed.
     expect send("reader", "OPEN other 8") == "OK"
-    power_loss()
-    start([])
+    restart(:power_loss)
     expect send("last", "RECOVER disk") == report
   })
 }
@@ -931,25 +876,15 @@ test "whatever fails during a checkpoint, every queue is kept, and so is its fur
       == "OK\nOK\nOK\nOK"
     expect send("old", "OPEN tiny 1\nPOP tiny 0 7\nOPEN idle 32768") == "OK\nOK\nOK"
 
-    // The log takes a checkpoint within an hour of any write. That writes the name again,
-    // unless a fault stops it.
+    // A checkpoint writes the name again, unless a fault stops it.
     writes = count_writes_containing("disk")
-    simulate(() => wait(2h, jumps: 4))
+    simulate(() => wait_for_checkpoint())
     expect count_writes_containing("disk") > writes or Sim.has_faults()
 
-    power_loss()
-    start([])
+    restart(:power_loss)
     expect send("new", "RECOVER disk\nPOP disk 3 65533") == "OK 1\n1 65535\nERR too_far"
     expect send("new", "RECOVER tiny\nLIST") == "OK 1\n0 7\nOK 3\ndisk 4 1\nidle 32768 0\ntiny 1 1"
   })
-}
-
-fn fits_reply(reply: Str, was_kept: Bool) -> Bool {
-  match reply {
-    "OK" => was_kept
-    "ERR not_saved" => not was_kept
-    else => reply is "" | "ERR unconfirmed"
-  }
 }
 
 // Sends a backend's lines without waiting, and returns their replies.
@@ -976,7 +911,7 @@ test "a backend that reuses its heads, and repeats its unanswered reports, loses
 
     for head in [0, 0, 1, 1, 1, 1, 1] { backend.work_on(u16(head)) }
     _ = send_reports(backend.batch())
-    restart("kill")
+    restart(:kill)
     close("backend")
 
     catch_up(edit backend)
@@ -998,7 +933,7 @@ fn Backend.report_into_a_crash(edit self, edit rng: random.Rng) {
   if batch.is_empty() { return }
   replies = send_reports(batch.first_items(1 + rng.below(2 * batch.size)))
   @take_replies(replies.first_items(rng.below(2) * rng.below(replies.size)))
-  restart("kill")
+  restart(:kill)
   close("backend")
 }
 
@@ -1025,7 +960,7 @@ test "repeated completions that had taken effect get not_in_flight, and the chai
   with_server(() => {
     expect send("setup", "OPEN rep 4\nPOP rep 0 0\nPOP rep 1 1") == "OK\nOK\nOK"
     expect send_reports(reports[..ran]).count(reply => reply == "OK") == ran
-    restart("kill")
+    restart(:kill)
 
     first = if ran >= 1 { "ERR not_in_flight" } else { "OK" }
     last = if ran == 5 { "ERR not_in_flight" } else { "OK" }
@@ -1038,7 +973,7 @@ test "a backend that has sent too much to repeat gets its chains from a takeover
   with_server(() => {
     expect send("a", "OPEN q 2\nPOP q 0 0") == "OK\nOK"
     _ = send("a", "USED q 0\nPOP q 0 1\nPOP q 1 2\nUSED q 1\nPOP q 1 3\nUSED q 1\nPOP q 1 4")
-    restart("kill")
+    restart(:kill)
     expect send("b", "TAKE q") == "OK 2 1 4\n0 1\n1 4"
   })
 }
@@ -1079,7 +1014,7 @@ test "on a busy server, no request waits over two syncs, on an old connection or
 ) {
   with_server(() => {
     listing = open_many_queues()
-    queue = 0.zero_pad(64)
+    queue = long_name(0)
     for i in 0..workers { expect send("worker{i}", "OPEN {queue} 8") == "OK" }
     set_disk_fault(:slow(sync_time))
     tasks.all(
@@ -1102,15 +1037,6 @@ test "on a busy server, no request waits over two syncs, on an old connection or
   })
 }
 
-// Sends lines while the disk refuses records, and returns their replies once it has healed.
-fn send_to_full_disk(connection: Str, lines: Str) -> Text {
-  set_disk_fault(:full)
-  replies = send(connection, lines)
-  set_disk_fault(:ok)
-  wait(5s)
-  replies
-}
-
 test "a replacement doesn't skip the chains whose pops the disk refused" {
   with_server(() => {
     expect send("old", "OPEN q 8\nPOP q 0 10") == "OK\nOK"
@@ -1130,8 +1056,7 @@ fn Backend.report_into_a_disk_fault(edit self, edit rng: random.Rng) {
   var replies = send_reports(batch[..from])
   set_disk_fault(if rng.below(3) == 0 { :error } else { :full }, optional: true)
   replies.append(send_reports(batch[from..to]))
-  set_disk_fault(:ok)
-  wait(5s)
+  heal_disk()
   replies.append(send_reports(batch[to..]))
   expect replies.size == batch.size
   @take_replies(replies)
@@ -1255,8 +1180,7 @@ test "a refused pop is waited for even if a failed sync turned its reply into un
     expect send("a", "POP gap 0 10") == "ERR unconfirmed"
     expect send("a", "POP gap 1 11") == "ERR unconfirmed"  // The log now refuses records.
 
-    set_disk_fault(:ok)
-    wait(1m)
+    heal_disk(heal_time_with_copy)
     expect send("a", "POP gap 2 12\nRECOVER gap") == "ERR not_saved\nOK 1\n0 10"
     expect send("a", "POP gap 0 10\nPOP gap 1 11\nPOP gap 2 12") == "OK\nOK\nOK"
   })
@@ -1268,8 +1192,7 @@ test "when several connections have pops refused at once, each waits only for it
     set_disk_fault(:full)
     refusals = tasks.map_index(3, i => send("{i}", "POP gap {i} {i}"))
     expect refusals.all(reply => reply == "ERR not_saved")
-    set_disk_fault(:ok)
-    wait(5s)
+    heal_disk()
 
     requests = ["POP gap 0 0\nPOP gap 3 3", "POP gap 4 4", "POP gap 5 5\nPOP gap 2 2"]
     replies = tasks.map_index(3, i => send("{i}", requests[i]))
@@ -1287,7 +1210,7 @@ test "a late pop on a drained queue moves the furthest index back" {
 }
 
 test "if every sync fails, the server exits with 1 at its start, and loses nothing" {
-  stop = each("kill", "power", "term")
+  stop = each(Stop.all)
   with_server(() => {
     expect send("a", "OPEN disk 8\nPOP disk 1 0") == "OK\nOK"
     stop_server(stop)
