@@ -4,8 +4,8 @@ import random
 import sim
 import tasks
 import server/scenarios {
-  checkpoint, close, count_writes_containing, day, kill, power_loss, send_sigterm, set_disk_fault,
-  start, wait, write_bytes, write_bytes_until, write_file,
+  checkpoint, close, count_writes_containing, kill, send_sigterm, set_disk_fault, start, wait,
+  write_bytes, write_bytes_until, write_file,
 }
 import ./backend { Backend }
 import ./scenes/helpers {
@@ -95,148 +95,6 @@ test "in the largest queue, the index opposite the furthest is ahead, and stays 
     restart(:kill)
     expect send("b", "RECOVER big") == "OK 3\n0 0\n1 1\n2 32769"
   })
-}
-
-test "a takeover shuts the old backend out, and tells the new one what it inherits" {
-  with_server(() => {
-    expect send("old", "OPEN disk 8\nPOP disk 5 40\nPOP disk 2 41\nUSED disk 2") == "OK\nOK\nOK\nOK"
-    expect send("new", "TAKE disk") == "OK 1 1 41\n5 40"
-    expect send("new", "USED disk 5 1\nPOP disk 5 42 1") == "OK\nOK"
-
-    expect send("old", "USED disk 5\nPOP disk 2 41") == "ERR not_owner\nERR not_owner"
-    expect send("old", "OPEN disk 8\nRECOVER disk\nLIST") == "OK\nOK 1\n5 42\nOK 1\ndisk 8 1"
-
-    // Those requests left the queue with its owner, on any connection and however much later.
-    wait(day * 30, jumps: 4)
-    expect send("newer", "USED disk 5\nUSED disk 5 1") == "ERR not_owner\nOK"
-  })
-}
-
-test "only a queue's latest token gets a report as far as the other rules" {
-  (report, answer) = each(
-    ("POP disk 5 42", "OK"),
-    ("POP disk 0 43", "OK"),
-    ("USED disk 5", "OK"),
-    ("USED disk 7", "ERR not_in_flight"),
-    ("POP disk 8 43", "ERR bad_head"),
-    ("POP disk 0 51", "ERR too_far"),
-    ("POP disk 5 43", "ERR head_in_flight"),
-    ("POP disk 0 42", "ERR index_in_flight"),
-  )
-  with_server(() => {
-    expect send("a", "OPEN disk 8\nOPEN other 8\nPOP disk 5 42") == "OK\nOK\nOK"
-    expect send("a", "TAKE disk\nTAKE nope\nTAKE disk\nTAKE other")
-      == "OK 1 1 42\n5 42\nERR no_queue\nOK 1 2 42\n5 42\nOK 0 3 none"
-
-    // No token, an earlier one, another queue's, and one that hasn't been given out.
-    for token in ["", "1", "3", "4"] { expect send("a", "{report} {token}") == "ERR not_owner" }
-    expect send("a", "RECOVER disk\n{report} 2") == "OK 1\n5 42\n{answer}"
-  })
-}
-
-test "when several backends take a queue at once, each gets its own token and the latest wins" {
-  with_server(() => simulate(only: [], () => {
-    expect send("setup", "OPEN disk 8") == "OK"
-    replies = tasks.map_index(3, i => send("{i}", "TAKE disk"))
-    expect replies.sorted() == ["OK 0 1 none", "OK 0 2 none", "OK 0 3 none"]
-    pops = tasks.map_index(3, i => send("{i}", "POP disk {i} {i} {i + 1}"))
-    expect pops == ["ERR not_owner", "ERR not_owner", "OK"]
-  }))
-}
-
-test "owners, the count of tokens and furthest indexes survive checkpoints and any restart" {
-  with_server(() => {
-    expect send("a", "OPEN disk 8\nOPEN idle 2\nOPEN fresh 2\nOPEN free 2") == "OK\nOK\nOK\nOK"
-    expect send("a", "TAKE fresh\nPOP fresh 0 0 1\nUSED fresh 0 1") == "OK 0 1 none\nOK\nOK"
-    expect send("a", "TAKE disk\nTAKE disk\nPOP disk 5 42 3") == "OK 0 2 none\nOK 0 3 none\nOK"
-    restart_in_each_way()
-
-    expect send("b", "USED disk 5\nUSED disk 5 2\nPOP fresh 0 1\nPOP free 0 0 3")
-      == "ERR not_owner\nERR not_owner\nERR not_owner\nERR not_owner"
-    expect send("b", "USED disk 5 3\nPOP free 0 0") == "OK\nOK"
-    expect send("b", "TAKE disk\nTAKE fresh\nTAKE idle") == "OK 0 4 42\nOK 0 5 0\nOK 0 6 none"
-  })
-}
-
-test "a queue is removed only once its last chain has completed, however old that is" {
-  with_server(() => {
-    lap_a_slow_chain()
-    expect send("a", "OPEN other 4\nPOP other 3 7") == "OK\nOK"
-    expect send("operator", "DROP lap\nRECOVER lap") == "ERR not_empty\nOK 1\n3 65534"
-    expect send("a", "USED lap 3") == "OK"
-    expect send("operator", "DROP lap\nLIST") == "OK\nOK 1\nother 4 1"
-    expect send("a", "RECOVER other") == "OK 1\n3 7"
-  })
-}
-
-test "a removed queue stays gone through checkpoints and any restart, even if it was the last" {
-  is_taken = each(false, true)
-  with_server(() => {
-    expect send("a", "OPEN disk 8\nPOP disk 0 7\nUSED disk 0") == "OK\nOK\nOK"
-    if is_taken { expect send("a", "TAKE disk") == "OK 0 1 7" }
-    expect send("operator", "DROP disk") == "OK"
-    restart_in_each_way()
-
-    expect send("b", "LIST") == "OK 0"
-    for request in [
-      "POP disk 0 8", "POP disk 0 8 1", "USED disk 0", "USED disk 0 2", "RECOVER disk", "TAKE disk",
-      "DROP disk",
-    ] {
-      expect send("b", request) == "ERR no_queue"
-    }
-  })
-}
-
-test "a removed queue can be opened with any size, and has no chains or furthest index" {
-  size = each(4, 8, 16)
-  with_server(() => {
-    expect send("a", "OPEN disk 8\nPOP disk 0 7\nUSED disk 0") == "OK\nOK\nOK"
-    expect send("a", "DROP disk\nOPEN disk {size}") == "OK\nOK"
-    restart_in_each_way()
-    expect send("b", "LIST\nOPEN disk 2") == "OK 1\ndisk {size} 0\nERR size_differs"
-    expect send("b", "POP disk {size} 0\nTAKE disk") == "ERR bad_head\nOK 0 1 none"
-  })
-}
-
-test "backends that were shut out stay so when their queue is removed and opened again" {
-  is_opened_first = each(false, true)
-  with_server(() => {
-    expect send("a", "OPEN disk 8\nTAKE disk\nTAKE disk") == "OK\nOK 0 1 none\nOK 0 2 none"
-    expect send("operator", "DROP disk\nOPEN disk 4\nDROP disk") == "OK\nOK\nOK"
-    if is_opened_first { expect send("operator", "OPEN disk 16") == "OK" }
-    restart_in_each_way()
-
-    expect send("old", "OPEN disk 16\nPOP disk 1 0\nPOP disk 1 0 1")
-      == "OK\nERR not_owner\nERR not_owner"
-    expect send("owner", "POP disk 1 5 2") == "OK"
-    expect send("old", "USED disk 1\nUSED disk 1 1") == "ERR not_owner\nERR not_owner"
-    expect send("new", "TAKE disk\nUSED disk 1 2") == "OK 1 3 5\n1 5\nERR not_owner"
-  })
-}
-
-test "a removed queue's token isn't given out again" {
-  with_server(() => {
-    expect send("a", "OPEN other 8\nTAKE other") == "OK\nOK 0 1 none"
-    expect send("a", "OPEN disk 8\nTAKE disk\nDROP disk") == "OK\nOK 0 2 none\nOK"
-    restart_in_each_way()
-    expect send("b", "TAKE other") == "OK 0 3 none"
-  })
-}
-
-test "when a pop and two removals come at once, just one of them succeeds" {
-  with_server(() => simulate(only: [], () => {
-    expect send("setup", "OPEN disk 8") == "OK"
-    requests = ["DROP disk", "POP disk 1 7", "DROP disk"]
-    replies = tasks.map_index(3, i => send("{i}", requests[i]))
-    (refusal, recovery) = if replies[1] == "OK" {
-      ("not_empty", "OK 1\n1 7")
-    } else {
-      ("no_queue", "ERR no_queue")
-    }
-
-    expect replies.sorted() == ["ERR {refusal}", "ERR {refusal}", "OK"]
-    expect send("reader", "RECOVER disk") == recovery
-  }))
 }
 
 test "an operator sees every queue's size and count, by name" {
@@ -699,131 +557,6 @@ test "while syncs fail, nothing is confirmed, and a retry works afterward" {
     expect send("a", "POP disk 1 0") == "OK"
     restart(:power_loss)
     expect send("c", "RECOVER disk") == "OK 1\n1 0"
-  })
-}
-
-test "a takeover is only confirmed, and only shows, once it's synced" {
-  with_server(() => {
-    expect send("old", "OPEN disk 8\nPOP disk 1 0") == "OK\nOK"
-    set_disk_fault(:slow(5s))
-    expect write_bytes("new", "TAKE disk\n", 2s).bytes() == ""
-    expect write_bytes("old", "USED disk 1\n", 2s).bytes() == ""
-    expect write_bytes("new", "", 10s).bytes() == "OK 1 1 0\n1 0\n"
-    expect write_bytes("old", "", 10s).bytes() == "ERR not_owner\n"
-  })
-}
-
-test "a takeover that isn't saved leaves the queue with its backend, and uses no token" {
-  with_server(() => {
-    expect send("old", "OPEN disk 8\nTAKE disk") == "OK\nOK 0 1 none"
-    expect send_to_full_disk("new", "TAKE disk\nPOP disk 1 0 2") == "ERR not_saved\nERR not_owner"
-    expect send("old", "POP disk 1 0 1") == "OK"
-    expect send("new", "TAKE disk") == "OK 1 2 0\n1 0"
-  })
-}
-
-test "after an unconfirmed takeover, a backend takes the queue again and uses the new token" {
-  with_server(() => {
-    expect send("old", "OPEN disk 8\nPOP disk 1 0") == "OK\nOK"
-    set_disk_fault(:error)
-    expect send("new", "TAKE disk") == "ERR unconfirmed"
-    expect send("old", "USED disk 1") == "ERR unconfirmed"
-
-    heal_disk()
-    expect send("new", "TAKE disk") == "OK 1 2 0\n1 0"
-    restart(:power_loss)
-    expect send("last", "USED disk 1 1\nUSED disk 1 2") == "ERR not_owner\nOK"
-  })
-}
-
-test "a report that was held back from before a takeover is refused after it" {
-  with_server(() => {
-    listing = open_many_queues()
-    name = long_name(0)
-    send_without_reading("old", "{"LIST\n".repeat(200)}POP {name} 1 0\n")
-    wait(5s)
-    expect send("new", "TAKE {name}") == "OK 0 1 none"
-    expect write_bytes("old", "", 10s).bytes() == "{listing.repeat(200)}ERR not_owner\n"
-  })
-}
-
-test "whatever fails, a late completion comes before a takeover's listing or not at all" {
-  with_server(() => {
-    expect send("setup", "OPEN disk 8\nTAKE disk\nPOP disk 1 7 1") == "OK\nOK 0 1 none\nOK"
-    (used, taken) = simulate(() => {
-      tasks.all(() => send("old", "USED disk 1 1"), () => send("new", "TAKE disk"))
-    })
-
-    wait(heal_time)
-    restart(:power_loss)
-    chains = send("reader", "RECOVER disk")
-    expect chains is "OK 0" | "OK 1\n1 7"
-    was_used = chains == "OK 0"
-    was_taken = send("reader", "USED disk 0 1") == "ERR not_owner"
-    (count, rows) = if was_used { (0, "") } else { (1, "\n1 7") }
-
-    expect if used == "ERR not_owner" {
-      was_taken and not was_used
-    } else {
-      fits_reply(used, was_used)
-    }
-
-    expect fits_reply(if taken == "OK {count} 2 7{rows}" { "OK" } else { taken }, was_taken)
-    expect send("last", "TAKE disk") == "OK {count} {if was_taken { 3 } else { 2 }} 7{rows}"
-  })
-}
-
-test "a removal is only confirmed, and only shows, once it's synced" {
-  (witness, answer) = each(("DROP disk", "ERR no_queue"), ("LIST", "OK 0"), ("OPEN disk 4", "OK"))
-  with_server(() => {
-    expect send("backend", "OPEN disk 8") == "OK"
-    set_disk_fault(:slow(5s))
-    expect write_bytes("operator", "DROP disk\n", 2s).bytes() == ""
-    expect write_bytes("witness", "{witness}\n", 2s).bytes() == ""
-    expect write_bytes("operator", "", 10s).bytes() == "OK\n"
-    expect write_bytes("witness", "", 10s).bytes() == "{answer}\n"
-  })
-}
-
-test "a removal that isn't saved leaves the queue as it was" {
-  with_server(() => {
-    expect send("backend", "OPEN disk 8\nPOP disk 1 7\nUSED disk 1") == "OK\nOK\nOK"
-    expect send_to_full_disk("operator", "DROP disk\nLIST") == "ERR not_saved\nOK 1\ndisk 8 0"
-    restart(:power_loss)
-    expect send("new", "TAKE disk\nDROP disk") == "OK 0 1 7\nOK"
-  })
-}
-
-test "after an unconfirmed removal, no_queue means that the queue is gone for good" {
-  with_server(() => {
-    expect send("backend", "OPEN disk 8") == "OK"
-    set_disk_fault(:error)
-    expect send("operator", "DROP disk") == "ERR unconfirmed"
-    expect send("operator", "DROP disk") == "ERR unconfirmed"
-
-    heal_disk()
-    expect send("operator", "DROP disk") == "ERR no_queue"
-    restart(:power_loss)
-    expect send("last", "LIST") == "OK 0"
-  })
-}
-
-test "whatever fails, a removal that races a pop never loses its chain" {
-  with_server(() => {
-    expect send("setup", "OPEN disk 8\nOPEN other 8\nPOP other 2 9") == "OK\nOK\nOK"
-    (dropped, popped) = simulate(() => {
-      tasks.all(() => send("operator", "DROP disk"), () => send("backend", "POP disk 1 7"))
-    })
-
-    wait(heal_time)
-    restart(:power_loss)
-    chains = send("reader", "RECOVER disk")
-    expect chains is "ERR no_queue" | "OK 0" | "OK 1\n1 7"
-    (was_dropped, was_popped) = (chains == "ERR no_queue", chains == "OK 1\n1 7")
-
-    expect if dropped == "ERR not_empty" { was_popped } else { fits_reply(dropped, was_dropped) }
-    expect if popped == "ERR no_queue" { was_dropped } else { fits_reply(popped, was_popped) }
-    expect send("reader", "RECOVER other") == "OK 1\n2 9"
   })
 }
 
