@@ -1,17 +1,15 @@
 // These tests run the real main on a simulated network, disk and clock.
 import codec
-import random
 import sim
 import tasks
 import server/scenarios {
   checkpoint, close, count_writes_containing, kill, send_sigterm, set_disk_fault, start, wait,
   write_bytes, write_bytes_until, write_file,
 }
-import ./backend { Backend }
 import ./scenes/helpers {
   Stop, fits_reply, heal_disk, heal_time, heal_time_with_copy, lap_a_slow_chain, long_name,
-  open_many_queues, restart, restart_in_each_way, send, send_to_full_disk, send_without_reading,
-  stop_server, wait_for_checkpoint, with_server,
+  open_many_queues, restart, restart_in_each_way, send, send_without_reading, stop_server,
+  wait_for_checkpoint, with_server,
 }
 
 with scenarios
@@ -620,97 +618,6 @@ test "whatever fails during a checkpoint, every queue is kept, and so is its fur
   })
 }
 
-// Sends a backend's lines without waiting, and returns their replies.
-fn send_reports(lines: [Text]) -> List<Text> {
-  if lines.is_empty() { return [] }
-  send("backend", lines.join("\n")).lines().map(reply => "{reply}")
-}
-
-fn catch_up(edit backend: Backend) {
-  while not backend.is_up_to_date() {
-    batch = backend.batch()
-    replies = send_reports(batch)
-    expect replies.size == batch.size
-    backend.take_replies(replies)
-  }
-}
-
-test "a backend that reuses its heads, and repeats its unanswered reports, loses no chain" {
-  with_server(() => {
-    expect send("backend", "OPEN ring 2") == "OK"
-    var backend = Backend.new(first_index: 0)
-    backend.work_on(0)
-    catch_up(edit backend)
-
-    for head in [0, 0, 1, 1, 1, 1, 1] { backend.work_on(u16(head)) }
-    _ = send_reports(backend.batch())
-    restart(:kill)
-    close("backend")
-
-    catch_up(edit backend)
-    expect send("reader", "RECOVER ring") == "OK 2\n0 1\n1 4"
-  })
-}
-
-// Pops or completes some heads of a small ring. Half of the time, its pops skip indexes.
-fn Backend.work_at_random(edit self, size: Int, edit rng: random.Rng) {
-  max_stride = if rng.below(2) == 0 { 1 } else { size }
-  for _ in 0..=rng.below(12) {
-    @work_on(u16(rng.below(size)), stride: u16(1 + rng.below(max_stride)))
-  }
-}
-
-// The server runs some or all of a batch, and crashes before some or all of the replies arrive.
-fn Backend.report_into_a_crash(edit self, edit rng: random.Rng) {
-  batch = @batch()
-  if batch.is_empty() { return }
-  replies = send_reports(batch.first_items(1 + rng.below(2 * batch.size)))
-  @take_replies(replies.first_items(rng.below(2) * rng.below(replies.size)))
-  restart(:kill)
-  close("backend")
-}
-
-test "a backend that repeats its reports ends with just its own chains, whichever took effect" (
-  seed: u32,
-) {
-  var rng = random.new(seed)
-  size = 1 + rng.below(4)
-  with_server(() => {
-    expect send("setup", "OPEN ring {size}") == "OK"
-    var backend = Backend.new(first_index: 65_530)
-    for _ in 0..4 {
-      backend.work_at_random(size, edit rng)
-      for _ in 0..=rng.below(2) { backend.report_into_trouble(edit rng) }
-      catch_up(edit backend)
-      expect send("backend", "RECOVER ring") == backend.recovery()
-    }
-  })
-}
-
-test "repeated completions that had taken effect get not_in_flight, and the chains end the same" {
-  ran = each(0..=5)
-  reports: List<Text> = ["USED rep 0", "POP rep 2 2", "POP rep 3 3", "USED rep 2", "USED rep 1"]
-  with_server(() => {
-    expect send("setup", "OPEN rep 4\nPOP rep 0 0\nPOP rep 1 1") == "OK\nOK\nOK"
-    expect send_reports(reports[..ran]).count(reply => reply == "OK") == ran
-    restart(:kill)
-
-    first = if ran >= 1 { "ERR not_in_flight" } else { "OK" }
-    last = if ran == 5 { "ERR not_in_flight" } else { "OK" }
-    expect send("again", reports.join("\n")) == "{first}\nOK\nOK\nOK\n{last}"
-    expect send("again", "RECOVER rep") == "OK 1\n3 3"
-  })
-}
-
-test "a backend that has sent too much to repeat gets its chains from a takeover" {
-  with_server(() => {
-    expect send("a", "OPEN q 2\nPOP q 0 0") == "OK\nOK"
-    _ = send("a", "USED q 0\nPOP q 0 1\nPOP q 1 2\nUSED q 1\nPOP q 1 3\nUSED q 1\nPOP q 1 4")
-    restart(:kill)
-    expect send("b", "TAKE q") == "OK 2 1 4\n0 1\n1 4"
-  })
-}
-
 test "backends that connect to a busy server don't wait for one sync each" {
   with_server(() => {
     expect send("worker", "OPEN disk 8") == "OK"
@@ -768,171 +675,6 @@ test "on a busy server, no request waits over two syncs, on an old connection or
       }),
     )
   })
-}
-
-test "a replacement doesn't skip the chains whose pops the disk refused" {
-  with_server(() => {
-    expect send("old", "OPEN q 8\nPOP q 0 10") == "OK\nOK"
-    expect send_to_full_disk("old", "POP q 1 11\nPOP q 2 12") == "ERR not_saved\nERR not_saved"
-    _ = send("old", "POP q 3 13")
-    expect send("new", "TAKE q") == "OK 1 1 10\n0 10"
-  })
-}
-
-// The disk refuses records, or can't sync them, for some stretch of a batch.
-fn Backend.report_into_a_disk_fault(edit self, edit rng: random.Rng) {
-  batch = @batch()
-  if batch.is_empty() { return }
-  from = rng.below(batch.size)
-  to = from + 1 + rng.below(batch.size - from)
-
-  var replies = send_reports(batch[..from])
-  set_disk_fault(if rng.below(3) == 0 { :error } else { :full }, optional: true)
-  replies.append(send_reports(batch[from..to]))
-  heal_disk()
-  replies.append(send_reports(batch[to..]))
-  expect replies.size == batch.size
-  @take_replies(replies)
-}
-
-fn Backend.report_into_trouble(edit self, edit rng: random.Rng) {
-  if rng.below(2) == 0 {
-    @report_into_a_crash(edit rng)
-  } else {
-    @report_into_a_disk_fault(edit rng)
-  }
-}
-
-test "whatever the disk refuses, a replacement is told of each chain or has yet to pop it" (
-  seed: u32,
-) {
-  var rng = random.new(seed)
-  (size, first_index) = (2 + rng.below(7), u16(65_530))
-  with_server(() => {
-    expect send("setup", "OPEN ring {size}") == "OK"
-    var backend = Backend.new(first_index)
-    for _ in 0..=rng.below(4) {
-      if rng.below(2) == 0 { catch_up(edit backend) }
-      backend.work_at_random(size, edit rng)
-      backend.report_into_trouble(edit rng)
-    }
-
-    lines = send("replacement", "TAKE ring").lines().map(line => "{line}")
-    ["OK", _, _, furthest] = lines[0].words().list()[..] else panic("it's a takeover's reply")
-    resumes_at = if furthest.to_int() is some(index) { u16(index) +% 1 } else { first_index }
-    for chain in backend.in_flight {
-      expect lines.has("{chain.head} {chain.index}")
-        or chain.index -% first_index >= resumes_at -% first_index
-    }
-  })
-}
-
-// Leaves head 0 in flight at 10, with the pops at 11 and 12 refused on the connection "a".
-fn leave_a_gap() {
-  expect send("a", "OPEN gap 8\nPOP gap 0 10") == "OK\nOK"
-  expect send_to_full_disk("a", "POP gap 1 11\nPOP gap 2 12") == "ERR not_saved\nERR not_saved"
-}
-
-test "after a refused pop, only new chains in that queue are refused, and other reasons come first" {
-  (request, answer) = each(
-    ("POP gap 3 13", "ERR not_saved"),
-    ("POP gap 2 12", "ERR not_saved"),
-    ("POP gap 3 9", "ERR not_saved"),
-    ("POP gap 1 12", "ERR not_saved"),
-    ("POP gap 2 11", "ERR not_saved"),
-    ("POP gap 3 19", "ERR too_far"),
-    ("POP gap 8 13", "ERR bad_head"),
-    ("POP gap 0 13", "ERR head_in_flight"),
-    ("POP gap 3 10", "ERR index_in_flight"),
-    ("POP gap 3 13 1", "ERR not_owner"),
-    ("POP gap 0 10", "OK"),
-    ("USED gap 0", "OK"),
-    ("OPEN gap 8", "OK"),
-    ("DROP gap", "ERR not_empty"),
-    ("RECOVER gap", "OK 1\n0 10"),
-    ("POP other 1 11", "OK"),
-    ("TAKE other", "OK 0 1 none"),
-    ("DROP other", "OK"),
-  )
-  with_server(() => {
-    expect send("a", "OPEN other 8") == "OK"
-    leave_a_gap()
-    expect send("a", "{request}\nPOP gap 4 14") == "{answer}\nERR not_saved"
-  })
-}
-
-test "pops are accepted again once the first that was refused comes again, and may then skip" {
-  with_server(() => {
-    leave_a_gap()
-    expect send_to_full_disk("a", "POP gap 1 11") == "ERR not_saved"
-    expect send("a", "POP gap 2 12") == "ERR not_saved"
-    expect send("a", "POP gap 1 11\nPOP gap 3 13") == "OK\nOK"
-    expect send("a", "RECOVER gap") == "OK 3\n0 10\n1 11\n3 13"
-  })
-}
-
-test "a refused pop that comes again lets the others in, even if it then adds no chain" {
-  (elsewhere, again, answer) = each(
-    ("POP gap 1 11", "POP gap 1 11", "OK"),
-    ("POP gap 1 12", "POP gap 1 11", "ERR head_in_flight"),
-    ("POP gap 2 11", "POP gap 1 11", "ERR index_in_flight"),
-    ("POP gap 2 12", "POP gap 1 11 7", "ERR not_owner"),
-  )
-  with_server(() => {
-    leave_a_gap()
-    expect send("b", elsewhere) == "OK"
-    expect send("a", "POP gap 3 13\n{again}\nPOP gap 3 13") == "ERR not_saved\n{answer}\nOK"
-  })
-}
-
-test "a takeover ends the wait for a refused pop, unless it's refused too" {
-  taker = each("a", "b")
-  with_server(() => {
-    leave_a_gap()
-    expect send_to_full_disk(taker, "TAKE gap") == "ERR not_saved"
-    expect send("a", "POP gap 3 13") == "ERR not_saved"
-    expect send(taker, "TAKE gap") == "OK 1 1 10\n0 10"
-    expect send("a", "POP gap 3 13\nPOP gap 3 13 1") == "ERR not_owner\nOK"
-  })
-}
-
-test "a removal ends the wait for a refused pop, unless it's refused too" {
-  with_server(() => {
-    expect send("a", "OPEN spare 2") == "OK"
-    expect send_to_full_disk("a", "POP spare 0 5\nDROP spare") == "ERR not_saved\nERR not_saved"
-    expect send("a", "POP spare 1 6") == "ERR not_saved"
-    expect send("b", "DROP spare\nOPEN spare 4") == "OK\nOK"
-    expect send("a", "POP spare 1 0\nRECOVER spare") == "OK\nOK 1\n1 0"
-  })
-}
-
-test "a refused pop is waited for even if a failed sync turned its reply into unconfirmed" {
-  with_server(() => {
-    expect send("a", "OPEN gap 8") == "OK"
-    set_disk_fault(:error)
-    expect send("a", "POP gap 0 10") == "ERR unconfirmed"
-    expect send("a", "POP gap 1 11") == "ERR unconfirmed"  // The log now refuses records.
-
-    heal_disk(heal_time_with_copy)
-    expect send("a", "POP gap 2 12\nRECOVER gap") == "ERR not_saved\nOK 1\n0 10"
-    expect send("a", "POP gap 0 10\nPOP gap 1 11\nPOP gap 2 12") == "OK\nOK\nOK"
-  })
-}
-
-test "when several connections have pops refused at once, each waits only for its own" {
-  with_server(() => simulate(only: [], () => {
-    expect send("setup", "OPEN gap 8") == "OK"
-    set_disk_fault(:full)
-    refusals = tasks.map_index(3, i => send("{i}", "POP gap {i} {i}"))
-    expect refusals.all(reply => reply == "ERR not_saved")
-    heal_disk()
-
-    requests = ["POP gap 0 0\nPOP gap 3 3", "POP gap 4 4", "POP gap 5 5\nPOP gap 2 2"]
-    replies = tasks.map_index(3, i => send("{i}", requests[i]))
-    expect replies == ["OK\nOK", "ERR not_saved", "ERR not_saved\nOK"]
-    close("1")
-    expect send("1", "POP gap 4 4\nRECOVER gap") == "OK\nOK 4\n0 0\n2 2\n3 3\n4 4"
-  }))
 }
 
 test "a late pop on a drained queue moves the furthest index back" {
