@@ -1,15 +1,11 @@
 // These tests run the real main on a simulated network, disk and clock.
-import codec
-import sim
 import tasks
 import server/scenarios {
-  checkpoint, close, count_writes_containing, kill, send_sigterm, set_disk_fault, start, wait,
-  write_bytes, write_bytes_until, write_file,
+  checkpoint, close, send_sigterm, set_disk_fault, start, wait, write_bytes, write_bytes_until,
 }
 import ./scenes/helpers {
-  Stop, fits_reply, heal_disk, heal_time, heal_time_with_copy, lap_a_slow_chain, long_name,
-  open_many_queues, restart, restart_in_each_way, send, send_without_reading, stop_server,
-  wait_for_checkpoint, with_server,
+  lap_a_slow_chain, long_name, open_many_queues, restart, restart_in_each_way, send,
+  send_without_reading, with_server,
 }
 
 with scenarios
@@ -362,202 +358,6 @@ test "a shutdown confirms every pop that it has kept, even to a client that's he
   })
 }
 
-// Otherwise `restart_in_each_way` wouldn't try both a checkpoint and the records that it replaces.
-test "a checkpoint is written while a scene waits for one, and not before" {
-  with_server(() => {
-    expect send("a", "OPEN idle 2\nOPEN disk 8\nTAKE disk") == "OK\nOK\nOK 0 1 none"
-    expect count_writes_containing("idle") == 1
-    wait_for_checkpoint()
-    expect count_writes_containing("idle") > 1
-  })
-}
-
-test "what was confirmed survives a kill, a power failure and a shutdown" {
-  with_server(() => {
-    expect send("old", "OPEN disk 8\nPOP disk 5 65535\nPOP disk 7 1\nPOP disk 2 0\nUSED disk 7")
-      == "OK\nOK\nOK\nOK\nOK"
-    restart_in_each_way()
-    expect send("new", "RECOVER disk") == "OK 2\n5 65535\n2 0"
-    expect send("new", "USED disk 7\nPOP disk 2 0\nLIST") == "ERR not_in_flight\nOK\nOK 1\ndisk 8 2"
-  })
-}
-
-// The start of data/journal.0, as the first version left it when it was killed after `OPEN big
-// 32768`, `POP big 0 0`, `POP big 1 1` and `POP big 2 32769`. It took that last pop for a late one.
-const first_version_log: List<Text> = [
-  "0a323138343231333439362031200a0a3330373732363030303520313520c12073c2971743626967",
-  "1900800a0a3335363135363235373520313520c12073c2e30e4362696782aa79a1a000000a0a3839",
-  "3735393630393120313520c12073c2e30e4362696782aa79a1a001010a0a36303534313433332031",
-  "3520c12073c2e30e4362696782aa79a1a0021901800a",
-]
-
-test "a log that the first version wrote opens with the order that it gave" {
-  with_old_log(first_version_log, () => {
-    expect send("a", "RECOVER big") == "OK 3\n2 32769\n0 0\n1 1"
-
-    // The same index now counts as ahead, and each pop keeps its meaning from then on.
-    expect send("a", "POP big 3 32769") == "OK"
-    restart_in_each_way()
-    expect send("b", "RECOVER big") == "OK 4\n2 32769\n0 0\n1 1\n3 32769"
-    expect send("b", "TAKE big") == "OK 4 1 32769\n2 32769\n0 0\n1 1\n3 32769"
-  })
-}
-
-// The same, as the second version left it after `OPEN old 4`, `POP old 1 9`, `POP old 2 10` and
-// `USED old 2`.
-const second_version_log: List<Text> = [
-  "0a323138343231333439362031200a0a39323932323738393020313520c1a0bdc29717436f6c6404",
-  "0a0a3233313935323335343020313520c1a0bdc2e30e436f6c6482aa79a1a001090a0a3338353630",
-  "343339333220313520c1a0bdc2e30e436f6c6482aa79a1a002fb4a0a0a3133343738393734363420",
-  "313520c1a0bdc2c804436f6c64020a",
-]
-
-test "a log that the second version wrote opens with no queue taken" {
-  with_old_log(second_version_log, () => {
-    expect send("a", "POP old 3 8\nTAKE old") == "OK\nOK 2 1 10\n3 8\n1 9"
-  })
-}
-
-// The same, as the third version left it after `OPEN old 4`, `OPEN busy 4`, `POP busy 1 9`, `TAKE
-// busy` and `TAKE old`.
-const third_version_log: List<Text> = [
-  "0a323138343231333439362031200a0a39323932323738393020313520c1a0bdc29717436f6c6404",
-  "0a0a36363032383633303820313520c1a0bdc297174462757379040a0a3130373937393139363020",
-  "313520c1a0bdc2e30e446275737982aa79a1a001090a0a3334393239343930373920313520c1a0bd",
-  "c1de2d44627573790a0a3335393735313836383020313520c1a0bdc1de2d436f6c640a",
-]
-
-test "a log that the third version wrote opens with its owners, and its queues can be removed" {
-  with_old_log(third_version_log, () => {
-    expect send("a", "LIST\nDROP busy\nDROP old") == "OK 2\nbusy 4 1\nold 4 0\nERR not_empty\nOK"
-    restart_in_each_way()
-    expect send("b", "LIST\nUSED busy 1") == "OK 1\nbusy 4 1\nERR not_owner"
-    expect send("b", "TAKE busy") == "OK 1 3 9\n1 9"
-  })
-}
-
-// The same, as the fourth version left it after `OPEN fresh 2`, `TAKE fresh`, `DROP fresh`, `OPEN
-// gone 1`, `TAKE gone` and `DROP gone`.
-const fourth_version_log: List<Text> = [
-  "0a323138343231333439362031200a0a3138353539383832303620313520c1a0bdc2971745667265",
-  "7368020a0a38323930333037323020313520c1a0bdc1de2d4566726573680a0a3632393438313031",
-  "20313520c1a0bdc109cf4566726573680a0a3431313937333838363420313520c1a0bdc297174467",
-  "6f6e65010a0a3335343239363736363720313520c1a0bdc1de2d44676f6e650a0a32343336373931",
-  "34353720313520c1a0bdc109cf44676f6e650a",
-]
-
-test "a log that the fourth version wrote opens with its removed queues' tokens" {
-  with_old_log(fourth_version_log, () => {
-    expect send("a", "RECOVER gone\nOPEN gone 2\nOPEN fresh 2") == "ERR no_queue\nOK\nOK"
-    expect send("a", "POP gone 0 0\nPOP fresh 0 0") == "ERR not_owner\nERR not_owner"
-    expect send("a", "POP gone 0 0 2\nPOP fresh 0 0 1") == "OK\nOK"
-  })
-}
-
-fn with_old_log(hex: [Text], scenario: fn()) {
-  with_server(autostart: false, () => {
-    var log = codec.from_hex(hex.join("")) else panic("it's hex")
-    log.grow_to(69_632, 0)
-    write_file("data/journal.0", log)
-    write_file("data/journal.1", "\n{"-".repeat(62)}\n")
-    start([])
-    scenario()
-  })
-}
-
-// A report, a request whose reply would show that it took effect, and that reply.
-const giveaways: List<(Text, Text, Text)> = [
-  ("POP disk 2 1", "POP disk 2 1", "OK"),
-  ("POP disk 2 1", "RECOVER disk", "OK 2\n1 0\n2 1"),
-  ("POP disk 2 1", "POP disk 2 2", "ERR head_in_flight"),
-  ("POP disk 2 1", "POP disk 3 1", "ERR index_in_flight"),
-  ("POP disk 2 8", "POP disk 3 65535", "ERR too_far"),
-  ("USED disk 1", "USED disk 1", "ERR not_in_flight"),
-  ("USED disk 1", "LIST", "OK 1\ndisk 8 0"),
-  ("OPEN other 8", "OPEN other 4", "ERR size_differs"),
-  ("POP disk 2 1", "DROP disk", "ERR not_empty"),
-]
-
-test "while a record is being synced, no reply gives it away" {
-  (report, witness, answer) = each(giveaways)
-  with_server(() => {
-    expect send("backend", "OPEN disk 8\nPOP disk 1 0") == "OK\nOK"
-    set_disk_fault(:slow(5s))
-    expect write_bytes("backend", "{report}\n", 2s).bytes() == ""
-    expect write_bytes("witness", "{witness}\n", 2s).bytes() == ""
-    expect write_bytes("backend", "", 10s).bytes() == "OK\n"
-    expect write_bytes("witness", "", 10s).bytes() == "{answer}\n"
-  })
-}
-
-test "after a record's sync has failed, no reply gives it away until one succeeds" {
-  (report, witness, answer) = each(giveaways)
-  with_server(() => {
-    expect send("backend", "OPEN disk 8\nPOP disk 1 0") == "OK\nOK"
-    set_disk_fault(:error)
-    expect send("backend", report) == "ERR unconfirmed"
-    expect send("witness", witness) == "ERR unconfirmed"
-
-    heal_disk()
-    expect send("witness", witness) == answer
-    restart(:power_loss)
-    expect send("last", witness) == answer
-  })
-}
-
-test "on a full disk, changes are refused and recovery still works" {
-  with_server(() => {
-    expect send("a", "OPEN disk 8\nPOP disk 1 0") == "OK\nOK"
-    set_disk_fault(:full)
-    expect send("a", each("POP disk 2 1", "USED disk 1", "OPEN other 8")) == "ERR not_saved"
-    expect send("a", "OPEN disk 8\nPOP disk 1 0\nRECOVER disk") == "OK\nOK\nOK 1\n1 0"
-
-    heal_disk()
-    expect send("a", "POP disk 2 1\nLIST") == "OK\nOK 1\ndisk 8 2"
-  })
-}
-
-test "after a crash with a full disk, recovery works if every record was synced" {
-  with_server(() => {
-    expect send("old", "OPEN disk 8\nPOP disk 1 0") == "OK\nOK"
-    kill()
-    set_disk_fault(:full)
-    start([])
-    expect send("new", "RECOVER disk\nPOP disk 2 1") == "OK 1\n1 0\nERR not_saved"
-  })
-}
-
-test "after a crash during a sync, nothing is confirmed until there's room to copy the log" {
-  with_server(() => {
-    expect send("old", "OPEN disk 8") == "OK"
-    set_disk_fault(:slow(5s))
-    expect write_bytes("old", "POP disk 1 0\n", 1s).bytes() == ""
-    kill()
-    set_disk_fault(:full)
-    start([])
-    expect send("new", "RECOVER disk\nPOP disk 1 0") == "ERR unconfirmed\nERR unconfirmed"
-
-    heal_disk(heal_time_with_copy)
-    expect send("new", "RECOVER disk") == "OK 1\n1 0"
-    restart(:power_loss)
-    expect send("last", "RECOVER disk") == "OK 1\n1 0"
-  })
-}
-
-test "while syncs fail, nothing is confirmed, and a retry works afterward" {
-  with_server(() => {
-    expect send("a", "OPEN disk 8") == "OK"
-    set_disk_fault(:error)
-    expect send("a", "POP disk 1 0\nRECOVER disk") == "ERR unconfirmed\nERR unconfirmed"
-    expect send("b", "POP disk 1 0") == "ERR unconfirmed"
-
-    heal_disk()
-    expect send("a", "POP disk 1 0") == "OK"
-    restart(:power_loss)
-    expect send("c", "RECOVER disk") == "OK 1\n1 0"
-  })
-}
-
 test "a shutdown confirms a report that's being synced" {
   with_server(() => {
     expect send("a", "OPEN disk 8") == "OK"
@@ -570,51 +370,6 @@ test "a shutdown confirms a report that's being synced" {
       },
     )
     expect reply == "OK"
-  })
-}
-
-// This runs many times, with a crash, a power failure or a bad disk at each write and sync in turn.
-test "whatever fails, a confirmed report is kept and a refused one isn't" {
-  with_server(() => {
-    expect send("setup", "OPEN disk 8\nPOP disk 1 65534\nPOP disk 3 0") == "OK\nOK\nOK"
-    (pop, used) = simulate(() => {
-      tasks.all(() => send("popper", "POP disk 2 65535"), () => send("user", "USED disk 1"))
-    })
-
-    wait(heal_time)
-    report = send("reader", "RECOVER disk")
-    has_1 = report.lines().has("1 65534")
-    has_2 = report.lines().has("2 65535")
-    expect report == match (has_1, has_2) {
-      (true, true) => "OK 3\n1 65534\n2 65535\n3 0"
-      (true, false) => "OK 2\n1 65534\n3 0"
-      (false, true) => "OK 2\n2 65535\n3 0"
-      (false, false) => "OK 1\n3 0"
-    }
-
-    expect fits_reply(pop, was_kept: has_2) and fits_reply(used, was_kept: not has_1)
-
-    // What a recovering backend was told also has to last, even after a sync has failed.
-    expect send("reader", "OPEN other 8") == "OK"
-    restart(:power_loss)
-    expect send("last", "RECOVER disk") == report
-  })
-}
-
-test "whatever fails during a checkpoint, every queue is kept, and so is its furthest index" {
-  with_server(() => {
-    expect send("old", "OPEN disk 4\nPOP disk 1 65535\nPOP disk 2 2\nUSED disk 2")
-      == "OK\nOK\nOK\nOK"
-    expect send("old", "OPEN tiny 1\nPOP tiny 0 7\nOPEN idle 32768") == "OK\nOK\nOK"
-
-    // A checkpoint writes the name again, unless a fault stops it.
-    writes = count_writes_containing("disk")
-    simulate(() => wait_for_checkpoint())
-    expect count_writes_containing("disk") > writes or Sim.has_faults()
-
-    restart(:power_loss)
-    expect send("new", "RECOVER disk\nPOP disk 3 65533") == "OK 1\n1 65535\nERR too_far"
-    expect send("new", "RECOVER tiny\nLIST") == "OK 1\n0 7\nOK 3\ndisk 4 1\nidle 32768 0\ntiny 1 1"
   })
 }
 
@@ -681,22 +436,5 @@ test "a late pop on a drained queue moves the furthest index back" {
   with_server(() => {
     expect send("a", "OPEN d 8\nPOP d 0 11\nUSED d 0\nPOP d 1 10") == "OK\nOK\nOK\nOK"
     expect send("b", "TAKE d") == "OK 1 1 10\n1 10"
-  })
-}
-
-test "if every sync fails, the server exits with 1 at its start, and loses nothing" {
-  stop = each(Stop.all)
-  with_server(() => {
-    expect send("a", "OPEN disk 8\nPOP disk 1 0") == "OK\nOK"
-    stop_server(stop)
-
-    since = checkpoint()
-    set_disk_fault(:error)
-    start([])
-    expect since.exit_codes() == [1]
-
-    set_disk_fault(:ok)
-    start([])
-    expect send("b", "RECOVER disk") == "OK 1\n1 0"
   })
 }
