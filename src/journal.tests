@@ -1,5 +1,5 @@
 // Runs the real event loop and log under faults and crashes, with a window onto the state that a
-// scene in main.tests doesn't have, and checks the in-flight set at every step.
+// scene in scenes/ doesn't have, and checks the in-flight set at every step.
 import fake_net
 import net
 import sim
