@@ -8,6 +8,8 @@ import system { FakeDisk }
 import ./server
 import ./queue { Chain }
 
+// **Watching the journal**
+
 // The real journal, which shows its state to the Accounts after each request.
 shared type WatchedQueues { real: Queues }
 
@@ -118,6 +120,8 @@ const backend_heads: List<QueuedHead> = [
 
 const first_index: u16 = 65_533
 
+// **Running the server, and asking it**
+
 with fake_net, Accounts = Watcher {}, Fs, Disk, FileInfo, FileControl = FakeDisk.new()
 
 // A power failure loses some or all of what wasn't synced, and the seed decides which.
@@ -146,6 +150,9 @@ fn reboot_server() {
   run_server()
 }
 
+// The server starts listening in this time.
+fn wait_for_server() { _ = tasks.sleep(1s) }
+
 fn is_confirmed(request: Str) -> Bool { ask(request) == "OK" }
 
 // Returns the first line of the reply, or nothing if there's no reply.
@@ -160,6 +167,8 @@ fn ask(request: Str) -> Text {
     ""
   }
 }
+
+// **Reports, under sampled faults of every kind**
 
 // Pops a head, completes it and pops it again, and stops at the first report that isn't confirmed.
 fn run_backend(own: QueuedHead) {
@@ -177,7 +186,7 @@ fn run_backend(own: QueuedHead) {
 }
 
 fn run_backends() {
-  _ = tasks.sleep(1s)  // The server starts listening in this time.
+  wait_for_server()
   _ = tasks.map(backend_heads, head => run_backend(head))
 
   // None of these may change what's in flight.
@@ -205,15 +214,57 @@ fn has_every_last_pop() -> Bool {
   Accounts.indexes("disk") == [0, 1, 2] and Accounts.indexes("tiny") == [0]
 }
 
-// The simulation above has too many faults to try them all. So these tests count their way through
-// the disk's operations in the same run, with checkpoints among the reports, and leave none out.
+// **Every disk fault in turn**
+
+// The simulation above has too many faults to try them all. So the tests below count their way
+// through the disk's operations in a run, with checkpoints among its requests, and leave none out.
 const max_disk_changes = 130
 const max_disk_calls = 280
 const max_restart_changes = 40
 
-fn run_with_checkpoints<T>(backends: concurrent fn() -> T) -> T {
-  tasks.cancel_when(backends, () => run_server(checkpoint_size: 1) catch _ {})
+type Fault = power_failure(after_changes: Int, seed: Int) | failed_call(number: Int)
+
+fn each_power_failure() -> Fault { :power_failure(each(0..=max_disk_changes), each(0..3)) }
+fn each_failed_call() -> Fault { :failed_call(each(0..=max_disk_calls)) }
+
+// The last fault has to fall past the end of the run, or the count would leave some out.
+fn Fault.is_last(self) -> Bool {
+  match self {
+    :power_failure(changes, _) => changes == max_disk_changes
+    :failed_call(number) => number == max_disk_calls
+  }
 }
+
+// The seed for the power failure that follows the run.
+fn Fault.seed(self) -> Int {
+  if self is :power_failure(_, seed) { seed } else { 0 }
+}
+
+fn run_with_checkpoints<T>(clients: concurrent fn() -> T) -> T {
+  tasks.cancel_when(clients, () => run_server(checkpoint_size: 1) catch _ {})
+}
+
+fn run_with_fault<T>(fault: Fault, clients: concurrent fn() -> T) -> T {
+  match fault {
+    :power_failure(changes, _) => Disk.power_loss_after = changes
+    :failed_call(number) => Disk.failing_calls = [number]
+  }
+
+  outcome = run_with_checkpoints(clients)
+  if fault.is_last() {
+    is_unused = match fault {
+      :power_failure(_, _) => Disk.power_loss_after > 0
+      :failed_call(_) => not Disk.failing_calls.is_empty()
+    }
+
+    expect is_unused and Accounts.checkpoint_count() >= 2
+  }
+
+  Disk.failing_calls = []
+  outcome
+}
+
+// **Reports, under those faults**
 
 // Checks the rule at every step of `work`, and once more after a power failure.
 fn watch(seed: Int, work: fn()) {
@@ -226,29 +277,17 @@ fn watch(seed: Int, work: fn()) {
   )
 }
 
+fn expect_popped_minus_used(fault: Fault) {
+  watch(fault.seed(), () => run_with_fault(fault, run_backends))
+  if fault.is_last() { expect has_every_last_pop() }
+}
+
 test "popped minus used holds if the power fails at any change to the disk" {
-  changes = each(0..=max_disk_changes)
-  watch(each(0..3), () => {
-    Disk.power_loss_after = changes
-    run_with_checkpoints(run_backends)
-
-    // The count has to go past the end of the run.
-    expect changes < max_disk_changes or Disk.power_loss_after > 0
-  })
-
-  expect changes < max_disk_changes or (has_every_last_pop() and Accounts.checkpoint_count() >= 2)
+  expect_popped_minus_used(each_power_failure())
 }
 
 test "popped minus used holds if any one call to the disk fails" {
-  calls = each(0..=max_disk_calls)
-  watch(seed: 0, () => {
-    Disk.failing_calls = [calls]
-    run_with_checkpoints(run_backends)
-    expect calls < max_disk_calls or not Disk.failing_calls.is_empty()
-    Disk.failing_calls = []
-  })
-
-  expect calls < max_disk_calls or has_every_last_pop()
+  expect_popped_minus_used(each_failed_call())
 }
 
 test "nothing is lost if the power fails again at any point of the restart" {
@@ -261,18 +300,20 @@ test "nothing is lost if the power fails again at any point of the restart" {
 
     Disk.restart(seed)
     Disk.power_loss_after = changes
-    run_with_checkpoints(() => { _ = tasks.sleep(1s) })
+    run_with_checkpoints(wait_for_server)
     expect changes < max_restart_changes or Disk.power_loss_after > 0
   })
 
   expect has_every_last_pop()
 }
 
+// **Takeovers, under those faults**
+
 data Takeover { queue: Name, token: Int }
 
 // Two queues change hands in turn. Returns the takeovers that were confirmed.
 fn take_queues_in_turn() -> List<Takeover> {
-  _ = tasks.sleep(1s)
+  wait_for_server()
   var confirmed = List<Takeover>()
   for _ in 0..3 {
     for queue, size in queue_sizes {
@@ -286,10 +327,13 @@ fn take_queues_in_turn() -> List<Takeover> {
 }
 
 // After a power failure, every earlier backend has to be shut out, and every token has to be new.
-fn expect_takeovers_to_last(confirmed: [Takeover], seed: Int) {
-  Disk.restart(seed)
+fn expect_takeovers_to_last(fault: Fault) {
+  confirmed = run_with_fault(fault, take_queues_in_turn)
+  if fault.is_last() { expect confirmed.size == 6 }
+
+  Disk.restart(fault.seed())
   later = run_with_checkpoints(() => {
-    _ = tasks.sleep(1s)
+    wait_for_server()
     for taken in confirmed {
       expect ask("POP {taken.queue} 0 0") == "ERR not_owner"
       for token in 1..taken.token {
@@ -305,87 +349,91 @@ fn expect_takeovers_to_last(confirmed: [Takeover], seed: Int) {
 }
 
 test "confirmed takeovers last if the power fails at any change to the disk" {
-  (changes, seed) = (each(0..=max_disk_changes), each(0..3))
-  Disk.power_loss_after = changes
-  confirmed = run_with_checkpoints(take_queues_in_turn)
-  if changes == max_disk_changes {
-    expect Disk.power_loss_after > 0 and confirmed.size == 6 and Accounts.checkpoint_count() >= 2
-  }
-
-  expect_takeovers_to_last(confirmed, seed)
+  expect_takeovers_to_last(each_power_failure())
 }
 
 test "confirmed takeovers last if any one call to the disk fails" {
-  calls = each(0..=max_disk_calls)
-  Disk.failing_calls = [calls]
-  confirmed = run_with_checkpoints(take_queues_in_turn)
-  expect calls < max_disk_calls or (not Disk.failing_calls.is_empty() and confirmed.size == 6)
-  Disk.failing_calls = []
-  expect_takeovers_to_last(confirmed, seed: 0)
+  expect_takeovers_to_last(each_failed_call())
 }
 
-// A request, the first line of its reply, and the state that it leaves, as `describe` shows that.
-data Step { request: Text, reply: Text = "OK", state: Text }
+// **Removals, under those faults**
 
-const removal_steps: List<Step> = [
-  Step { request: "OPEN a 1", state: "a 1 0 0; 0" },
-  Step { request: "DROP a", state: "; 0" },
-  Step { request: "OPEN a 2", state: "a 2 0 0; 0" },
-  Step { request: "OPEN b 8", state: "a 2 0 0, b 8 0 0; 0" },
-  Step { request: "POP b 1 7", state: "a 2 0 0, b 8 1 0; 0" },
-  Step { request: "TAKE a", reply: "OK 0 1 none", state: "a 2 0 1, b 8 1 0; 1" },
-  Step { request: "DROP a", state: "b 8 1 0; 1" },
-  Step { request: "DROP b", reply: "ERR not_empty", state: "b 8 1 0; 1" },
-  Step { request: "POP b 2 8", state: "b 8 2 0; 1" },
-  Step { request: "USED b 2", state: "b 8 1 0; 1" },
-  Step { request: "OPEN a 4", state: "a 4 0 1, b 8 1 0; 1" },
-  Step { request: "DROP a", state: "b 8 1 0; 1" },
-]
+// What these tests compare of a state. Its queues are in order of name.
+data Outline { queues: List<Row> = [], token_count: Int = 0 }
+data Row { name: Name, size: Int, in_flight: Int = 0, token: Token? = none }
 
-// Each queue's name, size, count of chains and token, and then the count of tokens.
-fn describe(state: State) -> Text {
+fn outline_of(state: State) -> Outline {
   rows = state.queues.map((name, queue) => {
-    "{name} {queue.size} {queue.chains.size} {queue.owner else 0}"
+    Row { name, size: queue.size, in_flight: queue.chains.size, token: queue.owner }
   })
 
-  "{rows.sorted().join(", ")}; {state.token_count}"
+  Outline { queues: rows.sorted_by(row => row.name[..]), token_count: state.token_count }
 }
 
+// A request, the first line of its reply, and the state that it leaves.
+data Step { request: Text, reply: Text = "OK", leaves: Outline }
+
+const busy_b = Row { name: "b", size: 8, in_flight: 1 }
+const only_b_left = Outline { queues: [busy_b], token_count: 1 }
+
+const removal_steps: List<Step> = [
+  Step { request: "OPEN a 1", leaves: Outline { queues: [Row { name: "a", size: 1 }] } },
+  Step { request: "DROP a", leaves: Outline {} },
+  Step { request: "OPEN a 2", leaves: Outline { queues: [Row { name: "a", size: 2 }] } },
+  Step {
+    request: "OPEN b 8",
+    leaves: Outline { queues: [Row { name: "a", size: 2 }, Row { name: "b", size: 8 }] },
+  },
+  Step { request: "POP b 1 7", leaves: Outline { queues: [Row { name: "a", size: 2 }, busy_b] } },
+  Step {
+    request: "TAKE a",
+    reply: "OK 0 1 none",
+    leaves: Outline { queues: [Row { name: "a", size: 2, token: 1 }, busy_b], token_count: 1 },
+  },
+  Step { request: "DROP a", leaves: only_b_left },
+  Step { request: "DROP b", reply: "ERR not_empty", leaves: only_b_left },
+  Step {
+    request: "POP b 2 8",
+    leaves: Outline { queues: [Row { name: "b", size: 8, in_flight: 2 }], token_count: 1 },
+  },
+  Step { request: "USED b 2", leaves: only_b_left },
+  Step {
+    request: "OPEN a 4",
+    leaves: Outline { queues: [Row { name: "a", size: 4, token: 1 }, busy_b], token_count: 1 },
+  },
+  Step { request: "DROP a", leaves: only_b_left },
+]
+
 // Stops at the first step that isn't confirmed. Returns the states that a restart may then find.
-fn run_removal_steps() -> List<Text> {
-  _ = tasks.sleep(1s)
-  var confirmed = "; 0"
+fn run_removal_steps() -> List<Outline> {
+  wait_for_server()
+  var confirmed = Outline {}
   for step in removal_steps {
     reply = ask(step.request)
     if reply == "ERR not_saved" { return [confirmed] }
-    if reply is "" | "ERR unconfirmed" { return [confirmed, step.state] }
+    if reply is "" | "ERR unconfirmed" { return [confirmed, step.leaves] }
     expect reply == step.reply
-    confirmed = step.state
+    confirmed = step.leaves
   }
 
   [confirmed]
 }
 
-test "confirmed removals last, and lose no chain, if the power fails at any change to the disk" {
-  (changes, seed) = (each(0..=max_disk_changes), each(0..3))
-  Disk.power_loss_after = changes
-  allowed = run_with_checkpoints(run_removal_steps)
-  if changes == max_disk_changes {
-    expect Disk.power_loss_after > 0 and Accounts.checkpoint_count() >= 2
-    expect allowed == ["b 8 1 0; 1"]
-  }
+fn expect_removals_to_last(fault: Fault) {
+  allowed = run_with_fault(fault, run_removal_steps)
+  if fault.is_last() { expect allowed == [only_b_left] }
+  expect allowed.has(outline_of(load_after_power_failure(fault.seed()).1))
+}
 
-  expect allowed.has(describe(load_after_power_failure(seed).1))
+test "confirmed removals last, and lose no chain, if the power fails at any change to the disk" {
+  expect_removals_to_last(each_power_failure())
 }
 
 test "confirmed removals last, and lose no chain, if any one call to the disk fails" {
-  calls = each(0..=max_disk_calls)
-  Disk.failing_calls = [calls]
-  allowed = run_with_checkpoints(run_removal_steps)
-  expect calls < max_disk_calls or (not Disk.failing_calls.is_empty() and allowed == ["b 8 1 0; 1"])
-  Disk.failing_calls = []
-  expect allowed.has(describe(load_after_power_failure(0).1))
+  expect_removals_to_last(each_failed_call())
 }
+
+// **Loading the data**
 
 fn write_log(changes: [Change]) {
   var log = wal.open_blocking("data", "journal", _ => true)
