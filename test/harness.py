@@ -9,6 +9,7 @@ import subprocess
 import threading
 import time
 from contextlib import ExitStack, contextmanager
+from pathlib import Path
 
 PROGRAM, PORT = os.environ["PROGRAM"], int(os.environ["PORT"])
 MAX_SIZE, MAX_QUEUES, MAX_CONNECTIONS = 32768, 10000, 1000
@@ -65,6 +66,29 @@ def connect():
     return socket.create_connection(("127.0.0.1", PORT), timeout=60)
 
 
+class Client:
+    """A connection that stays open from one request to the next."""
+
+    def __init__(self):
+        self.socket = connect()
+        self.replies = self.socket.makefile()
+
+    def __enter__(self):
+        return self
+
+    def __exit__(self, *_):
+        self.replies.close()
+        self.socket.close()
+
+    def ask(self, *requests):
+        """Sends the requests together, and returns a line for each. Read a listing's rows next."""
+        self.socket.sendall("".join(f"{request}\n" for request in requests).encode())
+        return self.read(len(requests))
+
+    def read(self, count):
+        return [self.replies.readline().removesuffix("\n") for _ in range(count)]
+
+
 def exchange(requests, unfinished=""):
     """Sends all the requests, closes the sending side, and returns every line of the replies."""
     with connect() as client:
@@ -86,6 +110,33 @@ def confirm(requests):
 
 def listing(rows):
     return [f"OK {len(rows)}"] + [" ".join(map(str, row)) for row in rows]
+
+
+def refuse(reason, requests):
+    assert exchange(requests) == [f"ERR {reason}"] * len(requests)
+
+
+def handover(token, furthest, chains):
+    return [f"OK {len(chains)} {token} {furthest}"] + listing(chains)[1:]
+
+
+def take(name):
+    return exchange([f"TAKE {name}"])
+
+
+def has_checkpoint_of(name):
+    """Looks for the start of the queue's snapshot record, whose name has under 24 bytes."""
+    record = b"\xc2\x2e\xa1" + bytes([64 + len(name)]) + name.encode()
+    return any(record in file.read_bytes() for file in Path("data").glob("journal.?"))
+
+
+def leave_slow_chain():
+    """In the queue `lap`, head 3 waits while head 1 goes through every index, and then its index
+    comes up again. Returns the chains in flight."""
+    confirm(["OPEN lap 4", "POP lap 3 65534"])
+    confirm([line for i in [65535, *range(65533)] for line in [f"POP lap 1 {i}", "USED lap 1"]])
+    confirm(["POP lap 0 65534", "POP lap 2 65533"])
+    return [(3, 65534), (2, 65533), (0, 65534)]
 
 
 def fill_memory(prefix):

@@ -8,10 +8,11 @@ import time
 from contextlib import ExitStack
 
 from harness import MAX_CONNECTIONS, PORT
-from harness import allow_most_connections, confirm, connect, exchange, refusing_disk, short_memory
+from harness import Client, allow_most_connections, confirm, connect, exchange, take
+from harness import refusing_disk, short_memory
 from harness import kill, kill_and_restart, start
 from removal import check_removals
-from takeover import check_handovers, leave_slow_chains, take
+from takeover import check_handovers, leave_slow_chains
 
 MAX_WAIT = 5  # seconds
 
@@ -32,37 +33,32 @@ def check_repeats():
 
 def check_refused_pops():
     kill_and_restart(STET_MEMORY="32M")
-    with connect() as client, client.makefile() as replies:
-
-        def ask(*requests):
-            client.sendall("".join(f"{request}\n" for request in requests).encode())
-            return [replies.readline().strip() for _ in requests]
-
-        assert ask("OPEN gap 8", "POP gap 0 10") == ["OK", "OK"]
+    with Client() as client:
+        assert client.ask("OPEN gap 8", "POP gap 0 10") == ["OK", "OK"]
         with refusing_disk():
-            assert ask("POP gap 1 11", "POP gap 2 12") == ["ERR not_saved"] * 2
-        assert ask("POP gap 3 13", "POP gap 3 19") == ["ERR not_saved", "ERR too_far"]
-        assert ask("POP gap 0 10", "POP big 0 0 8") == ["OK", "OK"]
+            assert client.ask("POP gap 1 11", "POP gap 2 12") == ["ERR not_saved"] * 2
+        assert client.ask("POP gap 3 13", "POP gap 3 19") == ["ERR not_saved", "ERR too_far"]
+        assert client.ask("POP gap 0 10", "POP big 0 0 8") == ["OK", "OK"]
         assert take("gap") == ["OK 1 10 10", "0 10"]
-        assert ask("POP gap 3 13") == ["ERR not_owner"]
+        assert client.ask("POP gap 3 13") == ["ERR not_owner"]
 
         with refusing_disk():
-            assert ask("POP gap 1 11 10") == ["ERR not_saved"]
-        assert ask("USED gap 0 10", "POP gap 2 12 10") == ["OK", "ERR not_saved"]
-        assert ask("POP gap 1 11 10", "POP gap 2 12 10", "POP gap 3 13 10") == ["OK"] * 3
+            assert client.ask("POP gap 1 11 10") == ["ERR not_saved"]
+        assert client.ask("USED gap 0 10", "POP gap 2 12 10") == ["OK", "ERR not_saved"]
+        assert client.ask("POP gap 1 11 10", "POP gap 2 12 10", "POP gap 3 13 10") == ["OK"] * 3
         assert exchange(["RECOVER gap"]) == ["OK 3", "1 11", "2 12", "3 13"]
 
         with short_memory():
-            assert ask("POP gap 4 14 10") == ["ERR no_memory"]
-        assert ask("POP gap 5 15 10") == ["ERR no_memory"]
+            assert client.ask("POP gap 4 14 10") == ["ERR no_memory"]
+        assert client.ask("POP gap 5 15 10") == ["ERR no_memory"]
         confirm(["POP gap 5 15 10"])
         assert exchange(["RECOVER gap"]) == ["OK 4", "1 11", "2 12", "3 13", "5 15"]
 
-        assert ask("OPEN spare 2") == ["OK"]
+        assert client.ask("OPEN spare 2") == ["OK"]
         with refusing_disk():
-            assert ask("POP spare 0 5") == ["ERR not_saved"]
+            assert client.ask("POP spare 0 5") == ["ERR not_saved"]
         confirm(["DROP spare", "OPEN spare 4"])
-        assert ask("POP spare 1 0") == ["OK"]
+        assert client.ask("POP spare 1 0") == ["OK"]
         assert exchange(["RECOVER spare"]) == ["OK 1", "1 0"]
 
 

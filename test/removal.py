@@ -3,9 +3,9 @@
 from concurrent.futures import ThreadPoolExecutor
 
 from harness import MAX_QUEUES, MAX_SIZE
-from harness import confirm, connect, exchange, fill_memory, listing
+from harness import Client, confirm, exchange, fill_memory, has_checkpoint_of, listing, refuse, take
 from harness import kill, kill_and_restart, start, stop
-from takeover import check_handovers, has_checkpoint_of, leave_slow_chains, refuse, take
+from takeover import check_handovers, leave_slow_chains
 
 
 def check_removals():
@@ -54,20 +54,15 @@ def check_rival_operators():
     kill_and_restart("rivals")
 
     def run_client(head):
-        with connect() as client, client.makefile() as replies:
-
-            def ask(request):
-                client.sendall(f"{request}\n".encode())
-                return replies.readline().strip()
-
+        with Client() as client:
             for _ in range(200):
-                assert ask("OPEN disk 8") == "OK"
-                popped = ask(f"POP disk {head} {head}")
-                if popped != "ERR no_queue":
-                    assert popped == "OK"
-                    assert ask("DROP disk") == "ERR not_empty"
-                    assert ask(f"USED disk {head}") == "OK"
-                assert ask("DROP disk") in ["OK", "ERR not_empty", "ERR no_queue"]
+                assert client.ask("OPEN disk 8") == ["OK"]
+                popped = client.ask(f"POP disk {head} {head}")
+                if popped != ["ERR no_queue"]:
+                    assert popped == ["OK"]
+                    assert client.ask("DROP disk") == ["ERR not_empty"]
+                    assert client.ask(f"USED disk {head}") == ["OK"]
+                assert client.ask("DROP disk")[0] in ["OK", "ERR not_empty", "ERR no_queue"]
 
     with ThreadPoolExecutor(3) as pool:
         list(pool.map(run_client, range(3)))

@@ -9,7 +9,8 @@ from concurrent.futures import ThreadPoolExecutor
 from contextlib import ExitStack
 
 from harness import MAX_CONNECTIONS, MAX_QUEUES, MAX_SIZE, PORT, PROGRAM
-from harness import allow_most_connections, confirm, connect, exchange, fill_memory, listing, short_memory
+from harness import Client, allow_most_connections, confirm, connect, exchange, listing
+from harness import fill_memory, leave_slow_chain, short_memory
 from harness import kill, kill_and_restart, start, stop
 
 
@@ -36,11 +37,7 @@ def check_largest_queue():
 
 
 def check_slow_chain():
-    """One chain waits while another head goes through every index, and its index comes up again."""
-    confirm(["OPEN lap 4", "POP lap 3 65534"])
-    confirm([line for i in [65535, *range(65533)] for line in [f"POP lap 1 {i}", "USED lap 1"]])
-    confirm(["POP lap 0 65534", "POP lap 2 65533"])
-    chains = [(3, 65534), (2, 65533), (0, 65534)]
+    chains = leave_slow_chain()
     assert exchange(["RECOVER lap"]) == listing(chains)
 
     kill_and_restart()
@@ -74,12 +71,11 @@ def check_many_backends():
     confirm(["OPEN shared 512"])
 
     def run_backend(head, client):
-        with client, client.makefile() as replies:
+        with client:
             for request in [f"POP shared {head} {head}", f"USED shared {head}"][: 1 + head % 2]:
-                client.sendall(f"{request}\n".encode())
-                assert replies.readline() == "OK\n"
+                assert client.ask(request) == ["OK"]
 
-    clients = [connect() for _ in range(500)]
+    clients = [Client() for _ in range(500)]
     with ThreadPoolExecutor(50) as pool:
         list(pool.map(run_backend, range(500), clients))
     assert exchange(["RECOVER shared"]) == listing([(head, head) for head in range(0, 500, 2)])

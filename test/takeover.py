@@ -2,29 +2,11 @@
 """Hands queues over on the built server: a long story, a race, and the largest sizes."""
 import random
 from concurrent.futures import ThreadPoolExecutor
-from pathlib import Path
 
 from harness import MAX_QUEUES, MAX_SIZE
-from harness import confirm, connect, exchange, fill_memory, listing
+from harness import Client, confirm, exchange, fill_memory, handover, refuse, take
+from harness import has_checkpoint_of, leave_slow_chain
 from harness import kill, kill_and_restart, start, stop
-
-
-def refuse(reason, requests):
-    assert exchange(requests) == [f"ERR {reason}"] * len(requests)
-
-
-def handover(token, furthest, chains):
-    return [f"OK {len(chains)} {token} {furthest}"] + listing(chains)[1:]
-
-
-def take(name):
-    return exchange([f"TAKE {name}"])
-
-
-def has_checkpoint_of(name):
-    """Looks for the start of the queue's snapshot record, whose name has under 24 bytes."""
-    record = b"\xc2\x2e\xa1" + bytes([64 + len(name)]) + name.encode()
-    return any(record in file.read_bytes() for file in Path("data").glob("journal.?"))
 
 
 def leave_slow_chains():
@@ -33,9 +15,7 @@ def leave_slow_chains():
     confirm([line for i in range(1, 6) for line in [f"POP slow 1 {i}", "USED slow 1"]])
     confirm(["POP slow 2 6", "POP slow 1 10", "POP slow 3 7", "USED slow 3", "POP slow 3 14"])
 
-    confirm(["OPEN lap 4", "POP lap 3 65534"])
-    confirm([line for i in [65535, *range(65533)] for line in [f"POP lap 1 {i}", "USED lap 1"]])
-    confirm(["POP lap 0 65534", "POP lap 2 65533"])
+    leave_slow_chain()
     kill_and_restart()
     confirm(["USED lap 0"])
     stop()
@@ -97,21 +77,16 @@ def check_rival_backends():
 
     def run_backend(seed):
         choices = random.Random(seed)
-        with connect() as client, client.makefile() as replies:
-
-            def ask(request):
-                client.sendall(f"{request}\n".encode())
-                return replies.readline().split()
-
-            _, count, token, furthest = ask("TAKE disk")
-            chains = dict(replies.readline().split() for _ in range(int(count)))
+        with Client() as client:
+            _, count, token, furthest = client.ask("TAKE disk")[0].split()
+            chains = dict(row.split() for row in client.read(int(count)))
             inherited = (furthest, list(chains.items()))
             for _ in range(20):
                 head = str(choices.randrange(8))
                 index = "0" if furthest == "none" else str(int(furthest) + 1)
                 report = f"USED disk {head}" if head in chains else f"POP disk {head} {index}"
-                reply = ask(f"{report} {token}")
-                if reply == ["ERR", "not_owner"]:
+                reply = client.ask(f"{report} {token}")
+                if reply == ["ERR not_owner"]:
                     break
                 assert reply == ["OK"]
                 if head in chains:
