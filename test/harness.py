@@ -3,7 +3,9 @@
 The test runner starts each script in an empty folder, and sets PROGRAM and PORT.
 """
 import os
+import random
 import resource
+import shutil
 import socket
 import subprocess
 import threading
@@ -14,12 +16,15 @@ from pathlib import Path
 PROGRAM, PORT = os.environ["PROGRAM"], int(os.environ["PORT"])
 MAX_SIZE, MAX_QUEUES, MAX_CONNECTIONS = 32768, 10000, 1000
 
+server = None
 
-def start(data="data", **settings):
+
+def start(memory=None):
+    """Starts the server on the data that's there. `memory` is a limit, such as "32M"."""
     global server
     server = subprocess.Popen(
-        [PROGRAM, "--listen", f"127.0.0.1:{PORT}", "--data", data],
-        env={**os.environ, **settings},
+        [PROGRAM, "--listen", f"127.0.0.1:{PORT}", "--data", "data"],
+        env={**os.environ, "STET_MEMORY": memory} if memory else None,
         stdout=subprocess.PIPE,
         text=True,
     )
@@ -36,9 +41,33 @@ def stop():
     assert server.wait(30) == 0
 
 
-def kill_and_restart(*args, **settings):
+def kill_and_restart(**options):
     kill()
-    start(*args, **settings)
+    start(**options)
+
+
+def stop_and_restart():
+    stop()
+    start()
+
+
+def start_afresh(**options):
+    """Replaces any server with one that has no data."""
+    if server:
+        kill()
+        shutil.rmtree("data")
+    start(**options)
+
+
+def run_checks(*checks):
+    """Each check gets a new server with no data, so none depends on another."""
+    random.seed(1)
+    try:
+        for check in checks:
+            start_afresh()
+            check()
+    finally:
+        kill()
 
 
 @contextmanager
@@ -122,6 +151,12 @@ def handover(token, furthest, chains):
 
 def take(name):
     return exchange([f"TAKE {name}"])
+
+
+def restart_from_checkpoint():
+    """Makes enough reports to bring on a checkpoint, and then stops the server and starts it."""
+    confirm(["OPEN churn 1"] + ["POP churn 0 44", "USED churn 0"] * 80_000 + ["DROP churn"])
+    stop_and_restart()
 
 
 def has_checkpoint_of(name):

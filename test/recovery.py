@@ -1,5 +1,5 @@
 #!/usr/bin/env python3
-"""Recovers on the built server: the rest of removal.py's story, and crowds of new connections."""
+"""Recovers: repeated reports, refused pops, and crowds of new connections."""
 import asyncio
 import select
 import socket
@@ -10,9 +10,7 @@ from contextlib import ExitStack
 from harness import MAX_CONNECTIONS, PORT
 from harness import Client, allow_most_connections, confirm, connect, exchange, take
 from harness import refusing_disk, short_memory
-from harness import kill, kill_and_restart, start
-from removal import check_removals
-from takeover import check_handovers, leave_slow_chains
+from harness import kill_and_restart, run_checks, start_afresh
 
 MAX_WAIT = 5  # seconds
 
@@ -28,30 +26,30 @@ def check_repeats():
     confirm(["OPEN q 2", "POP q 0 0", "USED q 0", "POP q 0 1", "POP q 1 2", "USED q 1"])
     confirm(["POP q 1 3", "USED q 1", "POP q 1 4"])
     kill_and_restart()
-    assert take("q") == ["OK 2 9 4", "0 1", "1 4"]
+    assert take("q") == ["OK 2 1 4", "0 1", "1 4"]
 
 
 def check_refused_pops():
-    kill_and_restart(STET_MEMORY="32M")
+    start_afresh(memory="32M")
     with Client() as client:
-        assert client.ask("OPEN gap 8", "POP gap 0 10") == ["OK", "OK"]
+        assert client.ask("OPEN gap 8", "OPEN other 4", "POP gap 0 10") == ["OK"] * 3
         with refusing_disk():
             assert client.ask("POP gap 1 11", "POP gap 2 12") == ["ERR not_saved"] * 2
         assert client.ask("POP gap 3 13", "POP gap 3 19") == ["ERR not_saved", "ERR too_far"]
-        assert client.ask("POP gap 0 10", "POP big 0 0 8") == ["OK", "OK"]
-        assert take("gap") == ["OK 1 10 10", "0 10"]
+        assert client.ask("POP gap 0 10", "POP other 0 0") == ["OK", "OK"]
+        assert take("gap") == ["OK 1 1 10", "0 10"]
         assert client.ask("POP gap 3 13") == ["ERR not_owner"]
 
         with refusing_disk():
-            assert client.ask("POP gap 1 11 10") == ["ERR not_saved"]
-        assert client.ask("USED gap 0 10", "POP gap 2 12 10") == ["OK", "ERR not_saved"]
-        assert client.ask("POP gap 1 11 10", "POP gap 2 12 10", "POP gap 3 13 10") == ["OK"] * 3
+            assert client.ask("POP gap 1 11 1") == ["ERR not_saved"]
+        assert client.ask("USED gap 0 1", "POP gap 2 12 1") == ["OK", "ERR not_saved"]
+        assert client.ask("POP gap 1 11 1", "POP gap 2 12 1", "POP gap 3 13 1") == ["OK"] * 3
         assert exchange(["RECOVER gap"]) == ["OK 3", "1 11", "2 12", "3 13"]
 
         with short_memory():
-            assert client.ask("POP gap 4 14 10") == ["ERR no_memory"]
-        assert client.ask("POP gap 5 15 10") == ["ERR no_memory"]
-        confirm(["POP gap 5 15 10"])
+            assert client.ask("POP gap 4 14 1") == ["ERR no_memory"]
+        assert client.ask("POP gap 5 15 1") == ["ERR no_memory"]
+        confirm(["POP gap 5 15 1"])
         assert exchange(["RECOVER gap"]) == ["OK 4", "1 11", "2 12", "3 13", "5 15"]
 
         assert client.ask("OPEN spare 2") == ["OK"]
@@ -103,13 +101,12 @@ def check_busy_server():
     confirm([f"OPEN b{number} 256" for number in range(500)])
     kill_and_restart()
     tokens, waits = asyncio.run(reconnect(early=100, late=400, batch=128))
-    assert sorted(tokens) == list(range(11, 511))
+    assert sorted(tokens) == list(range(1, 501))
     assert max(waits) < MAX_WAIT, f"a TAKE waited {max(waits):.1f} s"
 
 
 def check_stream_of_newcomers():
     """Clients connect and hang up as fast as they can, until a backend has done its work."""
-    kill_and_restart("stream")
     confirm(["OPEN disk 8"])
     is_done = threading.Event()
 
@@ -135,7 +132,6 @@ def check_stream_of_newcomers():
 
 def check_crowd_over_the_limit():
     """Just 1,000 get in. The others aren't turned away, and get in as places come free."""
-    kill_and_restart("crowd")
     with ExitStack() as connections:
         clients = [connections.enter_context(connect()) for _ in range(MAX_CONNECTIONS + 100)]
         for client in clients:
@@ -154,15 +150,10 @@ def check_crowd_over_the_limit():
 
 
 allow_most_connections()
-try:
-    start()
-    leave_slow_chains()
-    check_handovers()
-    check_removals()
-    check_repeats()
-    check_refused_pops()
-    check_busy_server()
-    check_stream_of_newcomers()
-    check_crowd_over_the_limit()
-finally:
-    kill()
+run_checks(
+    check_repeats,
+    check_refused_pops,
+    check_busy_server,
+    check_stream_of_newcomers,
+    check_crowd_over_the_limit,
+)

@@ -1,20 +1,24 @@
 #!/usr/bin/env python3
-"""Removes queues on the built server: the rest of takeover.py's story, a race, and large sizes."""
+"""Removes queues on the built server: examples across restarts, a race, and the largest sizes."""
 from concurrent.futures import ThreadPoolExecutor
 
 from harness import MAX_QUEUES, MAX_SIZE
 from harness import Client, confirm, exchange, fill_memory, has_checkpoint_of, listing, refuse, take
-from harness import kill, kill_and_restart, start, stop
-from takeover import check_handovers, leave_slow_chains
+from harness import kill_and_restart, restart_from_checkpoint, run_checks, start_afresh
+from harness import stop_and_restart
 
 
-def check_removals():
+def check_resizing():
+    """A queue drains, is removed and comes back smaller, beside one that keeps its chain."""
+    confirm(["OPEN other 8", "POP other 0 43"])
+    confirm(["OPEN big 32768", "POP big 0 0", "POP big 1 1", "POP big 2 32769"])
+    restart_from_checkpoint()
     refuse("not_empty", ["DROP big"])
     assert exchange(["RECOVER big"]) == ["OK 3", "0 0", "1 1", "2 32769"]
     confirm(["USED big 1", "USED big 2"])
     refuse("not_empty", ["DROP big"])
     confirm(["USED big 0", "DROP big"])
-    assert exchange(["LIST"]) == ["OK 4", "disk 8 1", "fresh 2 0", "lap 4 1", "slow 4 4"]
+    assert exchange(["LIST"]) == ["OK 1", "other 8 1"]
 
     kill_and_restart()
     refuse("no_queue", ["DROP big", "POP big 0 0", "USED big 0", "RECOVER big", "TAKE big"])
@@ -26,32 +30,41 @@ def check_removals():
     kill_and_restart()
     assert exchange(["RECOVER big"]) == ["OK 1", "3 500"]
 
-    refuse("bad_arguments", ["DROP", "DROP fresh 2"])
-    refuse("bad_name", [f"DROP {'x' * 65}"])
-    refuse("not_empty", ["DROP slow"])
-    confirm(["DROP fresh"])
-    confirm(["POP disk 1 44 4", "USED disk 1 4"] * 80_000)  # This brings on a checkpoint.
-    stop()
-    assert has_checkpoint_of("big") and not has_checkpoint_of("fresh")
-    start()
-    assert exchange(["LIST"]) == ["OK 4", "big 4 1", "disk 8 1", "lap 4 1", "slow 4 4"]
-
     confirm(["USED big 3", "DROP big", "OPEN big 4"])
-    assert take("big") == ["OK 0 8 none"]
+    assert take("big") == ["OK 0 1 none"]
 
-    confirm([f"OPEN q{number} 1" for number in range(1, 9997)])
+
+def check_checkpoint():
+    """A checkpoint leaves a removed queue out, and keeps its token."""
+    confirm(["OPEN busy 4", "POP busy 0 0", "OPEN gone 2"])
+    assert take("busy") + take("gone") == ["OK 1 1 0", "0 0", "OK 0 2 none"]
+    restart_from_checkpoint()
+    assert has_checkpoint_of("gone")
+
+    refuse("bad_arguments", ["DROP", "DROP gone 2"])
+    refuse("bad_name", [f"DROP {'x' * 65}"])
+    refuse("not_empty", ["DROP busy"])
+    confirm(["DROP gone"])
+    restart_from_checkpoint()
+    assert has_checkpoint_of("busy") and not has_checkpoint_of("gone")
+    assert exchange(["LIST"]) == ["OK 1", "busy 4 1"]
+    assert take("busy") == ["OK 1 3 0", "0 0"]
+
+
+def check_quota():
+    """A removed queue doesn't count toward the most queues."""
+    names = [f"q{number}" for number in range(1, MAX_QUEUES)]
+    confirm(["OPEN busy 4", "POP busy 0 0"] + [f"OPEN {name} 1" for name in names])
     refuse("too_many_queues", ["OPEN extra 1"])
     confirm(["DROP q1", "OPEN extra 1"])
-    stop()
-    start()
+    stop_and_restart()
     refuse("too_many_queues", ["OPEN q1 1"])
-    confirm(["DROP extra"] + [f"DROP q{number}" for number in range(2, 9997)])
-    assert exchange(["LIST"]) == ["OK 4", "big 4 0", "disk 8 1", "lap 4 1", "slow 4 4"]
+    confirm(["DROP extra"] + [f"DROP {name}" for name in names[1:]])
+    assert exchange(["LIST"]) == ["OK 1", "busy 4 1"]
 
 
 def check_rival_operators():
     """Each client drops the queue that the others work on, and none may lose its own chain."""
-    kill_and_restart("rivals")
 
     def run_client(head):
         with Client() as client:
@@ -78,7 +91,6 @@ def take_and_drop(names, first_token):
 
 def check_largest_sizes():
     """Takes and removes the most queues five times over, beside a full one of the largest size."""
-    kill_and_restart("large")
     chains = [(head, head) for head in range(MAX_SIZE)]
     confirm([f"OPEN full {MAX_SIZE}"] + [f"POP full {head} {index}" for head, index in chains])
     room = MAX_QUEUES - 1
@@ -88,7 +100,7 @@ def check_largest_sizes():
 
     # The first restart makes a checkpoint of them all, and the second reads it.
     for _ in range(2):
-        kill_and_restart("large")
+        kill_and_restart()
         replies = exchange(["DROP full", "LIST", "RECOVER full"])
         assert replies == ["ERR not_empty", "OK 1", f"full {MAX_SIZE} {MAX_SIZE}"] + listing(chains)
 
@@ -102,12 +114,12 @@ def check_largest_sizes():
 
 def check_short_memory():
     """Each of these removals has a token to keep. The restart's lower limit keeps memory short."""
-    kill_and_restart("small", STET_MEMORY="32M")
+    start_afresh(memory="32M")
     names = [f"{number:064}" for number in range(MAX_QUEUES - 100)]
     confirm([f"OPEN {name} 1" for name in names])
     assert exchange([f"TAKE {name}" for name in names])[-1] == f"OK 0 {len(names)} none"
     queues = fill_memory("q")
-    kill_and_restart("small", STET_MEMORY="28M")
+    kill_and_restart(memory="28M")
     refuse("no_memory", ["OPEN another 8"])
     confirm([f"DROP {name}" for name in names])
     refuse("no_memory", ["OPEN another 8"])
@@ -115,15 +127,11 @@ def check_short_memory():
     assert exchange(["LIST"]) == listing(sorted(rows))
 
 
-# recovery.py imports the story, and goes on from its end.
-if __name__ == "__main__":
-    try:
-        start()
-        leave_slow_chains()
-        check_handovers()
-        check_removals()
-        check_rival_operators()
-        check_largest_sizes()
-        check_short_memory()
-    finally:
-        kill()
+run_checks(
+    check_resizing,
+    check_checkpoint,
+    check_quota,
+    check_rival_operators,
+    check_largest_sizes,
+    check_short_memory,
+)

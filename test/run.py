@@ -11,11 +11,14 @@ from contextlib import ExitStack
 from harness import MAX_CONNECTIONS, MAX_QUEUES, MAX_SIZE, PORT, PROGRAM
 from harness import Client, allow_most_connections, confirm, connect, exchange, listing
 from harness import fill_memory, leave_slow_chain, short_memory
-from harness import kill, kill_and_restart, start, stop
+from harness import kill_and_restart, run_checks, start_afresh, stop, stop_and_restart
 
 
-def check_largest_queue():
-    """Fills it in a random order across the wrap, often enough that the log takes a checkpoint."""
+def fill_largest_queue():
+    """Pops in a random order across the wrap, often enough to bring on a checkpoint.
+
+    Returns the queue's row of `LIST`.
+    """
     name = "q" * 64
     confirm([f"OPEN {name} {MAX_SIZE}"])
     heads = random.sample(range(MAX_SIZE), MAX_SIZE)
@@ -33,7 +36,7 @@ def check_largest_queue():
     assert exchange([], unfinished=f"USED {name} {heads[0]}") == []
     kill_and_restart()
     assert exchange([f"RECOVER {name}"]) == listing(chains[::2] + [opposite])
-    return [(name, MAX_SIZE, MAX_SIZE // 2 + 1)]
+    return (name, MAX_SIZE, MAX_SIZE // 2 + 1)
 
 
 def check_slow_chain():
@@ -44,14 +47,15 @@ def check_slow_chain():
     assert exchange(["RECOVER lap", "POP lap 1 65534"]) == listing(chains) + ["ERR index_in_flight"]
     assert exchange(["USED lap 0", "RECOVER lap"]) == ["OK"] + listing(chains[:2])
 
-    stop()
-    start()
+    stop_and_restart()
     assert exchange(["RECOVER lap"]) == listing(chains[:2])
-    return [("lap", 4, 2)]
 
 
-def check_most_laps():
-    """Fills the largest queue in strides of half a lap, and completes the newest half."""
+def fill_with_most_laps():
+    """Fills the largest queue in strides of half a lap, and completes the newest half.
+
+    Returns the queue's row of `LIST`.
+    """
     name = "s" * 64
     heads = random.sample(range(MAX_SIZE), MAX_SIZE)
     chains = [(head, at * MAX_SIZE % 65536) for at, head in enumerate(heads)]
@@ -63,7 +67,7 @@ def check_most_laps():
     assert exchange([f"RECOVER {name}"]) == listing(chains)
     confirm(pops + used[: MAX_SIZE // 2])
     assert exchange([f"RECOVER {name}"]) == listing(chains[: MAX_SIZE // 2])
-    return [(name, MAX_SIZE, MAX_SIZE // 2)]
+    return (name, MAX_SIZE, MAX_SIZE // 2)
 
 
 def check_many_backends():
@@ -79,7 +83,6 @@ def check_many_backends():
     with ThreadPoolExecutor(50) as pool:
         list(pool.map(run_backend, range(500), clients))
     assert exchange(["RECOVER shared"]) == listing([(head, head) for head in range(0, 500, 2)])
-    return [("shared", 512, 250)]
 
 
 def check_most_connections():
@@ -102,7 +105,9 @@ def check_most_connections():
         client.close()
 
 
-def check_most_queues(rows):
+def check_most_queues():
+    """Two of them hold as much as a queue can."""
+    rows = [fill_largest_queue(), fill_with_most_laps()]
     names = [f"{number:064}" for number in range(MAX_QUEUES - len(rows))]
     confirm([f"OPEN {name} {MAX_SIZE}" for name in names])
     assert exchange(["OPEN another 8"]) == ["ERR too_many_queues"]
@@ -114,6 +119,7 @@ def check_most_queues(rows):
 
 
 def check_exit_codes():
+    confirm([f"OPEN q{number} 8" for number in range(MAX_QUEUES)])
     assert subprocess.run([PROGRAM, "--listen", "nonsense"], timeout=30).returncode == 2
 
     second = subprocess.run([PROGRAM, "--listen", f"127.0.0.1:{PORT + 1}"], timeout=30)
@@ -130,10 +136,10 @@ def check_exit_codes():
 
 def check_short_memory():
     """Completions and recoveries have to go on working, and completions have to make room."""
-    kill_and_restart("small", STET_MEMORY="32M")
+    start_afresh(memory="32M")
     queues = fill_memory("q")
     confirm(["USED q0 0"])
-    kill_and_restart("small", STET_MEMORY="32M")
+    kill_and_restart(memory="32M")
     assert exchange(["RECOVER q0"]) == listing([(head, head) for head in range(1, MAX_SIZE)])
 
     queues["q0"].remove(0)
@@ -142,9 +148,9 @@ def check_short_memory():
     confirm([f"OPEN next {MAX_SIZE}"] + [f"POP next {head} {head}" for head in range(MAX_SIZE)])
 
 
-def room_after(history, data):
+def room_after(history):
     """How many chains fit in a new server's memory, once it has been through the history."""
-    kill_and_restart(data, STET_MEMORY="16M")
+    start_afresh(memory="16M")
     with ExitStack() as connections:
         history(connections)
         return sum(map(len, fill_memory("room").values()))
@@ -197,8 +203,8 @@ def check_memory_is_given_back():
         "bursts that end within a line": stay_after("POP old 9 9", unfinished="POP ol"),
         "pops that were refused": leave_after_refused_pops,
     }
-    at_first = room_after(lambda _: None, "room")
-    rooms = {name: room_after(history, name) for name, history in histories.items()}
+    at_first = room_after(lambda _: None)
+    rooms = {name: room_after(history) for name, history in histories.items()}
 
     # Lists grow by doubling and some work remains, so not quite all of the room comes back.
     cramped = {name: room for name, room in rooms.items() if room < at_first * 3 // 4}
@@ -206,14 +212,12 @@ def check_memory_is_given_back():
 
 
 allow_most_connections()
-random.seed(1)
-try:
-    start()
-    rows = check_largest_queue() + check_slow_chain() + check_most_laps() + check_many_backends()
-    check_most_queues(rows)
-    check_most_connections()
-    check_exit_codes()
-    check_memory_is_given_back()
-    check_short_memory()
-finally:
-    kill()
+run_checks(
+    check_most_queues,
+    check_slow_chain,
+    check_many_backends,
+    check_most_connections,
+    check_exit_codes,
+    check_memory_is_given_back,
+    check_short_memory,
+)

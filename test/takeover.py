@@ -1,70 +1,72 @@
 #!/usr/bin/env python3
-"""Hands queues over on the built server: a long story, a race, and the largest sizes."""
+"""Hands queues over on the built server: examples across restarts, a race, and the largest sizes."""
 import random
 from concurrent.futures import ThreadPoolExecutor
 
 from harness import MAX_QUEUES, MAX_SIZE
-from harness import Client, confirm, exchange, fill_memory, handover, refuse, take
-from harness import has_checkpoint_of, leave_slow_chain
-from harness import kill, kill_and_restart, start, stop
-
-
-def leave_slow_chains():
-    """Leaves three queues that nobody has taken, with chains that are far behind."""
-    confirm(["OPEN slow 4", "POP slow 0 0"])
-    confirm([line for i in range(1, 6) for line in [f"POP slow 1 {i}", "USED slow 1"]])
-    confirm(["POP slow 2 6", "POP slow 1 10", "POP slow 3 7", "USED slow 3", "POP slow 3 14"])
-
-    leave_slow_chain()
-    kill_and_restart()
-    confirm(["USED lap 0"])
-    stop()
-    start()
-    confirm(["OPEN big 32768", "POP big 0 0", "POP big 1 1", "POP big 2 32769"])
+from harness import Client, confirm, exchange, handover, refuse, take
+from harness import fill_memory, has_checkpoint_of, leave_slow_chain
+from harness import kill_and_restart, restart_from_checkpoint, run_checks, start_afresh
+from harness import stop_and_restart
 
 
 def check_handovers():
+    """One queue changes hands three times, and only its latest token works."""
     confirm(["OPEN disk 8", "POP disk 5 40", "POP disk 2 41", "USED disk 2"])
     assert take("disk") == ["OK 1 1 41", "5 40"]
     confirm(["USED disk 5 1", "POP disk 5 42 1"])
     refuse("not_owner", ["USED disk 5", "POP disk 2 41"])
     assert exchange(["RECOVER disk"]) == ["OK 1", "5 42"]
 
+    assert take("disk") == ["OK 1 2 42", "5 42"]
+    reports = ["POP disk 5 42", "USED disk 7", "POP disk 8 43", "POP disk 0 51"]
+    refuse("not_owner", [f"{report} 1" for report in reports])
+    answers = ["OK", "ERR not_in_flight", "ERR bad_head", "ERR too_far"]
+    assert exchange([f"{report} 2" for report in reports]) == answers
+    confirm(["USED disk 5 2"])
+
+    kill_and_restart()
+    refuse("not_owner", ["POP disk 0 43 1", "POP disk 0 43"])
+    assert take("disk") == ["OK 0 3 42"]
+    stop_and_restart()
+    refuse("not_owner", ["POP disk 0 43 2"])
+    confirm(["POP disk 0 43 3"])
+
+    refuse("no_queue", ["TAKE nope", "USED nope 0 3"])
+    refuse("bad_arguments", ["TAKE disk 3", "POP disk 0 43 3 3"])
+    refuse("bad_token", ["USED disk 0 0", "USED nope 0 x"])
+    assert take("disk") == ["OK 1 4 43", "0 43"], "a refused takeover uses no token"
+
+
+def check_slow_chains():
+    """A replacement inherits chains that are far behind, and its token works for no other queue."""
+    confirm(["OPEN slow 4", "POP slow 0 0"])
+    confirm([line for i in range(1, 6) for line in [f"POP slow 1 {i}", "USED slow 1"]])
+    confirm(["POP slow 2 6", "POP slow 1 10", "POP slow 3 7", "USED slow 3", "POP slow 3 14"])
+    leave_slow_chain()
+    kill_and_restart()
+    confirm(["USED lap 0", "OPEN other 8"])
+    stop_and_restart()
+
+    assert take("other") == ["OK 0 1 none"]
     assert take("slow") == ["OK 4 2 14", "0 0", "2 6", "1 10", "3 14"]
     refuse("not_owner", ["USED slow 0 1", "USED slow 0 3", "POP slow 0 0", "USED lap 3 2"])
     confirm(["POP slow 0 0 2", "USED lap 3"])
 
-    assert take("disk") == ["OK 1 3 42", "5 42"]
-    reports = ["POP disk 5 42", "USED disk 7", "POP disk 8 43", "POP disk 0 51"]
-    refuse("not_owner", [f"{report} 1" for report in reports])
-    answers = ["OK", "ERR not_in_flight", "ERR bad_head", "ERR too_far"]
-    assert exchange([f"{report} 3" for report in reports]) == answers
-    confirm(["USED disk 5 3"])
+    restart_from_checkpoint()
+    assert take("lap") == ["OK 1 3 65534", "2 65533"]
+    assert exchange(["LIST"]) == ["OK 3", "lap 4 1", "other 8 0", "slow 4 4"]
 
-    kill_and_restart()
-    refuse("not_owner", ["POP disk 0 43 1", "POP disk 0 43"])
-    assert take("disk") == ["OK 0 4 42"]
-    stop()
-    start()
-    refuse("not_owner", ["POP disk 0 43 3"])
-    confirm(["POP disk 0 43 4"])
 
+def check_drained_queue():
+    """A checkpoint tells a queue that drained at index 0 from one that was never popped."""
     confirm(["OPEN fresh 2"])
-    assert take("fresh") == ["OK 0 5 none"]
-    confirm(["POP fresh 0 0 5", "USED fresh 0 5", "OPEN fresh 2"])
+    assert take("fresh") == ["OK 0 1 none"]
+    confirm(["POP fresh 0 0 1", "USED fresh 0 1", "OPEN fresh 2"])
     refuse("not_owner", ["POP fresh 0 1"])
-    confirm(["POP disk 1 44 4", "USED disk 1 4"] * 80_000)  # This brings on a checkpoint.
-    stop()
+    restart_from_checkpoint()
     assert has_checkpoint_of("fresh")
-    start()
-    assert take("fresh") == ["OK 0 6 0"]
-
-    refuse("no_queue", ["TAKE nope", "USED nope 0 4"])
-    refuse("bad_arguments", ["TAKE disk 4", "POP disk 0 43 4 4"])
-    refuse("bad_token", ["USED disk 0 0", "USED nope 0 x"])
-    assert take("lap") == ["OK 1 7 65534", "2 65533"]
-    rows = ["big 32768 3", "disk 8 1", "fresh 2 0", "lap 4 1", "slow 4 4"]
-    assert exchange(["LIST"]) == ["OK 5"] + rows
+    assert take("fresh") == ["OK 0 2 0"]
 
 
 def check_rival_backends():
@@ -72,7 +74,6 @@ def check_rival_backends():
 
     Its successor has to inherit just what it was told that it had left.
     """
-    kill_and_restart("rivals")
     confirm(["OPEN disk 8"])
 
     def run_backend(seed):
@@ -104,7 +105,6 @@ def check_rival_backends():
 
 def check_largest_sizes():
     """Takes a full queue of the largest size, and then each of the most queues."""
-    kill_and_restart("large")
     name = "q" * 64
     heads = random.sample(range(MAX_SIZE), MAX_SIZE)
     chains = [(head, (50000 + at) % 65536) for at, head in enumerate(heads)]
@@ -118,16 +118,16 @@ def check_largest_sizes():
     assert exchange([f"TAKE {other}" for other in owners]) == replies
     confirm([f"USED {name} {head} 20" for head in heads])
 
-    kill_and_restart("large")
+    kill_and_restart()
     confirm([f"POP {other} 0 0 {token}" for other, token in owners.items()])
     assert take(name) == handover(20 + MAX_QUEUES, chains[-1][1], [])
 
 
 def check_short_memory():
     """The restart has a lower limit, so that memory stays short from one request to the next."""
-    kill_and_restart("small", STET_MEMORY="32M")
+    start_afresh(memory="32M")
     fill_memory("q")
-    kill_and_restart("small", STET_MEMORY="28M")
+    kill_and_restart(memory="28M")
     chains = [(head, head) for head in range(MAX_SIZE)]
     for token in range(1, 11):
         replies = exchange(["OPEN another 8", "TAKE q0", "OPEN another 8"])
@@ -135,15 +135,11 @@ def check_short_memory():
     confirm([f"USED q0 {head} 10" for head in range(MAX_SIZE)])
 
 
-# removal.py imports the story, and goes on from its end.
-if __name__ == "__main__":
-    random.seed(1)
-    try:
-        start()
-        leave_slow_chains()
-        check_handovers()
-        check_rival_backends()
-        check_largest_sizes()
-        check_short_memory()
-    finally:
-        kill()
+run_checks(
+    check_handovers,
+    check_slow_chains,
+    check_drained_queue,
+    check_rival_backends,
+    check_largest_sizes,
+    check_short_memory,
+)
