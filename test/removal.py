@@ -1,11 +1,12 @@
 #!/usr/bin/env python3
-"""Removes queues on the built server: examples across restarts, a race, and the largest sizes."""
+"""Removes queues: examples across restarts, a race, and the largest sizes."""
 from concurrent.futures import ThreadPoolExecutor
 
-from harness import MAX_QUEUES, MAX_SIZE
-from harness import Client, confirm, exchange, fill_memory, has_checkpoint_of, listing, refuse, take
-from harness import kill_and_restart, restart_from_checkpoint, run_checks, start_afresh
-from harness import stop_and_restart
+from harness import (
+    MAX_QUEUES, MAX_SIZE, Client, confirm, exchange, fill_memory, has_checkpoint_of,
+    kill_and_restart, listing, refuse, restart_from_checkpoint, run_checks, start_afresh,
+    stop_and_restart, take,
+)
 
 
 def check_resizing():

@@ -1,13 +1,13 @@
 #!/usr/bin/env python3
-"""Hands queues over on the built server: examples across restarts, a race, and the largest sizes."""
+"""Hands queues over: examples across restarts, a race, and the largest sizes."""
 import random
 from concurrent.futures import ThreadPoolExecutor
 
-from harness import MAX_QUEUES, MAX_SIZE
-from harness import Client, confirm, exchange, handover, refuse, take
-from harness import fill_memory, has_checkpoint_of, leave_slow_chain
-from harness import kill_and_restart, restart_from_checkpoint, run_checks, start_afresh
-from harness import stop_and_restart
+from harness import (
+    MAX_QUEUES, MAX_SIZE, Client, confirm, exchange, fill_memory, handover, has_checkpoint_of,
+    kill_and_restart, leave_slow_chain, refuse, restart_from_checkpoint, run_checks, start_afresh,
+    stop_and_restart, take,
+)
 
 
 def check_handovers():
