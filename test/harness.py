@@ -194,6 +194,7 @@ def short_memory():
     """Full queues take most of the memory, and clients that don't read take more than the rest.
 
     The queues alone would leave room again as soon as the requests that filled them were freed.
+    Yields the heads in flight in each of those queues, which are removed at the end.
     """
     queues = fill_memory("filler")
     with ExitStack() as connections:
@@ -202,6 +203,6 @@ def short_memory():
             client.sendall(b"RECOVER filler0\n" * 100)
         for _ in range(50):  # By then, their sockets are full.
             confirm([f"OPEN filler0 {MAX_SIZE}"])
-        yield
+        yield queues
     for name, heads in queues.items():
         confirm([f"USED {name} {head}" for head in heads] + [f"DROP {name}"])

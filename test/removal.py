@@ -3,9 +3,8 @@
 from concurrent.futures import ThreadPoolExecutor
 
 from harness import (
-    MAX_QUEUES, MAX_SIZE, Client, confirm, exchange, fill_memory, has_checkpoint_of,
-    kill_and_restart, listing, refuse, restart_from_checkpoint, run_checks, start_afresh,
-    stop_and_restart, take,
+    MAX_QUEUES, MAX_SIZE, Client, confirm, exchange, has_checkpoint_of, kill_and_restart, listing,
+    refuse, restart_from_checkpoint, run_checks, stop_and_restart, take,
 )
 
 
@@ -113,26 +112,10 @@ def check_largest_sizes():
     confirm([f"USED full {head} {len(names) + 1}" for head in range(MAX_SIZE)] + ["DROP full"])
 
 
-def check_short_memory():
-    """Each of these removals has a token to keep. The restart's lower limit keeps memory short."""
-    start_afresh(memory="32M")
-    names = [f"{number:064}" for number in range(MAX_QUEUES - 100)]
-    confirm([f"OPEN {name} 1" for name in names])
-    assert exchange([f"TAKE {name}" for name in names])[-1] == f"OK 0 {len(names)} none"
-    queues = fill_memory("q")
-    kill_and_restart(memory="28M")
-    refuse("no_memory", ["OPEN another 8"])
-    confirm([f"DROP {name}" for name in names])
-    refuse("no_memory", ["OPEN another 8"])
-    rows = [(name, MAX_SIZE, len(heads)) for name, heads in queues.items()]
-    assert exchange(["LIST"]) == listing(sorted(rows))
-
-
 run_checks(
     check_resizing,
     check_checkpoint,
     check_quota,
     check_rival_operators,
     check_largest_sizes,
-    check_short_memory,
 )

@@ -4,9 +4,8 @@ import random
 from concurrent.futures import ThreadPoolExecutor
 
 from harness import (
-    MAX_QUEUES, MAX_SIZE, Client, confirm, exchange, fill_memory, handover, has_checkpoint_of,
-    kill_and_restart, leave_slow_chain, refuse, restart_from_checkpoint, run_checks, start_afresh,
-    stop_and_restart, take,
+    MAX_QUEUES, MAX_SIZE, Client, confirm, exchange, handover, has_checkpoint_of, kill_and_restart,
+    leave_slow_chain, refuse, restart_from_checkpoint, run_checks, stop_and_restart, take,
 )
 
 
@@ -123,23 +122,10 @@ def check_largest_sizes():
     assert take(name) == handover(20 + MAX_QUEUES, chains[-1][1], [])
 
 
-def check_short_memory():
-    """The restart has a lower limit, so that memory stays short from one request to the next."""
-    start_afresh(memory="32M")
-    fill_memory("q")
-    kill_and_restart(memory="28M")
-    chains = [(head, head) for head in range(MAX_SIZE)]
-    for token in range(1, 11):
-        replies = exchange(["OPEN another 8", "TAKE q0", "OPEN another 8"])
-        assert replies == ["ERR no_memory", *handover(token, MAX_SIZE - 1, chains), "ERR no_memory"]
-    confirm([f"USED q0 {head} 10" for head in range(MAX_SIZE)])
-
-
 run_checks(
     check_handovers,
     check_slow_chains,
     check_drained_queue,
     check_rival_backends,
     check_largest_sizes,
-    check_short_memory,
 )

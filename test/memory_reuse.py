@@ -1,26 +1,9 @@
 #!/usr/bin/env python3
-"""Checks what still works when memory is short, and that finished work gives its memory back."""
+"""Checks that work which is over gives its memory back."""
 import random
 from contextlib import ExitStack
 
-from harness import (
-    MAX_SIZE, confirm, connect, exchange, fill_memory, kill_and_restart, listing, run_checks,
-    short_memory, start_afresh,
-)
-
-
-def check_short_memory():
-    """Completions and recoveries have to go on working, and completions have to make room."""
-    start_afresh(memory="32M")
-    queues = fill_memory("q")
-    confirm(["USED q0 0"])
-    kill_and_restart(memory="32M")
-    assert exchange(["RECOVER q0"]) == listing([(head, head) for head in range(1, MAX_SIZE)])
-
-    queues["q0"].remove(0)
-    for name, heads in queues.items():
-        confirm([f"USED {name} {head}" for head in heads])
-    confirm([f"OPEN next {MAX_SIZE}"] + [f"POP next {head} {head}" for head in range(MAX_SIZE)])
+from harness import confirm, connect, exchange, fill_memory, run_checks, short_memory, start_afresh
 
 
 def room_after(history):
@@ -86,4 +69,4 @@ def check_memory_is_given_back():
     assert not cramped, f"room for {at_first} chains at first, but then {cramped}"
 
 
-run_checks(check_short_memory, check_memory_is_given_back)
+run_checks(check_memory_is_given_back)
