@@ -6,11 +6,13 @@ import os
 import random
 import resource
 import shutil
+import signal
 import socket
 import subprocess
 import threading
 import time
 from contextlib import ExitStack, contextmanager
+from itertools import takewhile
 from pathlib import Path
 
 PROGRAM, PORT = os.environ["PROGRAM"], int(os.environ["PORT"])
@@ -19,13 +21,17 @@ MAX_SIZE, MAX_QUEUES, MAX_CONNECTIONS = 32768, 10000, 1000
 server = None
 
 
-def start(memory=None):
-    """Starts the server on the data that's there. `memory` is a limit, such as "32M"."""
+def start(memory=None, keeps_log=False):
+    """Starts the server on the data that's there. `memory` is a limit, such as "32M".
+
+    A log that's kept has to be read by `new_log_lines`, before it fills its pipe.
+    """
     global server
     server = subprocess.Popen(
         [PROGRAM, "--listen", f"127.0.0.1:{PORT}", "--data", "data"],
         env={**os.environ, "STET_MEMORY": memory} if memory else None,
         stdout=subprocess.PIPE,
+        stderr=subprocess.PIPE if keeps_log else None,
         text=True,
     )
     assert server.stdout.readline() == f"listening on 127.0.0.1:{PORT}\n"
@@ -36,8 +42,8 @@ def kill():
     server.wait()
 
 
-def stop():
-    server.terminate()
+def stop(by=signal.SIGTERM):
+    server.send_signal(by)
     assert server.wait(30) == 0
 
 
@@ -70,6 +76,13 @@ def run_checks(*checks):
         kill()
 
 
+def new_log_lines():
+    """The lines logged since the last call. A refused recovery's line marks their end."""
+    refuse("no_queue", ["RECOVER end"])
+    end = 'warn: rejected a recovery queue="end" reason="no_queue"\n'
+    return [line.removesuffix("\n") for line in takewhile(lambda line: line != end, server.stderr)]
+
+
 @contextmanager
 def refusing_disk():
     """The server can't write to any file meanwhile."""
@@ -78,7 +91,7 @@ def refusing_disk():
     yield
     resource.prlimit(server.pid, resource.RLIMIT_FSIZE, limits)
 
-    # The log goes on refusing records for a moment.
+    # The server goes on refusing records for a moment.
     deadline = time.monotonic() + 30
     while exchange(["OPEN probe 1"]) == ["ERR not_saved"] and time.monotonic() < deadline:
         time.sleep(0.1)

@@ -51,4 +51,37 @@ def check_refused_pops():
         assert exchange(["RECOVER spare"]) == ["OK 1", "1 0"]
 
 
-run_checks(check_repeats, check_refused_pops)
+def check_refused_pops_in_two_queues():
+    """Each queue waits for its own refused pop."""
+    with Client() as client:
+        assert client.ask("OPEN gap 8", "OPEN rep 4", "POP rep 3 3") == ["OK"] * 3
+        assert take("gap") == ["OK 0 1 none"]
+        with refusing_disk():
+            assert client.ask("POP gap 0 16 1", "POP rep 0 4") == ["ERR not_saved"] * 2
+        assert client.ask("POP gap 0 16 1", "POP gap 4 17 1") == ["OK", "OK"]
+        assert client.ask("POP rep 1 5") == ["ERR not_saved"]
+        assert client.ask("POP rep 0 4", "POP rep 1 5") == ["OK", "OK"]
+    assert exchange(["RECOVER rep"]) == ["OK 3", "3 3", "0 4", "1 5"]
+
+
+def check_pop_refused_for_both_reasons():
+    """Later pops get the reason that the refused pop got last."""
+    start_afresh(memory="32M")
+    with Client() as client:
+        assert client.ask("OPEN spare 4", "POP spare 1 0") == ["OK", "OK"]
+        with refusing_disk():
+            assert client.ask("POP spare 0 1") == ["ERR not_saved"]
+        with short_memory():
+            assert client.ask("POP spare 2 2") == ["ERR not_saved"]
+            assert client.ask("POP spare 0 1") == ["ERR no_memory"]
+        assert client.ask("POP spare 2 2") == ["ERR no_memory"]
+        assert client.ask("POP spare 0 1", "POP spare 2 2") == ["OK", "OK"]
+    assert exchange(["RECOVER spare"]) == ["OK 3", "1 0", "0 1", "2 2"]
+
+
+run_checks(
+    check_repeats,
+    check_refused_pops,
+    check_refused_pops_in_two_queues,
+    check_pop_refused_for_both_reasons,
+)
