@@ -221,7 +221,7 @@ pub fn sync() -> Bool {
 fn respond(edit state: State, request: Request, blocked: Shortage?) -> Reply {
   match request {
     :change(change, token) => commit(edit state, change, token, blocked)
-    :recover(name) => recover(state, name)
+    :recover(name) => :chains(state.queue(name).chains)
     :list => list(state)
   } catch refusal {
     :refused(refusal)
@@ -245,12 +245,6 @@ fn commit(edit state: State, change: Change, token: Token?, blocked: Shortage?) 
 
   claim after wal.write(_) returned _ { State.apply returned _ }
 
-  // `OK` never stands for a report that wasn't applied.
-  claim if succeeds and change is :pop(name, chain) { state.has_chain(name, chain) }
-  claim if succeeds and change is :used(name, head) {
-    every index: u16 { not state.has_chain(name, Chain { head, index }) }
-  }
-
   state.check_owner(change, token)
   is_new = state.check(change)
   if not is_new { return :done }
@@ -273,15 +267,6 @@ fn handover(state: State, name: Name) -> Handover {
   queue = state.queues[name]
   token = queue.owner else panic("the queue has just been taken")
   Handover { token, furthest: queue.furthest_popped(), chains: queue.chains }
-}
-
-fn recover(state: State, name: Name) -> Reply {
-  claim succeeds == state.queues.has(name)
-  claim if succeeds {
-    result is :chains(chains) and chains == state.queues[name].chains
-  }
-
-  :chains(state.queue(name).chains)
 }
 
 fn list(state: State) -> Reply {

@@ -191,6 +191,7 @@ pub fn Queue.pop(edit self, chain: Chain, rule: Rule = :from_furthest) fails Ref
   claim if (old @chains).has(chain) { succeeds and identical(self, old self) }
 
   // While chains are in flight, nothing new gets in from further than the size from `furthest`.
+  // `pop_refusal` covers this too. It's SPEC.md's own limit, and is kept to catch a slip there.
   claim if @chains.size > old @chains.size > 0 {
     min(gap(old @furthest, chain.index), gap(chain.index, old @furthest)) <= @size
   }

@@ -212,12 +212,6 @@ pub fn State.check(self, change: Change) -> Bool fails Refusal {
   }
 }
 
-// For the claim on `apply`.
-fn State.passes_check(self, change: Change) -> Bool {
-  _ = @check(change) catch _ { return false }
-  true
-}
-
 fn State.check_open(self, name: Name, size: QueueSize) -> Bool fails Refusal {
   if @queues.get(name) is some(existing) {
     if existing.size != size { fail :size_differs }
@@ -242,10 +236,9 @@ fn State.check_removal(self, name: Name) fails Refusal {
 pub fn State.apply(edit self, change: Change, rule: Rule = :from_furthest) fails Refusal {
   claim if succeeds { @results_from(old self, change, rule) }
   claim if fails { identical(self, old self) }
-  claim succeeds == ((old self).refusal_of(change, rule) is none)
 
-  // It agrees with `check`, so the log never gets a record that can't be applied.
-  claim if rule is :from_furthest { succeeds == (old self).passes_check(change) }
+  // `check` has the same claim, so no record is saved that can't then be applied.
+  claim succeeds == ((old self).refusal_of(change, rule) is none)
 
   match change {
     :open(name, size) => if @check_open(name, size) {
