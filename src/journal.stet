@@ -1,17 +1,14 @@
 // Carries out requests against the state, and logs each change so that a restart can make it again.
-import logging
 import tasks
 import server/config
 import server/wal
+import ./operator_log { log_failed_write, log_outcome }
 import ./protocol { Handover, Reply, Request, SessionId, Summary }
 import ./queue { Chain, Token }
 import ./records
 import ./refusal { Refusal }
 import ./refused_pops { RefusedPops, Shortage }
 import ./state { Change, Name, State }
-
-// The logger cuts a field off at 1,000 bytes, and this many heads always fit.
-const max_logged_heads = 128
 
 pub port Journal {
   // The reply may depend on records that aren't on disk yet, so hold it until `sync` returns true.
@@ -255,7 +252,7 @@ fn commit(edit state: State, change: Change, token: Token?, blocked: Shortage?) 
 
   // The log can't take a record back, so the change is checked first and applied afterward.
   _ = wal.write(records.encode(:change_v2(change))) catch e {
-    logging.error("can't write to the log", [("reason", "{e}")])
+    log_failed_write(e)
     fail Refusal.not_saved
   }
 
@@ -275,41 +272,4 @@ fn list(state: State) -> Reply {
   })
 
   :queues(rows.sorted_by(row => row.name[..]))
-}
-
-fn log_outcome(request: Request, reply: Reply) {
-  match (request, reply) {
-    (:change(:pop(name, chain), token), :refused(:not_owner)) =>
-      logging.warn("rejected a pop", report_fields(name, chain.head, token, :not_owner))
-    (:change(:used(name, head), token), :refused(refusal)) =>
-      logging.warn("rejected a completion", report_fields(name, head, token, refusal))
-    (:recover(name), :refused(refusal)) =>
-      logging.warn("rejected a recovery", [("queue", "{name}"), ("reason", "{refusal.name}")])
-    (:recover(name), :chains(chains)) =>
-      logging.info("recovering a queue", recovery_fields(name, chains))
-    (:change(:takeover(name), _), :refused(refusal)) =>
-      logging.warn("rejected a takeover", [("queue", "{name}"), ("reason", "{refusal.name}")])
-    (:change(:takeover(name), _), :taken(Handover { token, chains, .. })) => {
-      var fields = recovery_fields(name, chains)
-      fields.push(("token", "{token}"))
-      logging.info("taking a queue over", fields)
-    }
-    (:change(:removal(name), _), :refused(refusal)) =>
-      logging.warn("rejected a removal", [("queue", "{name}"), ("reason", "{refusal.name}")])
-    (:change(:removal(name), _), :done) => logging.info("removing a queue", [("queue", "{name}")])
-    else => {}
-  }
-}
-
-type LogFields = List<(LogLine, LogLine)>
-
-fn report_fields(name: Name, head: u16, token: Token?, refusal: Refusal) -> LogFields {
-  var fields: LogFields = [("queue", "{name}"), ("head", "{head}"), ("reason", "{refusal.name}")]
-  if token is some(sent) { fields.push(("token", "{sent}")) }
-  fields
-}
-
-fn recovery_fields(name: Name, chains: [Chain]) -> LogFields {
-  heads = chains.first_items(max_logged_heads).map(chain => "{chain.head}").join(" ")
-  [("queue", "{name}"), ("in_flight", "{chains.size}"), ("heads", "{heads}")]
 }
