@@ -1,5 +1,5 @@
-// Carries out requests against the state, and logs each change so that a restart can make it again.
-import tasks
+// Carries out requests against the state, and writes each change to the WAL for a restart to
+// replay.
 import server/config
 import server/wal
 import ./operator_log { log_failed_write, log_outcome }
@@ -28,7 +28,7 @@ pub Queues is Journal {
       else => identical(@state, old @state)
     }
 
-    // Whatever changed is in the log.
+    // Whatever changed is in the WAL.
     claim identical(@state, old @state) or wal.write returned _
 
     claim if request is :change(change, token) {
@@ -120,7 +120,7 @@ pub Queues is Journal {
 
 // A change that breaks a rule is told which, and `not_owner` comes first. Next, a new pop gets the
 // reply of an earlier one that its connection has yet to repeat. Any other change is accepted,
-// unless the log refused its record, or it needed memory and that was short.
+// unless the WAL refused its record, or it needed memory and that was short.
 spec fn answers_change(
   reply: Reply,
   state: State,
@@ -175,46 +175,6 @@ spec fn lists_queues(rows: [Summary], state: State) -> Bool {
     and every i in 1..rows.size { rows[i - 1].name <= rows[i].name }
 }
 
-// Opens the log in a folder, and rebuilds the state from it.
-pub fn load(folder: Path) -> (wal.Writer, State) {
-  var state = State.new()
-  log = wal.open(folder, "journal", record => records.replay(edit state, record))
-  (log, state)
-}
-
-// Runs `work` while the log is synced and checkpointed in the background, and then closes the log.
-pub fn run_with_writer(work: fn()) {
-  tasks.cancel_when(
-    () => {
-      wait_for_checkpoint()
-      work()
-    },
-    () => wal.run_writer(write_checkpoint, records.is_readable),
-  )
-}
-
-// Finishes the checkpoint that a crash leaves due, so that repeated crashes don't keep growing the
-// log. A disk that has no room for one mustn't keep backends from recovering, hence the limit.
-fn wait_for_checkpoint() {
-  tasks.limit_waits(5s, () => {
-    while wal.is_checkpoint_due() and tasks.sleep(10ms) is :woke {}
-  })
-}
-
-fn write_checkpoint(checkpoint: wal.Checkpoint) -> Bool {
-  Journal.dump(checkpoint)
-  true
-}
-
-// Waits until every change so far is on disk. If it returns false, they may or may not be kept.
-pub fn sync() -> Bool {
-  claim if result {
-    last wal.last_seq() returned newest and wal.wait_synced(newest) returned true
-  }
-
-  wal.wait_synced(wal.last_seq())
-}
-
 fn respond(edit state: State, request: Request, blocked: Shortage?) -> Reply {
   match request {
     :change(change, token) => commit(edit state, change, token, blocked)
@@ -227,11 +187,11 @@ fn respond(edit state: State, request: Request, blocked: Shortage?) -> Reply {
 
 // `blocked` is the reply for a new pop, if its connection has an earlier one to repeat first.
 fn commit(edit state: State, change: Change, token: Token?, blocked: Shortage?) -> Reply {
-  // Memory never gets ahead of the log, and a refused change reaches neither.
+  // Memory never gets ahead of the WAL, and a refused change reaches neither.
   claim before State.apply(_, _, _) { wal.write returned _ }
   claim if fails { identical(state, old state) and wal.write never returned _ }
 
-  // The log gets the very change that's applied, once, and no record that isn't then applied.
+  // The WAL gets the very change that's applied, once, and no record that isn't then applied.
   claim before wal.write(record) {
     records.holds_change(record, change, :from_furthest) and wal.write never called
   }
@@ -250,7 +210,7 @@ fn commit(edit state: State, change: Change, token: Token?, blocked: Shortage?) 
     fail Refusal.no_memory
   }
 
-  // The log can't take a record back, so the change is checked first and applied afterward.
+  // The WAL can't take a record back, so the change is checked first and applied afterward.
   _ = wal.write(records.encode(:change_v2(change))) catch e {
     log_failed_write(e)
     fail Refusal.not_saved

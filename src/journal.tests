@@ -1,12 +1,14 @@
-// Runs the real event loop and log under faults and crashes, with a window onto the state that a
+// Runs the real event loop and WAL under faults and crashes, with a window onto the state that a
 // scene in scenes/ doesn't have, and checks the in-flight set at every step.
 import fake_net
 import net
 import sim
 import streams
 import system { FakeDisk }
+import tasks
 import ./server
 import ./queue { Chain }
+import ./storage { load, run_with_writer }
 
 // **Watching the journal**
 
@@ -131,16 +133,16 @@ fn load_after_power_failure(seed: Int) -> (wal.Writer, State) {
 }
 
 fn load_watched() -> (wal.Writer, State) {
-  (log, state) = load("data")
+  (writer, state) = load("data")
   Accounts.restart(chains_of(state))
-  (log, state)
+  (writer, state)
 }
 
 fn run_server(checkpoint_size: Int = 4 << 20) {
-  var (log, state) = load_watched()
-  log.set_checkpoint_size(checkpoint_size)
+  var (writer, state) = load_watched()
+  writer.set_checkpoint_size(checkpoint_size)
   listener = net.listen("127.0.0.1", 7000)
-  with wal.Wal = take log, Journal = WatchedQueues { real: Queues { state } } {
+  with wal.Wal = take writer, Journal = WatchedQueues { real: Queues { state } } {
     run_with_writer(() => server.serve(listener))
   }
 }
@@ -431,30 +433,4 @@ test "confirmed removals last, and lose no chain, if the power fails at any chan
 
 test "confirmed removals last, and lose no chain, if any one call to the disk fails" {
   expect_removals_to_last(each_failed_call())
-}
-
-// **Loading the data**
-
-fn write_log(changes: [Change]) {
-  var log = wal.open_blocking("data", "journal", _ => true)
-  for change in changes { log.append(records.encode(:change_v2(change))) }
-  wal.ended(log)
-}
-
-test "a log is loaded only if every record keeps the rules" {
-  (head, is_valid) = each((1, true), (2, false))
-  write_log([:open("disk", 8), :pop("disk", Chain { head: 1, index: 0 }), :used("disk", u16(head))])
-  if is_valid { expect load("data") succeeds } else { expect load("data") fails _ }
-}
-
-test "a checkpoint that's due at the start is finished before any request is served" {
-  write_log([:open("disk", 8), :pop("disk", Chain { head: 1, index: 0 })])
-  var (log, state) = load("data")
-  log.set_checkpoint_size(1)
-  with wal.Wal = take log, Journal = WatchedQueues { real: Queues { state } } {
-    expect wal.is_checkpoint_due()
-    run_with_writer(() => {
-      expect not wal.is_checkpoint_due() and Accounts.checkpoint_count() == 1
-    })
-  }
 }

@@ -13,6 +13,7 @@ import ./records
 import ./server
 import ./session
 import ./state
+import ./storage
 
 data Options is cli.Cli {
   listen: net.Address,  // where backends and operators connect
@@ -23,7 +24,7 @@ data Options is cli.Cli {
 claim never uses state.State.apply except [journal.commit, records.replay]
 claim never uses state.State.restore except [records.replay]
 claim never uses state.State.restore_token except [records.replay]
-claim never uses records.replay except [journal.load]
+claim never uses records.replay except [storage.load]
 claim never uses wal.write except [journal.commit]
 claim never uses journal.commit except [Journal.execute]
 claim never uses Journal.execute except [session.Session.run_requests]
@@ -40,14 +41,14 @@ claim never uses Net.write except [conns.Conns.add, conns.Conns.wait, conns.Conn
 pub fn main() {
   system.private_file_modes()
   Options { listen: address, data } = cli.read<Options>("chain-journal")
-  config.reserve_port(address.host, address.port)  // Clients wait while the log is replayed.
-  (log, state) = journal.load(data?.path() else "data")
+  config.reserve_port(address.host, address.port)  // Clients wait while the WAL is replayed.
+  (writer, state) = storage.load(data?.path() else "data")
 
   _serving = serving.begin()
   listener = net.listen(address.host, address.port)
   port = LocalPort.of_conn(listener) else address.port.number()
-  with wal.Wal = take log, Journal = journal.Queues { state } {
-    journal.run_with_writer(() => {
+  with wal.Wal = take writer, Journal = journal.Queues { state } {
+    storage.run_with_writer(() => {
       Console.line("listening on {address.line_with_port(port)}")
       server.serve(listener)
     })

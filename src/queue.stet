@@ -271,7 +271,7 @@ pub fn Queue.complete(edit self, head: u16) fails Refusal {
 }
 
 fn Queue.position_of(self, chain: Chain) -> Size {
-  // The completion is in the log by now, so a panic here would come back at every start.
+  // The completion is in the WAL by now, so a panic here would come back at every start.
   proved require @chains.has(chain)
   claim never panics
 

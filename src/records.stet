@@ -1,9 +1,9 @@
-// What the log holds, and how it's read back.
+// What the WAL holds, and how it's read back.
 import bytes { Bytes }
 import ./queue { Queue, Rule, Snapshot, Token }
 import ./state { Change, Name, State, max_queues }
 
-// The log begins with a checkpoint, which has a snapshot of each queue, and the token of each
+// The WAL begins with a checkpoint, which has a snapshot of each queue, and the token of each
 // removed one that had been taken. Changes follow it.
 pub type Record =
   | snapshot(name: Name, snapshot: Snapshot)

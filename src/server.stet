@@ -6,6 +6,7 @@ import tasks
 import ./journal { Journal }
 import ./protocol { SessionId }
 import ./session { Session }
+import ./storage
 
 const limits = conns.Limits {
   max_unsent_bytes: 64 << 10,
@@ -93,19 +94,19 @@ fn Server.answer_due_sessions(edit self) {
   // **Sync first.** Replies count as synced only if a sync began after every request, and worked.
   claim before Session.release_replies(_, is_synced) {
     if is_synced {
-      after Journal.execute(_, _) returned _ { journal.sync returned true }
+      after Journal.execute(_, _) returned _ { storage.sync returned true }
     }
   }
 
   // They count as unconfirmed only if that sync failed.
-  claim before Session.release_replies(_, is_synced) { last journal.sync returned is_synced }
+  claim before Session.release_replies(_, is_synced) { last storage.sync returned is_synced }
 
   due = replace(edit @due, Set())
   if due.is_empty() { return }
   for id in due { @sessions[id].run_requests() }
 
   // One sync covers the whole round. What arrives meanwhile waits in the sockets for the next.
-  is_synced = journal.sync()
+  is_synced = storage.sync()
   for id in due {
     @sessions[id].release_replies(is_synced)
     @send_replies(id)

@@ -11,7 +11,7 @@ pub unique type Session {
   input: List<u8> = [],
   consumed: Size = 0,  // Where the next line begins in `input`.
   has_input_ended: Bool = false,
-  held: List<Text> = [],                   // Replies that are waiting for the log to be synced.
+  held: List<Text> = [],                   // Replies that are waiting for the WAL to be synced.
   pub readonly outbox: Text = "",          // Replies that are ready to send.
   pub readonly has_backlog: Bool = false,  // Whether requests may be waiting for room to reply.
   pub readonly is_finished: Bool = false,  // If so, close the connection after those replies.

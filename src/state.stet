@@ -166,7 +166,7 @@ pub fn State.queue(self, name: Name) -> read Queue fails Refusal {
 }
 
 // Fails if a report comes from a backend that doesn't have the queue. It's apart from `check`
-// because the log holds only the changes that passed, without their tokens.
+// because the WAL holds only the changes that passed, without their tokens.
 pub fn State.check_owner(self, change: Change, token: Token?) fails Refusal {
   claim fails == @shuts_out(change, token)
   claim if fails refusal { refusal is :not_owner }

@@ -131,7 +131,7 @@ test "after a crash with a full disk, recovery works if every record was synced"
   })
 }
 
-test "after a crash during a sync, nothing is confirmed until there's room to copy the log" {
+test "after a crash during a sync, nothing is confirmed until there's room to copy the WAL" {
   with_server(() => {
     expect send("old", "OPEN disk 8") == "OK"
     set_disk_fault(:slow(5s))

@@ -55,7 +55,7 @@ test "a refused pop is waited for even if a failed sync turned its reply into un
     expect send("a", "OPEN gap 8") == "OK"
     set_disk_fault(:error)
     expect send("a", "POP gap 0 10") == "ERR unconfirmed"
-    expect send("a", "POP gap 1 11") == "ERR unconfirmed"  // The log now refuses records.
+    expect send("a", "POP gap 1 11") == "ERR unconfirmed"  // The WAL now refuses records.
 
     heal_disk(heal_time_with_copy)
     expect send("a", "POP gap 2 12\nRECOVER gap") == "ERR not_saved\nOK 1\n0 10"
