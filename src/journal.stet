@@ -17,9 +17,9 @@ pub port Journal {
   dump(checkpoint: wal.Checkpoint)
 }
 
-pub shared type Queues { pub state: State, pub refused_pops: RefusedPops = RefusedPops.new() }
+pub shared type RealJournal { pub state: State, pub refused_pops: RefusedPops = RefusedPops.new() }
 
-pub Queues is Journal {
+pub RealJournal is Journal {
   fn execute(edit self, session: SessionId, request: Request) -> Reply {
     // `OK` means that the change was made, and any other reply means that nothing changed.
     claim match request {

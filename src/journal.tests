@@ -13,9 +13,9 @@ import ./storage { load, run_with_writer }
 // **Watching the journal**
 
 // The real journal, which shows its state to the Accounts after each request.
-shared type WatchedQueues { real: Queues }
+shared type WatchedJournal { real: RealJournal }
 
-WatchedQueues is Journal {
+WatchedJournal is Journal {
   fn execute(edit self, session: SessionId, request: Request) -> Reply {
     reply = @real.execute(session, request)
     Accounts.observe(chains_of(@real.state), request, reply)
@@ -142,7 +142,7 @@ fn run_server(checkpoint_size: Int = 4 << 20) {
   var (writer, state) = load_watched()
   writer.set_checkpoint_size(checkpoint_size)
   listener = net.listen("127.0.0.1", 7000)
-  with wal.Wal = take writer, Journal = WatchedQueues { real: Queues { state } } {
+  with wal.Wal = take writer, Journal = WatchedJournal { real: RealJournal { state } } {
     run_with_writer(() => server.serve(listener))
   }
 }

@@ -47,7 +47,7 @@ pub fn main() {
   _serving = serving.begin()
   listener = net.listen(address.host, address.port)
   port = LocalPort.of_conn(listener) else address.port.number()
-  with wal.Wal = take writer, Journal = journal.Queues { state } {
+  with wal.Wal = take writer, Journal = journal.RealJournal { state } {
     storage.run_with_writer(() => {
       Console.line("listening on {address.line_with_port(port)}")
       server.serve(listener)

@@ -20,7 +20,7 @@ test "a checkpoint that's due at the start is finished before any request is ser
   write_wal([:open("disk", 8), :pop("disk", Chain { head: 1, index: 0 })])
   var (writer, state) = load("data")
   writer.set_checkpoint_size(1)
-  with wal.Wal = take writer, Journal = journal.Queues { state } {
+  with wal.Wal = take writer, Journal = journal.RealJournal { state } {
     expect wal.is_checkpoint_due()
     run_with_writer(() => {
       expect not wal.is_checkpoint_due() and Journal.dump.calls.size == 1
