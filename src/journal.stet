@@ -3,8 +3,9 @@
 import server/config
 import server/wal
 import ./operator_log { log_failed_write, log_outcome }
+import ./promises
 import ./protocol { Handover, Reply, Request, SessionId, Summary }
-import ./queue { Chain, Token }
+import ./queue { Token }
 import ./records
 import ./refusal { Refusal }
 import ./refused_pops { RefusedPops, Shortage }
@@ -21,71 +22,24 @@ pub shared type RealJournal { pub state: State, pub refused_pops: RefusedPops = 
 
 pub RealJournal is Journal {
   fn execute(edit self, session: SessionId, request: Request) -> Reply {
-    // `OK` means that the change was made, and any other reply means that nothing changed.
-    claim match request {
-      :change(change, _) if result is :done | :taken(_) =>
-        @state.results_from(old @state, change, :from_furthest)
-      else => identical(@state, old @state)
+    // The reply that each request gets.
+    claim if request is :recover(name) { promises.answers_recovery(result, old @state, name) }
+    claim if request is :list { promises.answers_list(result, old @state) }
+    claim if request is :change(change, token) {
+      promises.answers_change(result, old @state, change, token, old @refused_pops, session)
     }
 
-    // Whatever changed is in the WAL.
+    // What it changes. Any change to the state is in the WAL.
+    claim promises.does_as_it_replies(old @state, @state, request, result)
+    claim @refused_pops.results_from(old @refused_pops, session, request, result)
     claim identical(@state, old @state) or wal.write returned _
 
-    claim if request is :change(change, token) {
-      answers_change(result, old @state, change, token, old @refused_pops, session)
-    }
-
-    // **Shut out for good.** A queue's token never goes back, even if it's removed and opened
-    // again, and a report with an earlier one, or with none, never changes anything.
-    claim every name: Name {
-      (@state.owner_of(name) else 0) >= ((old @state).owner_of(name) else 0)
-    }
-
-    claim if request is :change(:pop(name, _) | :used(name, _), token) {
-      if (token else 0) < ((old @state).owner_of(name) else 0) { identical(@state, old @state) }
-    }
-
-    // **No token twice.** The count never goes back, and a new token is above all that came before.
-    claim @state.token_count >= old @state.token_count
-    claim if result is :taken(given) { old @state.token_count < given.token <= @state.token_count }
-
-    // **No chain is lost.** Whatever is asked, only its own completion takes a chain out of flight.
-    claim every name: Name, chain: Chain {
-      if (old @state).has_chain(name, chain) and not @state.has_chain(name, chain) {
-        request is :change(:used(target, head), _) and target == name and head == chain.head
-      }
-    }
-
-    // **Gone until it's opened.** Then it has no chains, and no furthest index.
-    claim if request is :change(:removal(name), _) and result is :done {
-      not @state.queues.has(name)
-    }
-
-    claim every name, found in @state.queues {
-      if not (old @state).queues.has(name) {
-        request is :change(:open(target, _), _)
-          and target == name
-          and found.chains.is_empty()
-          and not found.was_popped
-      }
-    }
-
-    // **No pop gets past a refused one.** A connection whose pop was refused for the disk or memory
-    // has one to repeat, and until it does, none of its other pops on that queue changes anything.
-    claim if request is :change(:pop(name, _), _) and result is :refused(:not_saved | :no_memory) {
-      @refused_pops.get(session, name) is not none
-    }
-
-    claim if request is :change(:pop(name, chain), _) {
-      if (old @refused_pops).get(session, name) is some(first) and first.chain != chain {
-        identical(@state, old @state)
-      }
-    }
-
-    claim @refused_pops.results_from(old @refused_pops, session, request, result)
-
-    claim if request is :recover(name) { answers_recovery(result, old @state, name) }
-    claim if request is :list { result is :queues(rows) and lists_queues(rows, old @state) }
+    // What must never happen.
+    claim promises.loses_no_chain(old @state, @state, request)
+    claim promises.shuts_out_for_good(old @state, @state, request)
+    claim promises.gives_no_token_twice(old @state, @state, result)
+    claim promises.removes_until_opened(old @state, @state, request, result)
+    claim promises.lets_no_pop_past_a_refused_one(old self, self, session, request, result)
 
     reply = respond(edit @state, request, @refused_pops.blocks(session, request))
     @refused_pops.update(session, request, reply)
@@ -116,63 +70,6 @@ pub RealJournal is Journal {
 
     records.dump(@state, record => checkpoint.put(record))
   }
-}
-
-// A change that breaks a rule is told which, and `not_owner` comes first. Next, a new pop gets the
-// reply of an earlier one that its connection has yet to repeat. Any other change is accepted,
-// unless the WAL refused its record, or it needed memory and that was short.
-spec fn answers_change(
-  reply: Reply,
-  state: State,
-  change: Change,
-  token: Token?,
-  refused: RefusedPops,
-  session: SessionId,
-) -> Bool {
-  match (state.refusal_of(change, :from_furthest), reply) {
-    _ if state.shuts_out(change, token) => reply is :refused(:not_owner)
-    (some(reason), :refused(given)) => given == reason
-    (none, _)
-      if change is :pop(name, chain)
-        and not state.has_chain(name, chain)
-        and refused.get(session, name) is some(first)
-        and first.chain != chain => reply is :refused(given) and given == first.reason
-    (none, :done) => change is not :takeover(_)
-    (none, :taken(given)) => change is :takeover(name) and hands_over(given, state, name)
-    (none, :refused(:not_saved)) => wal.write failed _
-    (none, :refused(:no_memory)) =>
-      change is :open(_, _) | :pop(_, _) and config.has_memory_for_growth returned false
-    else => false
-  }
-}
-
-// A new backend gets the next token, the furthest index, and just what a recovery would list.
-spec fn hands_over(given: Handover, state: State, name: Name) -> Bool {
-  state.queues.get(name) is some(found)
-    and given.token == state.token_count + 1
-    and given.chains == found.chains
-    and if found.was_popped { given.furthest == found.furthest } else { given.furthest is none }
-}
-
-spec fn answers_recovery(reply: Reply, state: State, name: Name) -> Bool {
-  match state.queues.get(name) {
-    some(found) => reply is :chains(chains) and chains == found.chains
-    none => reply is :refused(:no_queue)
-  }
-}
-
-// Each queue has one row, with its size and its count of chains in flight, in order of name.
-spec fn lists_queues(rows: [Summary], state: State) -> Bool {
-  rows.size == state.queues.size
-    and every name, _ in state.queues {
-      any row in rows { row.name == name }
-    }
-    and every row in rows {
-      state.queues.get(row.name) is some(found)
-        and row.size == found.size
-        and row.in_flight == found.chains.size
-    }
-    and every i in 1..rows.size { rows[i - 1].name <= rows[i].name }
 }
 
 fn respond(edit state: State, request: Request, blocked: Shortage?) -> Reply {
