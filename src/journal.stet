@@ -85,17 +85,15 @@ fn respond(edit state: State, request: Request, blocked: Shortage?) -> Reply {
 // `blocked` is the reply for a new pop, if its connection has an earlier one to repeat first.
 fn commit(edit state: State, change: Change, token: Token?, blocked: Shortage?) -> Reply {
   // Memory never gets ahead of the WAL, and a refused change reaches neither.
-  claim before State.apply(_, _, _) { wal.write returned _ }
+  claim before State.apply(_, _) { wal.write returned _ }
   claim if fails { identical(state, old state) and wal.write never returned _ }
 
   // The WAL gets the very change that's applied, once, and no record that isn't then applied.
   claim before wal.write(record) {
-    records.holds_change(record, change, :from_furthest) and wal.write never called
+    records.holds_change(record, change) and wal.write never called
   }
 
-  claim before State.apply(_, applied, rule) {
-    applied == change and rule is :from_furthest and State.apply never called
-  }
+  claim before State.apply(_, applied) { applied == change and State.apply never called }
 
   claim after wal.write(_) returned _ { State.apply returned _ }
 

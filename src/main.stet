@@ -22,6 +22,7 @@ data Options is cli.Cli {
 
 // The other modules' claims are about these functions, so nothing may go around them.
 claim never uses state.State.apply except [journal.commit, records.replay]
+claim never uses state.State.apply_v1 except [records.replay]
 claim never uses state.State.restore except [records.replay]
 claim never uses state.State.restore_token except [records.replay]
 claim never uses records.replay except [storage.load]

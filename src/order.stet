@@ -22,8 +22,8 @@ pub spec fn Queue.is_ordered_by(self, unwrapped: Unwrapped) -> Bool {
 }
 
 // What a reported index stands for.
-spec fn Queue.unwrap(self, unwrapped: Unwrapped, index: u16, rule: Rule) -> Int {
-  if @is_advance(index, rule) {
+spec fn Queue.unwrap(self, unwrapped: Unwrapped, index: u16) -> Int {
+  if @is_advance(index) {
     unwrapped.furthest + gap(@furthest, index)
   } else {
     unwrapped.furthest - gap(index, @furthest)
@@ -31,42 +31,38 @@ spec fn Queue.unwrap(self, unwrapped: Unwrapped, index: u16, rule: Rule) -> Int 
 }
 
 // A new chain gets its unwrapped index, and keeps that for as long as it's in flight.
-pub spec fn Queue.after_pop(self, unwrapped: Unwrapped, chain: Chain, rule: Rule) -> Unwrapped {
-  Unwrapped { furthest, by_head } = unwrapped
-  if @chains.has(chain) or chain.head >= by_head.size { return unwrapped }
-  index = @unwrap(unwrapped, chain.index, rule)
+pub spec fn Queue.after_pop(self, unwrapped: Unwrapped, chain: Chain) -> Unwrapped {
+  if @chains.has(chain) { return unwrapped }
+  unwrapped.with_index(chain.head, @unwrap(unwrapped, chain.index))
+}
+
+spec fn Unwrapped.with_index(self, head: u16, index: Int) -> Unwrapped {
+  if head >= @by_head.size { return self }
   Unwrapped {
-    furthest: max(furthest, index),
-    by_head: by_head[..chain.head] + [index] + by_head[chain.head + 1..],
+    furthest: max(@furthest, index),
+    by_head: @by_head[..head] + [index] + @by_head[head + 1..],
   }
 }
 
 // Only a chain on the same lap stands in the way of a pop.
 pub proof fn earlier_laps_are_no_obstacle(queue: Queue, unwrapped: Unwrapped, chain: Chain) {
   require queue.is_ordered_by(unwrapped)
-  require queue.pop_refusal(chain, :from_furthest) is none | some(:index_in_flight)
+  require queue.pop_refusal(chain) is none | some(:index_in_flight)
   require not queue.chains.has(chain)
 
-  claim (queue.pop_refusal(chain, :from_furthest) is some(:index_in_flight))
-    == any other in queue.chains {
-      unwrapped.by_head[other.head] == queue.unwrap(unwrapped, chain.index, :from_furthest)
-    }
+  claim (queue.pop_refusal(chain) is some(:index_in_flight)) == any other in queue.chains {
+    unwrapped.by_head[other.head] == queue.unwrap(unwrapped, chain.index)
+  }
 }
 
 // Each of a pop's three placements keeps the order.
-proof fn pop_keeps_order(
-  before: Queue,
-  after: Queue,
-  chain: Chain,
-  rule: Rule,
-  unwrapped: Unwrapped,
-) {
+proof fn pop_keeps_order(before: Queue, after: Queue, chain: Chain, unwrapped: Unwrapped) {
   require before.is_ordered_by(unwrapped),
-    before.pop_refusal(chain, rule) is none,
+    before.pop_refusal(chain) is none,
     after.size == before.size
   require if before.chains.has(chain) {
     identical(after, before)
-  } else if before.is_advance(chain.index, rule) {
+  } else if before.is_advance(chain.index) {
     after.chains == before.chains + [chain]
       and after.furthest == chain.index
       and before.stragglers <= after.stragglers <= before.chains.size
@@ -82,5 +78,5 @@ proof fn pop_keeps_order(
       }
   }
 
-  claim after.is_ordered_by(before.after_pop(unwrapped, chain, rule))
+  claim after.is_ordered_by(before.after_pop(unwrapped, chain))
 }

@@ -21,7 +21,7 @@ pub spec fn answers_change(
   refused: RefusedPops,
   session: SessionId,
 ) -> Bool {
-  match (state.refusal_of(change, :from_furthest), reply) {
+  match (state.refusal_of(change), reply) {
     _ if state.shuts_out(change, token) => reply is :refused(:not_owner)
     (some(reason), :refused(given)) => given == reason
     (none, _)
@@ -78,8 +78,7 @@ pub spec fn does_as_it_replies(
   reply: Reply,
 ) -> Bool {
   match request {
-    :change(change, _) if reply is :done | :taken(_) =>
-      after.results_from(before, change, :from_furthest)
+    :change(change, _) if reply is :done | :taken(_) => after.results_from(before, change)
     else => identical(after, before)
   }
 }

@@ -1,7 +1,7 @@
 // One queue, and the rules for the chains that it has in flight.
 must only panic explicitly
 
-part order
+part order, queue_v1
 
 import ./refusal { Refusal }
 
@@ -15,11 +15,6 @@ pub type Token = Int where 1 <= it <= 1_000_000_000_000_000_000
 
 // A descriptor chain, known by its head, and the available index at which it was popped.
 pub data Chain { head: u16, index: u16 }
-
-// Where the distance of a pop that moves `furthest` on is measured from. The first version measured
-// from the oldest chain in flight, and its records still have to be replayed that way: in a queue
-// of 32,768 it took some pops for late ones that now count as ahead.
-pub type Rule = from_furthest | from_oldest
 
 pub type Queue {
   pub readonly size: QueueSize,
@@ -79,18 +74,9 @@ spec fn gap(from: Int, to: Int) -> Int {
   if to >= from { to - from } else { to - from + 65_536 }
 }
 
-// Whether a pop may report this index, as README.md and NOTES.md put it. It may move `furthest` on
-// by up to the size, or it may be late by up to the size.
-spec fn Queue.is_in_range(self, index: u16, rule: Rule) -> Bool {
-  @is_advance(index, rule) or gap(index, @furthest) <= @size
-}
-
-pub spec fn Queue.is_advance(self, index: u16, rule: Rule) -> Bool {
-  step = gap(@furthest, index)
-  @chains.is_empty() or match rule {
-    :from_furthest => 1 <= step <= @size
-    :from_oldest => step >= 1 and gap(@chains[0].index, @furthest) + step <= @size
-  }
+// Whether a new pop at this index moves `furthest` on. Any other can only be a late pop.
+pub spec fn Queue.is_advance(self, index: u16) -> Bool {
+  @chains.is_empty() or 1 <= gap(@furthest, index) <= @size
 }
 
 pub spec fn Queue.has_head(self, head: u16) -> Bool {
@@ -99,16 +85,17 @@ pub spec fn Queue.has_head(self, head: u16) -> Bool {
 
 // Why a pop has to be refused, or none if it has to be accepted. Claims judge `place` by this, so
 // the two share no code.
-pub spec fn Queue.pop_refusal(self, chain: Chain, rule: Rule) -> Refusal? {
+pub spec fn Queue.pop_refusal(self, chain: Chain) -> Refusal? {
   if @chains.has(chain) { return none }
   if chain.head >= @size { return :bad_head }
   if @has_head(chain.head) { return :head_in_flight }
-  if not @is_in_range(chain.index, rule) { return :too_far }
-  if @is_advance(chain.index, rule) { return none }
-  if any i in @stragglers..@chains.size { @chains[i].index == chain.index } {
-    return :index_in_flight
-  }
+  if @is_advance(chain.index) { none } else { @late_refusal(chain.index) }
+}
 
+// A pop may be late by up to the size, if no chain has its index on the same lap.
+spec fn Queue.late_refusal(self, index: u16) -> Refusal? {
+  if gap(index, @furthest) > @size { return :too_far }
+  if any i in @stragglers..@chains.size { @chains[i].index == index } { return :index_in_flight }
   none
 }
 
@@ -135,9 +122,9 @@ fn distance(from: u16, to: u16) -> Int { to -% from }
 pub type Placement = repeat | ahead | behind(position: Size)
 
 // Decides what a pop would do, without doing it.
-pub fn Queue.place(self, chain: Chain, rule: Rule = :from_furthest) -> Placement fails Refusal {
-  claim succeeds == (@pop_refusal(chain, rule) is none)
-  claim if fails refusal { @pop_refusal(chain, rule) == refusal }
+pub fn Queue.place(self, chain: Chain) -> Placement fails Refusal {
+  claim succeeds == (@pop_refusal(chain) is none)
+  claim if fails refusal { @pop_refusal(chain) == refusal }
 
   if chain.head >= @size { fail :bad_head }
   if @indexes.get(chain.head) is some(index) {
@@ -145,20 +132,17 @@ pub fn Queue.place(self, chain: Chain, rule: Rule = :from_furthest) -> Placement
     return :repeat
   }
 
-  oldest = @chains.first() else return :ahead
-  max_step = match rule {
-    :from_furthest => Int(@size)
-    :from_oldest => @size - distance(oldest.index, @furthest)
-  }
+  if @chains.is_empty() or 0 < distance(@furthest, chain.index) <= @size { return :ahead }
+  :behind(@late_position(chain.index))
+}
 
-  if 0 < distance(@furthest, chain.index) <= max_step { return :ahead }
-
-  // Reports can arrive out of order, as when a backend has several connections.
-  lag = distance(chain.index, @furthest)
+// Reports can arrive out of order, as when a backend has several connections.
+fn Queue.late_position(self, index: u16) -> Size fails Refusal {
+  lag = distance(index, @furthest)
   if lag > @size { fail :too_far }
   position = @count_further_behind(lag)
-  if @chains.get(position)?.index == chain.index { fail :index_in_flight }
-  :behind(position)
+  if @chains.get(position)?.index == index { fail :index_in_flight }
+  position
 }
 
 // The number of chains that are more than `lag` behind `furthest`, with all the stragglers.
@@ -167,7 +151,7 @@ fn Queue.count_further_behind(self, lag: Int) -> Size {
   @stragglers + others.partition_point(chain => distance(chain.index, @furthest) > lag)
 }
 
-pub fn Queue.pop(edit self, chain: Chain, rule: Rule = :from_furthest) fails Refusal {
+pub fn Queue.pop(edit self, chain: Chain) fails Refusal {
   // A pop adds its chain to those in flight, and does nothing else to them.
   claim if succeeds {
     every other: Chain {
@@ -183,9 +167,7 @@ pub fn Queue.pop(edit self, chain: Chain, rule: Rule = :from_furthest) fails Ref
   spec is_free = chain.head < old @size and every other in old @chains { other.head != chain.head }
   spec is_next = chain.index == old @furthest +% 1
 
-  claim if is_free and is_next and rule is :from_furthest {
-    succeeds and @chains == old @chains + [chain]
-  }
+  claim if is_free and is_next { succeeds and @chains == old @chains + [chain] }
 
   // A repeat changes nothing, however old its chain is.
   claim if (old @chains).has(chain) { succeeds and identical(self, old self) }
@@ -197,13 +179,13 @@ pub fn Queue.pop(edit self, chain: Chain, rule: Rule = :from_furthest) fails Ref
   }
 
   // Any other pop, skipped or late, is accepted or refused just as the rule says.
-  claim succeeds == ((old self).pop_refusal(chain, rule) is none)
-  claim if fails refusal { (old self).pop_refusal(chain, rule) == refusal }
+  claim succeeds == ((old self).pop_refusal(chain) is none)
+  claim if fails refusal { (old self).pop_refusal(chain) == refusal }
 
   // A late pop or a repeat leaves `furthest` where it was.
   claim if succeeds {
     @furthest
-      == if (old self).is_advance(chain.index, rule) and not (old @chains).has(chain) {
+      == if (old self).is_advance(chain.index) and not (old @chains).has(chain) {
         chain.index
       } else {
         old @furthest
@@ -214,14 +196,14 @@ pub fn Queue.pop(edit self, chain: Chain, rule: Rule = :from_furthest) fails Ref
   claim if succeeds {
     every unwrapped: Unwrapped {
       if (old self).is_ordered_by(unwrapped) {
-        @is_ordered_by((old self).after_pop(unwrapped, chain, rule))
+        @is_ordered_by((old self).after_pop(unwrapped, chain))
       }
     }
   } by {
-    pop_keeps_order(old self, self, chain, rule, unwrapped)
+    pop_keeps_order(old self, self, chain, unwrapped)
   }
 
-  match @place(chain, rule) {
+  match @place(chain) {
     :repeat => return
     :ahead => {
       @stragglers = @count_further_behind(@size - distance(@furthest, chain.index))

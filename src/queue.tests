@@ -66,20 +66,30 @@ test "a stalled chain stays first while the indexes go round, even in the larges
   }
 }
 
+// The models check today's distance rule, and the first version's for old data.
+type Version = today | first
+
+fn Queue.pop_as(edit self, version: Version, chain: Chain) {
+  match version {
+    :today => @pop(chain)
+    :first => @pop_v1(chain)
+  }
+}
+
 // The model numbers its pops with counters that don't wrap, so that their order is plain.
 type Counter = Int where 0 <= it <= 11
 type SmallHead = u16 where it <= 5
 type SmallSize = Int where 1 <= it <= 5
 type Step = pop(SmallHead, Counter) | complete(SmallHead)
-type Model { size: Int, rule: Rule, counters: Map<u16, Int> = Map(), highest: Int = 0 }
+type Model { size: Int, version: Version, counters: Map<u16, Int> = Map(), highest: Int = 0 }
 
 fn Model.pop(edit self, head: u16, counter: Int) -> Bool {
   if @counters.get(head) is some(earlier) { return (earlier - counter) % 65_536 == 0 }
   if head >= @size or @counters.values().has(counter) { return false }
   highest = if @counters.is_empty() { counter } else { max(@highest, counter) }
-  lowest = match @rule {
-    :from_furthest => if @counters.is_empty() { counter } else { min(@highest, counter) }
-    :from_oldest => min(@counters.values().min() else counter, counter)
+  lowest = match @version {
+    :today => if @counters.is_empty() { counter } else { min(@highest, counter) }
+    :first => min(@counters.values().min() else counter, counter)
   }
 
   if highest - lowest > @size { return false }
@@ -94,14 +104,14 @@ fn is_accepted(attempt: fn() fails Refusal) -> Bool {
 }
 
 test "a queue agrees with a model whose indexes don't wrap" (size: SmallSize, steps: List<Step>) {
-  rule = each(Rule.all)
+  version = each(Version.all)
   for start in [0, 32_762, 65_530] {
-    var queue = Queue.new(size), model = Model { size, rule }
+    var queue = Queue.new(size), model = Model { size, version }
     for step in steps {
       match step {
         :pop(head, counter) => {
           chain = Chain { head, index: u16((start + counter) % 65_536) }
-          expect is_accepted(() => queue.pop(chain, rule)) == model.pop(head, counter)
+          expect is_accepted(() => queue.pop_as(version, chain)) == model.pop(head, counter)
         }
         :complete(head) => {
           was_in_flight = model.counters.swap_remove(head) is not none
@@ -149,15 +159,15 @@ test "a queue of any size agrees with the model at its limits" (
   start: u16,
   steps: List<AimedStep>,
 ) {
-  rule = each(Rule.all)
+  version = each(Version.all)
   for size in [any_size, 32_767, 32_768] {
-    var queue = Queue.new(size), model = Model { size, rule, highest: start }
+    var queue = Queue.new(size), model = Model { size, version, highest: start }
     for step in steps {
       match step {
         :pop(head, landmark, nudge) => {
           index = u16((model.counter_at(landmark) + nudge).floor_mod(65_536))
           chain = Chain { head, index }
-          expect is_accepted(() => queue.pop(chain, rule)) == model.pop_index(head, index)
+          expect is_accepted(() => queue.pop_as(version, chain)) == model.pop_index(head, index)
         }
         :complete(head) => {
           was_in_flight = model.counters.swap_remove(head) is not none

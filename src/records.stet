@@ -1,6 +1,6 @@
 // What the WAL holds, and how it's read back.
 import bytes { Bytes }
-import ./queue { Queue, Rule, Snapshot, Token }
+import ./queue { Queue, Snapshot, Token }
 import ./state { Change, Name, State, max_queues }
 
 // The WAL begins with a checkpoint, which has a snapshot of each queue, and the token of each
@@ -15,11 +15,8 @@ Record is Bytes
 
 pub fn encode(record: Record) -> List<u8> { bytes.encode(record) }
 
-pub spec fn holds_change(encoded: [u8], change: Change, rule: Rule) -> Bool {
-  match rule {
-    :from_furthest => bytes.spells(encoded, Record.change_v2(change))
-    :from_oldest => bytes.spells(encoded, Record.change(change))
-  }
+pub spec fn holds_change(encoded: [u8], change: Change) -> Bool {
+  bytes.spells(encoded, Record.change_v2(change))
 }
 
 pub spec fn holds_queue(encoded: [u8], name: Name, queue: Queue) -> Bool {
@@ -40,11 +37,19 @@ pub fn is_readable(encoded: [u8]) -> Bool { bytes.try_decode<Record>(encoded) is
 
 // Returns false if the record is damaged, or breaks a rule.
 pub fn replay(edit state: State, encoded: [u8]) -> Bool {
-  // A change is accepted as it was when it was logged, and has the same effect.
-  claim every change: Change, rule: Rule {
-    if holds_change(encoded, change, rule) {
-      result == ((old state).refusal_of(change, rule) is none)
-        and if result { state.results_from(old state, change, rule) }
+  // A change is accepted as it was when it was saved, and has the same effect.
+  claim every change: Change {
+    if holds_change(encoded, change) {
+      result == ((old state).refusal_of(change) is none)
+        and if result { state.results_from(old state, change) }
+    }
+  }
+
+  // So is one that the first version saved, by that version's rule.
+  claim every change: Change {
+    if bytes.spells(encoded, Record.change(change)) {
+      result == (old state).allows_v1(change)
+        and if result { state.results_from_v1(old state, change) }
     }
   }
 
@@ -84,7 +89,7 @@ pub fn replay(edit state: State, encoded: [u8]) -> Bool {
       return state.restore(name, Queue.restore(snapshot) else return false)
     :kept_token(name, token) => return state.restore_token(name, token)
     :change_v2(change) => state.apply(change)
-    :change(change) => state.apply(change, :from_oldest)
+    :change(change) => state.apply_v1(change)
   } catch _ {
     return false
   }

@@ -1,7 +1,9 @@
 // All the queues, and the changes that can be made to them. Nothing here waits or saves.
 must only panic explicitly
 
-import ./queue { Chain, Queue, QueueSize, Rule, Token, Unwrapped }
+part state_v1
+
+import ./queue { Chain, Queue, QueueSize, Token, Unwrapped }
 import ./refusal { Refusal }
 
 pub const max_queues = 10_000
@@ -42,14 +44,14 @@ pub spec fn State.has_chain(self, name: Name, chain: Chain) -> Bool {
 }
 
 // Why a change has to be refused, or none if the rules allow it.
-pub spec fn State.refusal_of(self, change: Change, rule: Rule) -> Refusal? {
+pub spec fn State.refusal_of(self, change: Change) -> Refusal? {
   match change {
     :open(name, size) => match @queues.get(name) {
       some(found) => if found.size == size { none } else { :size_differs }
       none => if @queues.size < 10_000 { none } else { :too_many_queues }
     }
     :pop(name, chain) => match @queues.get(name) {
-      some(found) => found.pop_refusal(chain, rule)
+      some(found) => found.pop_refusal(chain)
       none => :no_queue
     }
     :used(name, head) => match @queues.get(name) {
@@ -72,14 +74,14 @@ pub spec fn State.shuts_out(self, change: Change, token: Token?) -> Bool {
 }
 
 // Whether this is the state that a change leaves, if it's accepted in the state `before`.
-pub spec fn State.results_from(self, before: State, change: Change, rule: Rule) -> Bool {
+pub spec fn State.results_from(self, before: State, change: Change) -> Bool {
   @is_popped_minus_used(before, change)
-    and @keeps_order(before, change, rule)
+    and @keeps_order(before, change)
     and @keeps_owners(before, change)
     and every name: Name {
       @queues.get(name)?.size == before.size_after(change, name)
         and if before.queues.has(name) {
-          @queues.get(name)?.furthest == before.furthest_after(change, name, rule)
+          @queues.get(name)?.furthest == before.furthest_after(change, name)
         }
         and @was_popped(name) == match change {
           :pop(target, _) if name == target => true
@@ -103,12 +105,12 @@ spec fn State.is_popped_minus_used(self, before: State, change: Change) -> Bool 
 }
 
 // Every queue that's left stays in available-index order, and only a new chain gets a new place.
-spec fn State.keeps_order(self, before: State, change: Change, rule: Rule) -> Bool {
+spec fn State.keeps_order(self, before: State, change: Change) -> Bool {
   every name: Name, unwrapped: Unwrapped {
     if before.queues.get(name) is some(earlier) and earlier.is_ordered_by(unwrapped) {
       match @queues.get(name) {
         some(later) => later.is_ordered_by(match change {
-          :pop(target, chain) if name == target => earlier.after_pop(unwrapped, chain, rule)
+          :pop(target, chain) if name == target => earlier.after_pop(unwrapped, chain)
           else => unwrapped
         })
         none => change == :removal(name)
@@ -148,11 +150,11 @@ spec fn State.size_after(self, change: Change, name: Name) -> QueueSize? {
   }
 }
 
-spec fn State.furthest_after(self, change: Change, name: Name, rule: Rule) -> u16? {
+spec fn State.furthest_after(self, change: Change, name: Name) -> u16? {
   found = @queues.get(name) else return none
   match change {
     :pop(target, chain)
-      if name == target and not found.chains.has(chain) and found.is_advance(chain.index, rule) =>
+      if name == target and not found.chains.has(chain) and found.is_advance(chain.index) =>
         chain.index
     :removal(target) if name == target => none
     else => found.furthest
@@ -182,8 +184,8 @@ pub fn State.check_owner(self, change: Change, token: Token?) fails Refusal {
 // Fails if the change would be refused. Returns false if it has been made already, as when a
 // backend sends a request again after losing the reply.
 pub fn State.check(self, change: Change) -> Bool fails Refusal {
-  claim succeeds == (@refusal_of(change, :from_furthest) is none)
-  claim if fails refusal { @refusal_of(change, :from_furthest) == refusal }
+  claim succeeds == (@refusal_of(change) is none)
+  claim if fails refusal { @refusal_of(change) == refusal }
 
   // A report is only taken for a repeat if it's a pop whose chain really is in flight.
   claim if succeeds and not result {
@@ -233,12 +235,12 @@ fn State.check_removal(self, name: Name) fails Refusal {
 }
 
 // Makes the change, or fails and changes nothing.
-pub fn State.apply(edit self, change: Change, rule: Rule = :from_furthest) fails Refusal {
-  claim if succeeds { @results_from(old self, change, rule) }
+pub fn State.apply(edit self, change: Change) fails Refusal {
+  claim if succeeds { @results_from(old self, change) }
   claim if fails { identical(self, old self) }
 
   // `check` has the same claim, so no record is saved that can't then be applied.
-  claim succeeds == ((old self).refusal_of(change, rule) is none)
+  claim succeeds == ((old self).refusal_of(change) is none)
 
   match change {
     :open(name, size) => if @check_open(name, size) {
@@ -247,7 +249,7 @@ pub fn State.apply(edit self, change: Change, rule: Rule = :from_furthest) fails
     }
     :pop(name, chain) => {
       edit found = @queues.get(name) else fail :no_queue
-      found.pop(chain, rule)
+      found.pop(chain)
     }
     :used(name, head) => {
       edit found = @queues.get(name) else fail :no_queue
