@@ -118,7 +118,7 @@ fn commit(edit state: State, change: Change, token: Token?, blocked: Shortage?) 
 fn handover(state: State, name: Name) -> Handover {
   queue = state.queues[name]
   token = queue.owner else panic("the queue has just been taken")
-  Handover { token, furthest: queue.furthest_popped(), chains: queue.chains }
+  Handover { token, furthest: queue.furthest, chains: queue.chains }
 }
 
 fn list(state: State) -> Reply {

@@ -10,7 +10,7 @@ pub spec data Unwrapped { furthest: Int, by_head: List<Int> }
 pub spec fn Queue.is_ordered_by(self, unwrapped: Unwrapped) -> Bool {
   Unwrapped { furthest, by_head } = unwrapped
   by_head.size == @size
-    and furthest.floor_mod(65_536) == @furthest
+    and furthest.floor_mod(65_536) == (@furthest else 0)
     and every i, chain in @chains {
       by_head[chain.head].floor_mod(65_536) == chain.index
         and by_head[chain.head] <= furthest
@@ -24,9 +24,9 @@ pub spec fn Queue.is_ordered_by(self, unwrapped: Unwrapped) -> Bool {
 // What a reported index stands for.
 spec fn Queue.unwrap(self, unwrapped: Unwrapped, index: u16) -> Int {
   if @is_advance(index) {
-    unwrapped.furthest + gap(@furthest, index)
+    unwrapped.furthest + @lead(index)
   } else {
-    unwrapped.furthest - gap(index, @furthest)
+    unwrapped.furthest - @lag(index)
   }
 }
 
@@ -67,8 +67,7 @@ proof fn pop_keeps_order(before: Queue, after: Queue, chain: Chain, unwrapped: U
       and after.furthest == chain.index
       and before.stragglers <= after.stragglers <= before.chains.size
       and every i in before.stragglers..after.stragglers {
-        gap(before.chains[i].index, before.furthest) + gap(before.furthest, chain.index)
-          > before.size
+        before.lag(before.chains[i].index) + before.lead(chain.index) > before.size
       }
   } else {
     after.furthest == before.furthest

@@ -43,7 +43,7 @@ spec fn hands_over(given: Handover, state: State, name: Name) -> Bool {
   state.queues.get(name) is some(found)
     and given.token == state.token_count + 1
     and given.chains == found.chains
-    and if found.was_popped { given.furthest == found.furthest } else { given.furthest is none }
+    and given.furthest == found.furthest
 }
 
 pub spec fn answers_recovery(reply: Reply, state: State, name: Name) -> Bool {
@@ -126,7 +126,7 @@ pub spec fn removes_until_opened(
         request is :change(:open(target, _), _)
           and target == name
           and found.chains.is_empty()
-          and not found.was_popped
+          and found.furthest is none
       }
     }
 }

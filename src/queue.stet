@@ -25,11 +25,9 @@ pub type Queue {
   // The chains in flight, in available-index order.
   pub readonly chains: List<Chain> = [],
 
-  // The furthest index popped since the queue was last empty, even if that chain has completed.
-  pub readonly furthest: u16 = 0,
-
-  // Whether there has ever been a pop. Until then, `furthest` means nothing.
-  pub readonly was_popped: Bool = false,
+  // The furthest index popped since the queue was last empty, even if that chain has completed. A
+  // drained queue keeps it, so it's only none until the first pop.
+  pub readonly furthest: u16? = none,
 
   // How many of the first chains are more than the size behind `furthest`, by any number of laps.
   // No pop can come before one of those or share its place, so their indexes are never compared,
@@ -43,10 +41,11 @@ pub type Queue {
   peak: Size = 0,
 } where stragglers <= chains.size
   // The other chains are within the size of `furthest`, and each is nearer to it than the last.
-  claim every i in @stragglers..@chains.size { gap(@chains[i].index, @furthest) <= @size }
-  claim every i in @stragglers..@chains.size {
-    every j in i + 1..@chains.size {
-      gap(@chains[i].index, @furthest) > gap(@chains[j].index, @furthest)
+  claim if @furthest is some(furthest) {
+    every i in @stragglers..@chains.size {
+      gap(@chains[i].index, furthest) <= @size and every j in i + 1..@chains.size {
+        gap(@chains[i].index, furthest) > gap(@chains[j].index, furthest)
+      }
     }
   }
 
@@ -56,7 +55,7 @@ pub type Queue {
   }
 
   claim every chain in @chains { chain.head < @size }
-  claim @was_popped or (@chains.is_empty() and @furthest == 0)
+  claim @furthest is not none or @chains.is_empty()
 
   // `indexes` agrees with the chains.
   claim every chain in @chains { @indexes.get(chain.head) == chain.index }
@@ -74,9 +73,14 @@ spec fn gap(from: Int, to: Int) -> Int {
   if to >= from { to - from } else { to - from + 65_536 }
 }
 
+// How far an index is ahead of `furthest`, and how far behind. Before the first pop, any index is
+// allowed, and the claims about order count from 0.
+spec fn Queue.lead(self, index: u16) -> Int { gap(@furthest else 0, index) }
+spec fn Queue.lag(self, index: u16) -> Int { gap(index, @furthest else 0) }
+
 // Whether a new pop at this index moves `furthest` on. Any other can only be a late pop.
 pub spec fn Queue.is_advance(self, index: u16) -> Bool {
-  @chains.is_empty() or 1 <= gap(@furthest, index) <= @size
+  @chains.is_empty() or 1 <= @lead(index) <= @size
 }
 
 pub spec fn Queue.has_head(self, head: u16) -> Bool {
@@ -94,22 +98,17 @@ pub spec fn Queue.pop_refusal(self, chain: Chain) -> Refusal? {
 
 // A pop may be late by up to the size, if no chain has its index on the same lap.
 spec fn Queue.late_refusal(self, index: u16) -> Refusal? {
-  if gap(index, @furthest) > @size { return :too_far }
+  if @lag(index) > @size { return :too_far }
   if any i in @stragglers..@chains.size { @chains[i].index == index } { return :index_in_flight }
   none
 }
 
 pub fn Queue.new(size: QueueSize, owner: Token? = none) -> Queue {
-  claim result.size == size and result.chains.is_empty() and not result.was_popped
+  claim result.size == size and result.chains.is_empty() and result.furthest is none
   claim result.owner == owner
   claim result.is_ordered_by(Unwrapped { furthest: 0, by_head: List.filled(size, 0) })
 
   Queue { size, owner }
-}
-
-// The furthest index, which a drained queue keeps. It's none if the queue was never popped.
-pub fn Queue.furthest_popped(self) -> u16? {
-  if @was_popped { @furthest } else { none }
 }
 
 pub fn Queue.take_over(edit self, token: Token) { @owner = token }
@@ -132,23 +131,24 @@ pub fn Queue.place(self, chain: Chain) -> Placement fails Refusal {
     return :repeat
   }
 
-  if @chains.is_empty() or 0 < distance(@furthest, chain.index) <= @size { return :ahead }
-  :behind(@late_position(chain.index))
+  furthest = @furthest else return :ahead
+  if @chains.is_empty() or 0 < distance(furthest, chain.index) <= @size { return :ahead }
+  :behind(@late_position(furthest, chain.index))
 }
 
 // Reports can arrive out of order, as when a backend has several connections.
-fn Queue.late_position(self, index: u16) -> Size fails Refusal {
-  lag = distance(index, @furthest)
+fn Queue.late_position(self, furthest: u16, index: u16) -> Size fails Refusal {
+  lag = distance(index, furthest)
   if lag > @size { fail :too_far }
-  position = @count_further_behind(lag)
+  position = @count_further_behind(furthest, lag)
   if @chains.get(position)?.index == index { fail :index_in_flight }
   position
 }
 
 // The number of chains that are more than `lag` behind `furthest`, with all the stragglers.
-fn Queue.count_further_behind(self, lag: Int) -> Size {
+fn Queue.count_further_behind(self, furthest: u16, lag: Int) -> Size {
   others = @chains[@stragglers..]
-  @stragglers + others.partition_point(chain => distance(chain.index, @furthest) > lag)
+  @stragglers + others.partition_point(chain => distance(chain.index, furthest) > lag)
 }
 
 pub fn Queue.pop(edit self, chain: Chain) fails Refusal {
@@ -165,7 +165,7 @@ pub fn Queue.pop(edit self, chain: Chain) fails Refusal {
   // The backend's next pop is never refused, however long any of its chains takes, and it comes
   // last.
   spec is_free = chain.head < old @size and every other in old @chains { other.head != chain.head }
-  spec is_next = chain.index == old @furthest +% 1
+  spec is_next = (old self).lead(chain.index) == 1
 
   claim if is_free and is_next { succeeds and @chains == old @chains + [chain] }
 
@@ -175,7 +175,7 @@ pub fn Queue.pop(edit self, chain: Chain) fails Refusal {
   // While chains are in flight, nothing new gets in from further than the size from `furthest`.
   // `pop_refusal` covers this too. It's SPEC.md's own limit, and is kept to catch a slip there.
   claim if @chains.size > old @chains.size > 0 {
-    min(gap(old @furthest, chain.index), gap(chain.index, old @furthest)) <= @size
+    min((old self).lead(chain.index), (old self).lag(chain.index)) <= @size
   }
 
   // Any other pop, skipped or late, is accepted or refused just as the rule says.
@@ -206,10 +206,12 @@ pub fn Queue.pop(edit self, chain: Chain) fails Refusal {
   match @place(chain) {
     :repeat => return
     :ahead => {
-      @stragglers = @count_further_behind(@size - distance(@furthest, chain.index))
+      if @furthest is some(furthest) {
+        @stragglers = @count_further_behind(furthest, @size - distance(furthest, chain.index))
+      }
+
       @chains.push(chain)
       @furthest = chain.index
-      @was_popped = true
     }
     :behind(position) => @chains.insert(position, chain)
   }
@@ -257,12 +259,15 @@ fn Queue.position_of(self, chain: Chain) -> Size {
   proved require @chains.has(chain)
   claim never panics
 
-  position = @count_further_behind(distance(chain.index, @furthest))
+  furthest = @furthest else panic("the chain was popped")
+  position = @count_further_behind(furthest, distance(chain.index, furthest))
   if @chains.get(position) == chain { return position }
   @chains[..@stragglers].find(chain) else panic("the chain is in flight")
 }
 
-// All that a checkpoint keeps of a queue. Earlier versions didn't write the fields with defaults.
+// All that a checkpoint keeps of a queue, in the shape that it has on disk. Earlier versions didn't
+// write the fields with defaults, and the first had no way to say "no furthest index". So that's
+// saved as a `furthest` of 0, with `was_popped` false.
 pub data Snapshot {
   size: QueueSize,
   chains: List<Chain>,
@@ -272,7 +277,8 @@ pub data Snapshot {
   owner: Token? = none,
 }
 
-// In an earlier version's snapshot, a queue that drained at index 0 looks like one never popped.
+// Only old data needs more than `was_popped`. In a snapshot from the first two versions, a queue
+// that drained at index 0 looks like one never popped.
 fn Snapshot.shows_a_pop(self) -> Bool { @was_popped or not @chains.is_empty() or @furthest != 0 }
 
 spec fn Snapshot.is_valid(self) -> Bool {
@@ -296,7 +302,6 @@ pub proof fn restores_exactly(queue: Queue) {
     and restored.owner == queue.owner
     and restored.chains == queue.chains
     and restored.furthest == queue.furthest
-    and restored.was_popped == queue.was_popped
     and restored.stragglers == queue.stragglers
     and every unwrapped: Unwrapped {
       restored.is_ordered_by(unwrapped) == queue.is_ordered_by(unwrapped)
@@ -307,9 +312,9 @@ pub fn Queue.snapshot(self) -> Snapshot {
   Snapshot {
     size: @size,
     chains: @chains,
-    furthest: @furthest,
+    furthest: @furthest else 0,
     stragglers: @stragglers,
-    was_popped: @was_popped,
+    was_popped: @furthest is not none,
     owner: @owner,
   }
 }
@@ -342,6 +347,13 @@ pub fn Queue.restore(snapshot: Snapshot) -> Queue? {
     indexes[chain.head] = chain.index
   }
 
-  was_popped = snapshot.shows_a_pop()
-  Queue { size, owner, chains, furthest, was_popped, stragglers, indexes, peak: chains.size }
+  Queue {
+    size,
+    owner,
+    chains,
+    furthest: if snapshot.shows_a_pop() { furthest } else { none },
+    stragglers,
+    indexes,
+    peak: chains.size,
+  }
 }

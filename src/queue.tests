@@ -43,13 +43,13 @@ test "a queue has no furthest index until it's popped, and keeps it when it drai
   index: u16 = each(0, 7, 65_535)
   var queue = Queue.new(4)
   expect queue.pop(Chain { head: 4, index }) fails :bad_head
-  expect queue.furthest_popped() is none
-  expect Queue.restore(queue.snapshot()) is some(unused) and unused.furthest_popped() is none
+  expect queue.furthest is none
+  expect Queue.restore(queue.snapshot()) is some(unused) and unused.furthest is none
 
   queue.pop(Chain { head: 0, index })
   queue.complete(0)
-  expect queue.furthest_popped() == index
-  expect Queue.restore(queue.snapshot()) is some(drained) and drained.furthest_popped() == index
+  expect queue.furthest == index
+  expect Queue.restore(queue.snapshot()) is some(drained) and drained.furthest == index
 }
 
 test "a stalled chain stays first while the indexes go round, even in the largest queue" {
@@ -176,7 +176,7 @@ test "a queue of any size agrees with the model at its limits" (
       }
 
       expect queue.heads() == model.counters.keys().sorted_by(head => model.counters[head])
-      expect queue.chains.is_empty() or queue.furthest == model.highest.floor_mod(65_536)
+      expect queue.chains.is_empty() or queue.furthest == u16(model.highest.floor_mod(65_536))
     }
   }
 }

@@ -11,7 +11,7 @@ pub spec fn Queue.differs_in_v1(self, chain: Chain) -> Bool {
     and chain.head < @size
     and not @has_head(chain.head)
     and @is_advance(chain.index)
-    and gap(@chains[0].index, @furthest) + gap(@furthest, chain.index) > @size
+    and @lag(@chains[0].index) + @lead(chain.index) > @size
 }
 
 pub spec fn Queue.refusal_in_v1(self, chain: Chain) -> Refusal? {
@@ -22,12 +22,11 @@ pub spec fn Queue.refusal_in_v1(self, chain: Chain) -> Refusal? {
 pub spec fn Queue.results_from_late_pop(self, before: Queue, chain: Chain) -> Bool {
   @size == before.size
     and @furthest == before.furthest
-    and @was_popped
     and every other: Chain {
       @chains.has(other) == (before.chains.has(other) or other == chain)
     }
     and every unwrapped: Unwrapped {
-      index = unwrapped.furthest - gap(chain.index, before.furthest)
+      index = unwrapped.furthest - before.lag(chain.index)
       if before.is_ordered_by(unwrapped) { @is_ordered_by(unwrapped.with_index(chain.head, index)) }
     }
 }
@@ -45,9 +44,10 @@ fn Queue.is_too_far_from_oldest(self, chain: Chain) -> Bool {
   claim result == @differs_in_v1(chain)
 
   oldest = @chains.first() else return false
-  step = distance(@furthest, chain.index)
+  furthest = @furthest else panic("that chain was popped")
+  step = distance(furthest, chain.index)
   0 < step <= @size
-    and distance(oldest.index, @furthest) + step > @size
+    and distance(oldest.index, furthest) + step > @size
     and chain.head < @size
     and not @is_in_flight(chain.head)
 }
@@ -56,7 +56,8 @@ fn Queue.pop_late(edit self, chain: Chain) fails Refusal {
   proved require @differs_in_v1(chain)
   claim if succeeds { @results_from_late_pop(old self, chain) }
 
-  @chains.insert(@late_position(chain.index), chain)
+  furthest = @furthest else panic("the queue has a chain in flight")
+  @chains.insert(@late_position(furthest, chain.index), chain)
   @indexes[chain.head] = chain.index
   @peak = max(@peak, @chains.size)
 }

@@ -152,6 +152,5 @@ spec fn has_copy(state: State, name: Name, queue: Queue) -> Bool {
     and found.owner == queue.owner
     and found.chains == queue.chains
     and found.furthest == queue.furthest
-    and found.was_popped == queue.was_popped
     and found.stragglers == queue.stragglers
 }

@@ -111,14 +111,14 @@ test "an earlier version's data has a furthest index wherever it shows that ther
     each((first_version_checkpoint, "c12073"), (second_version_checkpoint, "c1a0bd"))
   var state = State.new()
   for record in checkpoint { expect replay_hex(edit state, record) }
-  expect state.queue(each("idle", "zero")).furthest_popped() is none
-  expect state.queue("seven").furthest_popped() == 7
-  expect state.queue("busy").furthest_popped() == 0
+  expect state.queue(each("idle", "zero")).furthest is none
+  expect state.queue("seven").furthest == 7
+  expect state.queue("busy").furthest == 0
   expect state.token_count == 0 and state.queues.all((_, queue) => queue.owner is none)
 
   expect replay_hex(edit state, "{change}c2e30e447a65726f82aa79a1a00100")  // POP zero 1 0
   expect replay_hex(edit state, "{change}c2c804447a65726f01")              // USED zero 1
-  expect state.queue("zero").furthest_popped() == 0
+  expect state.queue("zero").furthest == 0
 }
 
 test "a checkpoint that the third version wrote gives the same owners and count of tokens" {
@@ -128,8 +128,8 @@ test "a checkpoint that the third version wrote gives the same owners and count 
     edit state,
     "c22ea14462757379863a43e27d83b0b3b982e3fcfa0aa102aa79a1a0010901010004",
   )
-  expect state.queue("old").owner == 2 and state.queue("old").furthest_popped() is none
-  expect state.queue("busy").owner == 1 and state.queue("busy").furthest_popped() == 10
+  expect state.queue("old").owner == 2 and state.queue("old").furthest is none
+  expect state.queue("busy").owner == 1 and state.queue("busy").furthest == 10
   expect rows_of(state.queue("busy")) == ["1 9"] and state.token_count == 2
 }
 

@@ -80,14 +80,7 @@ pub spec fn State.results_from(self, before: State, change: Change) -> Bool {
     and @keeps_owners(before, change)
     and every name: Name {
       @queues.get(name)?.size == before.size_after(change, name)
-        and if before.queues.has(name) {
-          @queues.get(name)?.furthest == before.furthest_after(change, name)
-        }
-        and @was_popped(name) == match change {
-          :pop(target, _) if name == target => true
-          :removal(target) if name == target => false
-          else => before.was_popped(name)
-        }
+        and @furthest_of(name) == before.furthest_after(change, name)
     }
 }
 
@@ -136,8 +129,8 @@ pub spec fn State.owner_of(self, name: Name) -> Token? {
   if @queues.get(name) is some(found) { found.owner } else { @kept_tokens.get(name) }
 }
 
-spec fn State.was_popped(self, name: Name) -> Bool {
-  @queues.get(name) is some(found) and found.was_popped
+spec fn State.furthest_of(self, name: Name) -> u16? {
+  if @queues.get(name) is some(found) { found.furthest } else { none }
 }
 
 // Only an `OPEN` adds a queue, only a `DROP` removes one, and nothing resizes one. It's none if
