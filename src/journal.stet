@@ -106,7 +106,7 @@ fn commit(edit state: State, change: Change, token: Token?, blocked: Shortage?) 
   }
 
   // The WAL can't take a record back, so the change is checked first and applied afterward.
-  _ = wal.write(records.encode(:change_v2(change))) catch e {
+  _ = wal.write(records.encode(:state_change(change))) catch e {
     log_failed_write(e)
     fail Refusal.not_saved
   }

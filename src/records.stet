@@ -8,15 +8,19 @@ import ./state { Change, Name, State, max_queues }
 pub type Record =
   | snapshot(name: Name, snapshot: Snapshot)
   | kept_token(name: Name, token: Token)
-  | change_v2(Change)
-  | change(Change)  // Only the first version wrote these, and they're replayed by its rule.
+  | state_change(Change)
+  | state_change_v1(Change)  // Only for old data. It's replayed by the first version's rule.
 
-Record is Bytes
+// On disk, each case keeps the name that it was first written under.
+Record is Bytes {
+  state_change as "change_v2"
+  state_change_v1 as "change"
+}
 
 pub fn encode(record: Record) -> List<u8> { bytes.encode(record) }
 
 pub spec fn holds_change(encoded: [u8], change: Change) -> Bool {
-  bytes.spells(encoded, Record.change_v2(change))
+  bytes.spells(encoded, Record.state_change(change))
 }
 
 pub spec fn holds_queue(encoded: [u8], name: Name, queue: Queue) -> Bool {
@@ -47,7 +51,7 @@ pub fn replay(edit state: State, encoded: [u8]) -> Bool {
 
   // So is one that the first version saved, by that version's rule.
   claim every change: Change {
-    if bytes.spells(encoded, Record.change(change)) {
+    if bytes.spells(encoded, Record.state_change_v1(change)) {
       result == (old state).allows_v1(change)
         and if result { state.results_from_v1(old state, change) }
     }
@@ -88,8 +92,8 @@ pub fn replay(edit state: State, encoded: [u8]) -> Bool {
     :snapshot(name, snapshot) =>
       return state.restore(name, Queue.restore(snapshot) else return false)
     :kept_token(name, token) => return state.restore_token(name, token)
-    :change_v2(change) => state.apply(change)
-    :change(change) => state.apply_v1(change)
+    :state_change(change) => state.apply(change)
+    :state_change_v1(change) => state.apply_v1(change)
   } catch _ {
     return false
   }

@@ -18,7 +18,7 @@ test "a checkpoint and the changes after it rebuild the state" (
   dump(live, record => { expect is_readable(record) and replay(edit rebuilt, record) })
   for step in after {
     live.apply(change_of(step)) catch _ { continue }
-    expect replay(edit rebuilt, encode(:change_v2(change_of(step))))
+    expect replay(edit rebuilt, encode(:state_change(change_of(step))))
   }
 
   expect rebuilt.queues.keys() == ["disk", "idle"]
@@ -41,7 +41,7 @@ test "a record that's damaged or breaks a rule isn't replayed" {
   var state = State.new()
   expect replay(edit state, snapshot_record("disk", [1, 2], furthest: 5))
   expect not replay(edit state, "junk")
-  expect not replay(edit state, encode(:change_v2(:used("disk", 3))))
+  expect not replay(edit state, encode(:state_change(:used("disk", 3))))
   expect not replay(edit state, snapshot_record("disk", [], furthest: 0))
   expect not replay(edit state, snapshot_record("other", [2, 1], furthest: 2))
   expect not replay(edit state, snapshot_record("other", [1, 2], furthest: each(1, 6)))
@@ -64,7 +64,7 @@ test "a checkpoint may have a name only once, as a queue or with a kept token" {
 test "a removal isn't replayed if it would lose a chain" {
   var state = State.new()
   expect replay(edit state, snapshot_record("disk", [1], furthest: 1))
-  expect not replay(edit state, encode(:change_v2(:removal(each("disk", "other")))))
+  expect not replay(edit state, encode(:state_change(:removal(each("disk", "other")))))
 }
 
 fn replay_hex(edit state: State, hex: Str) -> Bool {
@@ -142,7 +142,7 @@ test "a change is written as the same bytes as ever" {
     (Change.takeover("disk"), "c1a0bdc1de2d446469736b"),
     (Change.removal("disk"), "c1a0bdc109cf446469736b"),
   )
-  expect codec.hex(encode(:change_v2(change))) == hex
+  expect codec.hex(encode(:state_change(change))) == hex
 }
 
 test "a checkpoint is written as the same bytes as ever" {

@@ -6,7 +6,7 @@ with Fs, Disk, FileInfo, FileControl = FakeDisk.new()
 
 fn write_wal(changes: [Change]) {
   var writer = wal.open_blocking("data", "journal", _ => true)
-  for change in changes { writer.append(records.encode(:change_v2(change))) }
+  for change in changes { writer.append(records.encode(:state_change(change))) }
   wal.ended(writer)
 }
 
