@@ -59,13 +59,13 @@ pub RealJournal is Journal {
 
   // This has to be one call. A change that came partway through would be replayed twice.
   fn dump(self, checkpoint: wal.Checkpoint) {
-    claim wal.Checkpoint.put.calls.size == @state.queues.size + @state.kept_tokens.size
+    claim wal.Checkpoint.put.calls.size == @state.queues.size + @state.removed.size
     claim every name, queue in @state.queues {
       any wal.Checkpoint.put(_, record) returned _ { records.holds_queue(record, name, queue) }
     }
 
-    claim every name, token in @state.kept_tokens {
-      any wal.Checkpoint.put(_, record) returned _ { records.holds_token(record, name, token) }
+    claim every name, gone in @state.removed {
+      any wal.Checkpoint.put(_, record) returned _ { records.holds_removed(record, name, gone) }
     }
 
     records.dump(@state, record => checkpoint.put(record))
@@ -117,7 +117,7 @@ fn commit(edit state: State, change: Change, token: Token?, blocked: Shortage?) 
 
 fn handover(state: State, name: Name) -> Handover {
   queue = state.queues[name]
-  token = queue.owner else panic("the queue has just been taken")
+  token = queue.latest_token else panic("the queue has just been taken")
   Handover { token, furthest: queue.furthest, chains: queue.chains }
 }
 

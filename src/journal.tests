@@ -366,7 +366,7 @@ data Row { name: Name, size: Int, in_flight: Int = 0, token: Token? = none }
 
 fn outline_of(state: State) -> Outline {
   rows = state.queues.map((name, queue) => {
-    Row { name, size: queue.size, in_flight: queue.chains.size, token: queue.owner }
+    Row { name, size: queue.size, in_flight: queue.chains.size, token: queue.latest_token }
   })
 
   Outline { queues: rows.sorted_by(row => row.name[..]), token_count: state.token_count }

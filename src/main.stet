@@ -24,7 +24,7 @@ data Options is cli.Cli {
 claim never uses state.State.apply except [journal.commit, records.replay]
 claim never uses state.State.apply_v1 except [records.replay]
 claim never uses state.State.restore except [records.replay]
-claim never uses state.State.restore_token except [records.replay]
+claim never uses state.State.restore_removed except [records.replay]
 claim never uses records.replay except [storage.load]
 claim never uses wal.write except [journal.commit]
 claim never uses journal.commit except [Journal.execute]

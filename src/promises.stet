@@ -100,10 +100,10 @@ pub spec fn loses_no_chain(before: State, after: State, request: Request) -> Boo
 // earlier one, or with none, never changes anything.
 pub spec fn shuts_out_for_good(before: State, after: State, request: Request) -> Bool {
   every name: Name {
-    (after.owner_of(name) else 0) >= (before.owner_of(name) else 0)
+    (after.latest_token_of(name) else 0) >= (before.latest_token_of(name) else 0)
   }
     and if request is :change(:pop(target, _) | :used(target, _), token) {
-      if (token else 0) < (before.owner_of(target) else 0) { identical(after, before) }
+      if (token else 0) < (before.latest_token_of(target) else 0) { identical(after, before) }
     }
 }
 

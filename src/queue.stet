@@ -3,6 +3,7 @@ must only panic explicitly
 
 part order, queue_v1
 
+import bytes { Bytes }
 import ./refusal { Refusal }
 
 // Beyond half the range of an index, two indexes could each be taken for the earlier one.
@@ -20,7 +21,7 @@ pub type Queue {
   pub readonly size: QueueSize,
 
   // The token of the latest takeover, or none if the queue has never been taken.
-  pub readonly owner: Token? = none,
+  pub readonly latest_token: Token? = none,
 
   // The chains in flight, in available-index order.
   pub readonly chains: List<Chain> = [],
@@ -103,15 +104,15 @@ spec fn Queue.late_refusal(self, index: u16) -> Refusal? {
   none
 }
 
-pub fn Queue.new(size: QueueSize, owner: Token? = none) -> Queue {
+pub fn Queue.new(size: QueueSize, latest_token: Token? = none) -> Queue {
   claim result.size == size and result.chains.is_empty() and result.furthest is none
-  claim result.owner == owner
+  claim result.latest_token == latest_token
   claim result.is_ordered_by(Unwrapped { furthest: 0, by_head: List.filled(size, 0) })
 
-  Queue { size, owner }
+  Queue { size, latest_token }
 }
 
-pub fn Queue.take_over(edit self, token: Token) { @owner = token }
+pub fn Queue.take_over(edit self, token: Token) { @latest_token = token }
 
 // How far `to` is ahead of `from`, modulo 65,536.
 fn distance(from: u16, to: u16) -> Int { to -% from }
@@ -274,8 +275,10 @@ pub data Snapshot {
   furthest: u16,
   stragglers: Size = 0,
   was_popped: Bool = false,
-  owner: Token? = none,
+  latest_token: Token? = none,
 }
+
+pub Snapshot is Bytes { latest_token as "owner" }
 
 // Only old data needs more than `was_popped`. In a snapshot from the first two versions, a queue
 // that drained at index 0 looks like one never popped.
@@ -299,7 +302,7 @@ spec fn Snapshot.is_valid(self) -> Bool {
 pub proof fn restores_exactly(queue: Queue) {
   claim Queue.restore(queue.snapshot()) is some(restored)
     and restored.size == queue.size
-    and restored.owner == queue.owner
+    and restored.latest_token == queue.latest_token
     and restored.chains == queue.chains
     and restored.furthest == queue.furthest
     and restored.stragglers == queue.stragglers
@@ -315,7 +318,7 @@ pub fn Queue.snapshot(self) -> Snapshot {
     furthest: @furthest else 0,
     stragglers: @stragglers,
     was_popped: @furthest is not none,
-    owner: @owner,
+    latest_token: @latest_token,
   }
 }
 
@@ -327,7 +330,7 @@ pub fn Queue.restore(snapshot: Snapshot) -> Queue? {
 
   claim if snapshot.is_valid() { result is not none }
 
-  Snapshot { size, chains, furthest, stragglers, owner, .. } = snapshot
+  Snapshot { size, chains, furthest, stragglers, latest_token, .. } = snapshot
   if stragglers > chains.size { return none }
   for at in stragglers..chains.size {
     max_lag = if at == stragglers {
@@ -349,7 +352,7 @@ pub fn Queue.restore(snapshot: Snapshot) -> Queue? {
 
   Queue {
     size,
-    owner,
+    latest_token,
     chains,
     furthest: if snapshot.shows_a_pop() { furthest } else { none },
     stragglers,

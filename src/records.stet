@@ -1,18 +1,19 @@
 // What the WAL holds, and how it's read back.
 import bytes { Bytes }
 import ./queue { Queue, Snapshot, Token }
-import ./state { Change, Name, State, max_queues }
+import ./state { Change, Name, RemovedQueue, State, max_queues }
 
-// The WAL begins with a checkpoint, which has a snapshot of each queue, and the token of each
-// removed one that had been taken. Changes follow it.
+// The WAL begins with a checkpoint, which has a snapshot of each queue, and the latest token of
+// each removed one that had been taken. Changes follow it.
 pub type Record =
   | snapshot(name: Name, snapshot: Snapshot)
-  | kept_token(name: Name, token: Token)
+  | removed_queue(name: Name, latest_token: Token)
   | state_change(Change)
   | state_change_v1(Change)  // Only for old data. It's replayed by the first version's rule.
 
 // On disk, each case keeps the name that it was first written under.
 Record is Bytes {
+  removed_queue as "kept_token"
   state_change as "change_v2"
   state_change_v1 as "change"
 }
@@ -27,14 +28,14 @@ pub spec fn holds_queue(encoded: [u8], name: Name, queue: Queue) -> Bool {
   bytes.spells(encoded, Record.snapshot(name, queue.snapshot()))
 }
 
-pub spec fn holds_token(encoded: [u8], name: Name, token: Token) -> Bool {
-  bytes.spells(encoded, Record.kept_token(name, token))
+pub spec fn holds_removed(encoded: [u8], name: Name, gone: RemovedQueue) -> Bool {
+  bytes.spells(encoded, Record.removed_queue(name, gone.latest_token))
 }
 
 // Calls `put` with each record of a checkpoint.
 pub fn dump(state: State, put: fn([u8])) {
   for name, queue in state.queues { put(encode(:snapshot(name, queue.snapshot()))) }
-  for name, token in state.kept_tokens { put(encode(:kept_token(name, token))) }
+  for name, gone in state.removed { put(encode(:removed_queue(name, gone.latest_token))) }
 }
 
 pub fn is_readable(encoded: [u8]) -> Bool { bytes.try_decode<Record>(encoded) is not none }
@@ -63,7 +64,7 @@ pub fn replay(edit state: State, encoded: [u8]) -> Bool {
       result == (not (old state).knows(name) and (old state).queues.size < max_queues)
         and if result {
           has_copy(state, name, queue)
-            and identical(state.kept_tokens, (old state).kept_tokens)
+            and identical(state.removed, (old state).removed)
             and state.queues.size == (old state).queues.size + 1
             and every other: Name {
               other == name or identical(state.queues.get(other), (old state).queues.get(other))
@@ -73,15 +74,15 @@ pub fn replay(edit state: State, encoded: [u8]) -> Bool {
   }
 
   // So does a removed queue's token, and that brings no queue back.
-  claim every name: Name, token: Token {
-    if holds_token(encoded, name, token) {
+  claim every name: Name, gone: RemovedQueue {
+    if holds_removed(encoded, name, gone) {
       result == not (old state).knows(name)
         and if result {
-          state.kept_tokens.get(name) == token
+          state.removed.get(name) == gone
             and identical(state.queues, (old state).queues)
-            and state.kept_tokens.size == (old state).kept_tokens.size + 1
+            and state.removed.size == (old state).removed.size + 1
             and every other: Name {
-              other == name or state.kept_tokens.get(other) == (old state).kept_tokens.get(other)
+              other == name or state.removed.get(other) == (old state).removed.get(other)
             }
         }
     }
@@ -91,7 +92,8 @@ pub fn replay(edit state: State, encoded: [u8]) -> Bool {
   match record {
     :snapshot(name, snapshot) =>
       return state.restore(name, Queue.restore(snapshot) else return false)
-    :kept_token(name, token) => return state.restore_token(name, token)
+    :removed_queue(name, latest_token) =>
+      return state.restore_removed(name, RemovedQueue { latest_token })
     :state_change(change) => state.apply(change)
     :state_change_v1(change) => state.apply_v1(change)
   } catch _ {
@@ -104,22 +106,22 @@ pub fn replay(edit state: State, encoded: [u8]) -> Bool {
 // A checkpoint and a restart, without the disk between them. It's only here for its claim.
 pub fn rebuild_from_checkpoint(state: State) -> State? {
   // Every record is accepted, and together they bring back every queue and no other, the same
-  // kept tokens, and the count of tokens.
+  // removed queues' tokens, and the count of tokens.
   claim result is some(rebuilt)
     and rebuilt.queues.size == state.queues.size
-    and rebuilt.kept_tokens.size == state.kept_tokens.size
-    and every name, token in state.kept_tokens { rebuilt.kept_tokens.get(name) == token }
+    and rebuilt.removed.size == state.removed.size
+    and every name, gone in state.removed { rebuilt.removed.get(name) == gone }
     and rebuilt.token_count == state.token_count
     and every name, queue in state.queues { has_copy(rebuilt, name, queue) }
 
   var rebuilt = State.new(), is_accepted = true
   spec var done = 0
   spec entries = state.queues.entry_list()
-  spec tokens = state.kept_tokens.entry_list()
+  spec removed = state.removed.entry_list()
   dump(state, record => {
-    invariant is_accepted and done <= entries.size + tokens.size
+    invariant is_accepted and done <= entries.size + removed.size
     invariant rebuilt.queues.size == min(done, entries.size)
-    invariant rebuilt.kept_tokens.size == done - rebuilt.queues.size
+    invariant rebuilt.removed.size == done - rebuilt.queues.size
     invariant rebuilt.token_count <= state.token_count
     invariant every i, entry in entries {
       if i < done {
@@ -129,9 +131,9 @@ pub fn rebuild_from_checkpoint(state: State) -> State? {
       }
     }
 
-    invariant every i, entry in tokens {
+    invariant every i, entry in removed {
       if entries.size + i < done {
-        rebuilt.kept_tokens.get(entry.key) == entry.value
+        rebuilt.removed.get(entry.key) == entry.value
       } else {
         not rebuilt.knows(entry.key)
       }
@@ -140,7 +142,7 @@ pub fn rebuild_from_checkpoint(state: State) -> State? {
     prove if done < entries.size {
       holds_queue(record, entries[done].key, entries[done].value)
     } else {
-      holds_token(record, tokens[done - entries.size].key, tokens[done - entries.size].value)
+      holds_removed(record, removed[done - entries.size].key, removed[done - entries.size].value)
     }
 
     if not replay(edit rebuilt, record) { is_accepted = false }
@@ -153,7 +155,7 @@ pub fn rebuild_from_checkpoint(state: State) -> State? {
 spec fn has_copy(state: State, name: Name, queue: Queue) -> Bool {
   state.queues.get(name) is some(found)
     and found.size == queue.size
-    and found.owner == queue.owner
+    and found.latest_token == queue.latest_token
     and found.chains == queue.chains
     and found.furthest == queue.furthest
     and found.stragglers == queue.stragglers

@@ -54,8 +54,8 @@ test "a record that's damaged or breaks a rule isn't replayed" {
   )
 }
 
-test "a checkpoint may have a name only once, as a queue or with a kept token" {
-  records = [snapshot_record("disk", [], furthest: 0), encode(:kept_token("disk", 3))]
+test "a checkpoint may have a name only once, as a queue or as a removed one" {
+  records = [snapshot_record("disk", [], furthest: 0), encode(:removed_queue("disk", 3))]
   var state = State.new()
   expect replay(edit state, records[each(0, 1)])
   expect not replay(edit state, records[each(0, 1)])
@@ -114,7 +114,7 @@ test "an earlier version's data has a furthest index wherever it shows that ther
   expect state.queue(each("idle", "zero")).furthest is none
   expect state.queue("seven").furthest == 7
   expect state.queue("busy").furthest == 0
-  expect state.token_count == 0 and state.queues.all((_, queue) => queue.owner is none)
+  expect state.token_count == 0 and state.queues.all((_, queue) => queue.latest_token is none)
 
   expect replay_hex(edit state, "{change}c2e30e447a65726f82aa79a1a00100")  // POP zero 1 0
   expect replay_hex(edit state, "{change}c2c804447a65726f01")              // USED zero 1
@@ -128,8 +128,8 @@ test "a checkpoint that the third version wrote gives the same owners and count 
     edit state,
     "c22ea14462757379863a43e27d83b0b3b982e3fcfa0aa102aa79a1a0010901010004",
   )
-  expect state.queue("old").owner == 2 and state.queue("old").furthest is none
-  expect state.queue("busy").owner == 1 and state.queue("busy").furthest == 10
+  expect state.queue("old").latest_token == 2 and state.queue("old").furthest is none
+  expect state.queue("busy").latest_token == 1 and state.queue("busy").furthest == 10
   expect rows_of(state.queue("busy")) == ["1 9"] and state.token_count == 2
 }
 

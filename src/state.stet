@@ -18,26 +18,27 @@ pub type Change =
   | takeover(name: Name)
   | removal(name: Name)
 
+// What's left of a removed queue that had been taken. It gets its latest token back if it's opened
+// again, or else a backend that was shut out could report there without a token.
+pub data RemovedQueue { latest_token: Token }
+
 pub type State {
   pub readonly queues: Map<Name, Queue> = Map(),
+  pub readonly removed: Map<Name, RemovedQueue> = Map(),
 
-  // The latest token of each removed queue that had been taken. The queue gets it back if it's
-  // opened again, or else a backend that was shut out could report there without a token.
-  pub readonly kept_tokens: Map<Name, Token> = Map(),
-
-  // How many tokens have been given out. A checkpoint doesn't save this, since the latest token
-  // is always a queue's, or among those kept.
+  // How many tokens have been given out. A checkpoint doesn't save this, since the last one is
+  // always the latest token of some queue, which may have been removed.
   pub readonly token_count: Int = 0,
 }
   claim @queues.size <= max_queues
-  claim every name, _ in @kept_tokens { not @queues.has(name) }
+  claim every name, _ in @removed { not @queues.has(name) }
 
-  // No token is above the count, so the next is always new. The latest is never forgotten.
-  claim every _, found in @queues { (found.owner else 0) <= @token_count }
-  claim every _, token in @kept_tokens { token <= @token_count }
+  // No token is above the count, so the next is always new. The last is never forgotten.
+  claim every _, found in @queues { (found.latest_token else 0) <= @token_count }
+  claim every _, gone in @removed { gone.latest_token <= @token_count }
   claim @token_count == 0
-    or any _, found in @queues { found.owner == @token_count }
-    or any _, token in @kept_tokens { token == @token_count }
+    or any _, found in @queues { found.latest_token == @token_count }
+    or any _, gone in @removed { gone.latest_token == @token_count }
 
 pub spec fn State.has_chain(self, name: Name, chain: Chain) -> Bool {
   @queues.get(name) is some(found) and found.chains.has(chain)
@@ -70,14 +71,14 @@ pub spec fn State.refusal_of(self, change: Change) -> Refusal? {
 pub spec fn State.shuts_out(self, change: Change, token: Token?) -> Bool {
   change is :pop(name, _) | :used(name, _)
     and @queues.get(name) is some(found)
-    and found.owner != token
+    and found.latest_token != token
 }
 
 // Whether this is the state that a change leaves, if it's accepted in the state `before`.
 pub spec fn State.results_from(self, before: State, change: Change) -> Bool {
   @is_popped_minus_used(before, change)
     and @keeps_order(before, change)
-    and @keeps_owners(before, change)
+    and @keeps_tokens(before, change)
     and every name: Name {
       @queues.get(name)?.size == before.size_after(change, name)
         and @furthest_of(name) == before.furthest_after(change, name)
@@ -113,20 +114,24 @@ spec fn State.keeps_order(self, before: State, change: Change) -> Bool {
 }
 
 // A takeover gives its queue the next token. Nothing else uses a token, or changes who has a queue.
-spec fn State.keeps_owners(self, before: State, change: Change) -> Bool {
+spec fn State.keeps_tokens(self, before: State, change: Change) -> Bool {
   @token_count == before.token_count + (if change is :takeover(_) { 1 } else { 0 })
     and every name: Name {
       if change is :takeover(target) and name == target {
-        @owner_of(name) == @token_count
+        @latest_token_of(name) == @token_count
       } else {
-        @owner_of(name) == before.owner_of(name)
+        @latest_token_of(name) == before.latest_token_of(name)
       }
     }
 }
 
 // A name's latest token, even while its queue is removed.
-pub spec fn State.owner_of(self, name: Name) -> Token? {
-  if @queues.get(name) is some(found) { found.owner } else { @kept_tokens.get(name) }
+pub spec fn State.latest_token_of(self, name: Name) -> Token? {
+  if @queues.get(name) is some(found) {
+    found.latest_token
+  } else {
+    @removed.get(name)?.latest_token
+  }
 }
 
 spec fn State.furthest_of(self, name: Name) -> u16? {
@@ -167,8 +172,8 @@ pub fn State.check_owner(self, change: Change, token: Token?) fails Refusal {
   claim if fails refusal { refusal is :not_owner }
 
   match change {
-    :pop(name, _) | :used(name, _) => if @queues.get(name) is some(found) and found.owner != token {
-      fail :not_owner
+    :pop(name, _) | :used(name, _) => {
+      if @queues.get(name) is some(found) and found.latest_token != token { fail :not_owner }
     }
     :open(_, _) | :takeover(_) | :removal(_) => {}
   }
@@ -237,8 +242,8 @@ pub fn State.apply(edit self, change: Change) fails Refusal {
 
   match change {
     :open(name, size) => if @check_open(name, size) {
-      owner = @kept_tokens.swap_remove(name)
-      @queues[name] = Queue.new(size, owner)
+      latest_token = @removed.swap_remove(name)?.latest_token
+      @queues[name] = Queue.new(size, latest_token)
     }
     :pop(name, chain) => {
       edit found = @queues.get(name) else fail :no_queue
@@ -255,7 +260,10 @@ pub fn State.apply(edit self, change: Change) fails Refusal {
     }
     :removal(name) => {
       @check_removal(name)
-      if @queues[name].owner is some(token) { @kept_tokens[name] = token }
+      if @queues[name].latest_token is some(latest_token) {
+        @removed[name] = RemovedQueue { latest_token }
+      }
+
       @queues.swap_remove(name)
     }
   }
@@ -264,17 +272,17 @@ pub fn State.apply(edit self, change: Change) fails Refusal {
 // Adds a queue from a checkpoint. Returns false if its name is taken, or there's no room.
 pub fn State.restore(edit self, name: Name, take restored: Queue) -> Bool {
   if @knows(name) or @queues.size >= max_queues { return false }
-  if restored.owner is some(token) { @token_count = max(@token_count, token) }
+  if restored.latest_token is some(token) { @token_count = max(@token_count, token) }
   @queues[name] = restored
   true
 }
 
-// Adds a removed queue's token from a checkpoint. Returns false if its name is taken.
-pub fn State.restore_token(edit self, name: Name, token: Token) -> Bool {
+// Adds a removed queue from a checkpoint. Returns false if its name is taken.
+pub fn State.restore_removed(edit self, name: Name, gone: RemovedQueue) -> Bool {
   if @knows(name) { return false }
-  @token_count = max(@token_count, token)
-  @kept_tokens[name] = token
+  @token_count = max(@token_count, gone.latest_token)
+  @removed[name] = gone
   true
 }
 
-pub fn State.knows(self, name: Name) -> Bool { @queues.has(name) or @kept_tokens.has(name) }
+pub fn State.knows(self, name: Name) -> Bool { @queues.has(name) or @removed.has(name) }

@@ -17,7 +17,7 @@ pub spec fn State.results_from_v1(self, before: State, change: Change) -> Bool {
         name
       ) is some(later)
         and later.results_from_late_pop(earlier, chain)
-        and @keeps_owners(before, change)
+        and @keeps_tokens(before, change)
         and every other: Name {
           other == name or identical(@queues.get(other), before.queues.get(other))
         }
