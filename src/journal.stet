@@ -41,7 +41,7 @@ pub RealJournal is Journal {
     claim promises.removes_until_opened(old @state, @state, request, result)
     claim promises.lets_no_pop_past_a_refused_one(old self, self, session, request, result)
 
-    reply = respond(edit @state, request, @refused_pops.blocks(session, request))
+    reply = respond(edit @state, request, @refused_pops.reason_to_wait(session, request))
     @refused_pops.update(session, request, reply)
     log_outcome(request, reply)
     reply
@@ -72,9 +72,9 @@ pub RealJournal is Journal {
   }
 }
 
-fn respond(edit state: State, request: Request, blocked: Shortage?) -> Reply {
+fn respond(edit state: State, request: Request, reason_to_wait: Shortage?) -> Reply {
   match request {
-    :change(change, token) => commit(edit state, change, token, blocked)
+    :change(change, token) => commit(edit state, change, token, reason_to_wait)
     :recover(name) => :chains(state.queue(name).chains)
     :list => list(state)
   } catch refusal {
@@ -82,8 +82,9 @@ fn respond(edit state: State, request: Request, blocked: Shortage?) -> Reply {
   }
 }
 
-// `blocked` is the reply for a new pop, if its connection has an earlier one to repeat first.
-fn commit(edit state: State, change: Change, token: Token?, blocked: Shortage?) -> Reply {
+// `reason_to_wait` is the reply for a new pop, if its connection has an earlier one to repeat
+// first.
+fn commit(edit state: State, change: Change, token: Token?, reason_to_wait: Shortage?) -> Reply {
   // Memory never gets ahead of the WAL, and a refused change reaches neither.
   claim before State.apply(_, _) { wal.write returned _ }
   claim if fails { identical(state, old state) and wal.write never returned _ }
@@ -98,9 +99,8 @@ fn commit(edit state: State, change: Change, token: Token?, blocked: Shortage?) 
   claim after wal.write(_) returned _ { State.apply returned _ }
 
   state.check_owner(change, token)
-  is_new = state.check(change)
-  if not is_new { return :done }
-  if blocked is some(reason) { fail reason }
+  if state.check(change) is :repeat { return :done }
+  if reason_to_wait is some(reason) { fail reason }
   if change is :open(_, _) | :pop(_, _) and not config.has_memory_for_growth() {
     fail Refusal.no_memory
   }

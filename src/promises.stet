@@ -5,7 +5,7 @@ import server/wal
 import ./journal { RealJournal }
 import ./protocol { Handover, Reply, Request, SessionId }
 import ./queue { Chain, Token }
-import ./refused_pops { RefusedPops }
+import ./refused_pops { RefusedPops, tells_of_a_shortage }
 import ./state { Change, Name, State }
 
 // **The reply that each request gets**
@@ -141,9 +141,7 @@ pub spec fn lets_no_pop_past_a_refused_one(
   reply: Reply,
 ) -> Bool {
   :change(:pop(name, chain), _) = request else return true
-  (if reply is :refused(:not_saved | :no_memory) {
-    after.refused_pops.get(session, name) is not none
-  })
+  (if tells_of_a_shortage(reply) { after.refused_pops.get(session, name) is not none })
     and if before.refused_pops.get(session, name) is some(first) and first.chain != chain {
       identical(after.state, before.state)
     }

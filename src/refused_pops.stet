@@ -8,7 +8,12 @@ import ./queue { Chain }
 import ./refusal { Refusal }
 import ./state { Name }
 
+// The reasons that aren't the request's fault: the disk refused its record, or memory was short.
 pub type Shortage = Refusal where it is :not_saved | :no_memory
+
+// The same, for claims. It's kept apart from `Shortage`, so that one slip can't change both.
+pub spec fn tells_of_a_shortage(reply: Reply) -> Bool { reply is :refused(:not_saved | :no_memory) }
+
 pub data RefusedPop { chain: Chain, reason: Shortage }
 
 // A connection has at most one for each queue, which is the first that was refused.
@@ -28,7 +33,7 @@ pub spec fn RefusedPops.results_from(
       :change(:pop(target, chain), _) if target == name and session == sender => {
         if earlier is some(first) and first.chain != chain {
           later == earlier
-        } else if reply is :refused(:not_saved | :no_memory) {
+        } else if tells_of_a_shortage(reply) {
           later is some(pop) and pop.chain == chain and reply == :refused(pop.reason)
         } else {
           later is none
@@ -48,8 +53,8 @@ pub fn RefusedPops.get(self, session: SessionId, name: Name) -> RefusedPop? {
   (try @by_queue.get(name)).get(session)
 }
 
-// The reply for a pop that has to wait for an earlier one, if no other reason applies.
-pub fn RefusedPops.blocks(self, session: SessionId, request: Request) -> Shortage? {
+// If this is a pop that has to wait for an earlier one, returns why that one was refused.
+pub fn RefusedPops.reason_to_wait(self, session: SessionId, request: Request) -> Shortage? {
   :change(:pop(name, chain), _) = request else return none
   first = try @get(session, name)
   if first.chain == chain { none } else { first.reason }
@@ -57,9 +62,11 @@ pub fn RefusedPops.blocks(self, session: SessionId, request: Request) -> Shortag
 
 // Takes note of a request that has been answered.
 pub fn RefusedPops.update(edit self, session: SessionId, request: Request, reply: Reply) {
+  // Whatever a waiting pop was told, it mustn't take the first one's place, or end the wait for it.
+  if @reason_to_wait(session, request) is not none { return }
+
   match (request, reply) {
-    _ if @blocks(session, request) is not none => {}
-    (:change(:pop(name, chain), _), :refused(reason)) if reason is :not_saved | :no_memory => {
+    (:change(:pop(name, chain), _), :refused(refusal)) if Shortage.of(refusal) is some(reason) => {
       edit waiting = @by_queue.get_or_insert(name, Map())
       waiting[session] = RefusedPop { chain, reason }
     }

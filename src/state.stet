@@ -179,14 +179,16 @@ pub fn State.check_owner(self, change: Change, token: Token?) fails Refusal {
   }
 }
 
-// Fails if the change would be refused. Returns false if it has been made already, as when a
-// backend sends a request again after losing the reply.
-pub fn State.check(self, change: Change) -> Bool fails Refusal {
+// A `repeat` has been made already, as when a backend sends a request again after losing the reply.
+pub type Novelty = new | repeat
+
+// Fails if the change would be refused.
+pub fn State.check(self, change: Change) -> Novelty fails Refusal {
   claim succeeds == (@refusal_of(change) is none)
   claim if fails refusal { @refusal_of(change) == refusal }
 
   // A report is only taken for a repeat if it's a pop whose chain really is in flight.
-  claim if succeeds and not result {
+  claim if succeeds and result is :repeat {
     match change {
       :open(name, size) => @queues.get(name)?.size == size
       :pop(name, chain) => @has_chain(name, chain)
@@ -196,30 +198,30 @@ pub fn State.check(self, change: Change) -> Bool fails Refusal {
 
   match change {
     :open(name, size) => @check_open(name, size)
-    :pop(name, chain) => @queue(name).place(chain) is not :repeat
+    :pop(name, chain) => if @queue(name).place(chain) is :repeat { :repeat } else { :new }
     :used(name, head) => {
       if not @queue(name).is_in_flight(head) { fail :not_in_flight }
-      true
+      :new
     }
     :takeover(name) => {
       _ = @check_takeover(name)
-      true
+      :new
     }
     :removal(name) => {
       @check_removal(name)
-      true
+      :new
     }
   }
 }
 
-fn State.check_open(self, name: Name, size: QueueSize) -> Bool fails Refusal {
+fn State.check_open(self, name: Name, size: QueueSize) -> Novelty fails Refusal {
   if @queues.get(name) is some(existing) {
     if existing.size != size { fail :size_differs }
-    return false
+    return :repeat
   }
 
   if @queues.size >= max_queues { fail :too_many_queues }
-  true
+  :new
 }
 
 // Returns the token that the takeover would get.
@@ -241,7 +243,7 @@ pub fn State.apply(edit self, change: Change) fails Refusal {
   claim succeeds == ((old self).refusal_of(change) is none)
 
   match change {
-    :open(name, size) => if @check_open(name, size) {
+    :open(name, size) => if @check_open(name, size) is :new {
       latest_token = @removed.swap_remove(name)?.latest_token
       @queues[name] = Queue.new(size, latest_token)
     }
