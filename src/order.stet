@@ -55,27 +55,31 @@ pub proof fn earlier_laps_are_no_obstacle(queue: Queue, unwrapped: Unwrapped, ch
   }
 }
 
-// Each of a pop's three placements keeps the order.
-proof fn pop_keeps_order(before: Queue, after: Queue, chain: Chain, unwrapped: Unwrapped) {
-  require before.is_ordered_by(unwrapped),
-    before.pop_refusal(chain) is none,
-    after.size == before.size
-  require if before.chains.has(chain) {
-    identical(after, before)
-  } else if before.is_advance(chain.index) {
-    after.chains == before.chains + [chain]
-      and after.furthest == chain.index
-      and before.stragglers <= after.stragglers <= before.chains.size
-      and every i in before.stragglers..after.stragglers {
-        before.lag(before.chains[i].index) + before.lead(chain.index) > before.size
-      }
-  } else {
-    after.furthest == before.furthest
-      and after.stragglers == before.stragglers
-      and any at in before.stragglers..=before.chains.size {
-        after.chains == before.chains[..at] + [chain] + before.chains[at..]
-      }
+// A new pop that's ahead comes last, and may leave more stragglers behind.
+proof fn advance_keeps_order(before: Queue, after: Queue, chain: Chain, unwrapped: Unwrapped) {
+  require before.is_ordered_by(unwrapped), before.is_advance(chain.index)
+  require after.size == before.size, after.furthest == chain.index
+  require after.chains == before.chains + [chain]
+  require before.stragglers <= after.stragglers <= before.chains.size
+  require every i in before.stragglers..after.stragglers {
+    before.lag(before.chains[i].index) + before.lead(chain.index) > before.size
   }
 
-  claim after.is_ordered_by(before.after_pop(unwrapped, chain))
+  claim after.is_ordered_by(
+    unwrapped.with_index(chain.head, unwrapped.furthest + before.lead(chain.index))
+  )
+}
+
+// A late pop goes in somewhere after the stragglers.
+proof fn late_pop_keeps_order(before: Queue, after: Queue, chain: Chain, unwrapped: Unwrapped) {
+  require before.is_ordered_by(unwrapped)
+  require after.size == before.size, after.furthest == before.furthest
+  require after.stragglers == before.stragglers
+  require any at in before.stragglers..=before.chains.size {
+    after.chains == before.chains[..at] + [chain] + before.chains[at..]
+  }
+
+  claim after.is_ordered_by(
+    unwrapped.with_index(chain.head, unwrapped.furthest - before.lag(chain.index))
+  )
 }

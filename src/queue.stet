@@ -201,7 +201,13 @@ pub fn Queue.pop(edit self, chain: Chain) fails Refusal {
       }
     }
   } by {
-    pop_keeps_order(old self, self, chain, unwrapped)
+    if not (old @chains).has(chain) {
+      if (old self).is_advance(chain.index) {
+        advance_keeps_order(old self, self, chain, unwrapped)
+      } else {
+        late_pop_keeps_order(old self, self, chain, unwrapped)
+      }
+    }
   }
 
   match @place(chain) {
