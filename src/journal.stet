@@ -12,7 +12,7 @@ import ./refused_pops { RefusedPops, Shortage }
 import ./state { Change, Name, State }
 
 pub port Journal {
-  // The reply may depend on records that aren't on disk yet, so hold it until `sync` returns true.
+  // The reply may depend on records that aren't on disk yet, so it has to wait for `storage.sync`.
   execute(session: SessionId, request: Request) -> Reply
   end_session(session: SessionId)
   dump(checkpoint: wal.Checkpoint)
@@ -82,8 +82,7 @@ fn respond(edit state: State, request: Request, reason_to_wait: Shortage?) -> Re
   }
 }
 
-// `reason_to_wait` is the reply for a new pop, if its connection has an earlier one to repeat
-// first.
+// A new pop gets `reason_to_wait`, if its connection has an earlier one to repeat first.
 fn commit(edit state: State, change: Change, token: Token?, reason_to_wait: Shortage?) -> Reply {
   // Memory never gets ahead of the WAL, and a refused change reaches neither.
   claim before State.apply(_, _) { wal.write returned _ }
@@ -95,7 +94,6 @@ fn commit(edit state: State, change: Change, token: Token?, reason_to_wait: Shor
   }
 
   claim before State.apply(_, applied) { applied == change and State.apply never called }
-
   claim after wal.write(_) returned _ { State.apply returned _ }
 
   state.check_owner(change, token)

@@ -99,12 +99,13 @@ pub spec fn loses_no_chain(before: State, after: State, request: Request) -> Boo
 // A queue's token never goes back, even if it's removed and opened again, and a report with an
 // earlier one, or with none, never changes anything.
 pub spec fn shuts_out_for_good(before: State, after: State, request: Request) -> Bool {
+  is_from_an_earlier_backend = request is :change(:pop(target, _) | :used(target, _), token)
+    and (token else 0) < (before.latest_token_of(target) else 0)
+
+  if is_from_an_earlier_backend { return identical(after, before) }
   every name: Name {
     (after.latest_token_of(name) else 0) >= (before.latest_token_of(name) else 0)
   }
-    and if request is :change(:pop(target, _) | :used(target, _), token) {
-      if (token else 0) < (before.latest_token_of(target) else 0) { identical(after, before) }
-    }
 }
 
 // The count never goes back, and a new token is above all that came before.
@@ -120,15 +121,18 @@ pub spec fn removes_until_opened(
   request: Request,
   reply: Reply,
 ) -> Bool {
-  (if request is :change(:removal(removed), _) and reply is :done { not after.queues.has(removed) })
-    and every name, found in after.queues {
-      if not before.queues.has(name) {
-        request is :change(:open(target, _), _)
-          and target == name
-          and found.chains.is_empty()
-          and found.furthest is none
-      }
+  is_gone = if request is :change(:removal(removed), _) and reply is :done {
+    not after.queues.has(removed)
+  }
+
+  is_gone and every name, found in after.queues {
+    if not before.queues.has(name) {
+      request is :change(:open(target, _), _)
+        and target == name
+        and found.chains.is_empty()
+        and found.furthest is none
     }
+  }
 }
 
 // A connection whose pop was refused for the disk or memory has one to repeat, and until it does,
@@ -141,8 +145,8 @@ pub spec fn lets_no_pop_past_a_refused_one(
   reply: Reply,
 ) -> Bool {
   :change(:pop(name, chain), _) = request else return true
-  (if tells_of_a_shortage(reply) { after.refused_pops.get(session, name) is not none })
-    and if before.refused_pops.get(session, name) is some(first) and first.chain != chain {
-      identical(after.state, before.state)
-    }
+  if tells_of_a_shortage(reply) and after.refused_pops.get(session, name) is none { return false }
+  if before.refused_pops.get(session, name) is some(first) and first.chain != chain {
+    identical(after.state, before.state)
+  }
 }

@@ -119,6 +119,7 @@ pub fn rebuild_from_checkpoint(state: State) -> State? {
   spec entries = state.queues.entry_list()
   spec removed = state.removed.entry_list()
   dump(state, record => {
+    // The first `done` records have been accepted: the queues, and then the removed ones.
     invariant is_accepted and done <= entries.size + removed.size
     invariant rebuilt.queues.size == min(done, entries.size)
     invariant rebuilt.removed.size == done - rebuilt.queues.size

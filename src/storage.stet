@@ -9,8 +9,8 @@ import ./state { State }
 // Opens the WAL in a folder, and rebuilds the state from it.
 pub fn load(folder: Path) -> (wal.Writer, State) {
   var state = State.new()
-  log = wal.open(folder, "journal", record => records.replay(edit state, record))
-  (log, state)
+  writer = wal.open(folder, "journal", record => records.replay(edit state, record))
+  (writer, state)
 }
 
 // Runs `work` while the WAL is synced and checkpointed in the background, and then closes the WAL.
