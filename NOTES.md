@@ -18,11 +18,11 @@
 - A head over 65535 is a malformed word, so it gets `bad_head` ahead of `no_queue` and `not_owner`. Any number may have leading zeros.
 - Repeating the pop of a chain in flight, with the same head and index, gets `OK` and changes nothing, however old the chain is. Without the queue's latest token, it gets `not_owner`.
 - When a refused pop comes again, any reply but `not_saved` or `no_memory` lets later pops in, even `not_owner`. If it gets the other of those two, later pops get the newer one. A `TAKE` or a `DROP` that's refused lets none in.
-- When memory is short, completions are still accepted. A queue gives memory back each time it drains to a quarter of its peak.
-- At most 1,000 clients are connected at once, and others wait. One that the server has hung up on counts until it closes too, for up to 2 s. One that's silent for 10 minutes, or takes none of its replies for a minute, is disconnected. That doesn't affect its queues.
+- A queue gives memory back each time it drains to a quarter of its peak.
+- A client that the server has hung up on counts toward the 1,000 until it closes too, for up to 2 s.
 - A client that falls behind in reading has its later requests held back, and they're dropped if it disconnects.
 - A shutdown finishes the requests that it has begun, and gives clients half a second to take the replies.
-- A recovery's log line has the queue, the count of its heads, and the first 128 of them. A takeover's has the token too, and a removal's has just the queue. If one of them is refused, its line has the queue and the reason.
+- Every recovery, takeover and removal is logged. A recovery's line has the queue, the count of its heads, and the first 128 of them. A takeover's has the token too, and a removal's has just the queue. If one of them is refused, its line has the queue and the reason.
 - Each refused completion is logged once, and so is each pop that gets `not_owner`. Such a line has the queue, the head, the reason and any token sent. No other refused pop is logged.
 - A line that doesn't parse isn't logged, even if it's a `USED`, a `TAKE` or a `DROP`.
 - A request is logged as it's run, before the sync. So if a crash undoes a takeover that wasn't confirmed, its token appears in the log again for the next one. A removal that's undone that way has its line too.
