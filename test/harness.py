@@ -77,10 +77,14 @@ def run_checks(*checks):
 
 
 def new_log_lines():
-    """The lines logged since the last call. A refused recovery's line marks their end."""
+    """The lines logged since the last call. A refused recovery's line marks their end.
+
+    The runtime's own notices are left out, since they come whenever background work meets a fault.
+    """
     refuse("no_queue", ["RECOVER end"])
     end = 'warn: rejected a recovery queue="end" reason="no_queue"\n'
-    return [line.removesuffix("\n") for line in takewhile(lambda line: line != end, server.stderr)]
+    lines = [line.removesuffix("\n") for line in takewhile(lambda line: line != end, server.stderr)]
+    return [line for line in lines if not line.endswith("(said once an hour)")]
 
 
 @contextmanager
